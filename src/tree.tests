@@ -1,0 +1,28 @@
+fn outline(tree: Tree, panel: PanelId) -> Text {
+  parts: List<Text> = tree.panels[panel].map(entry => match entry.kind {
+    :submenu(child) => "{entry.label}({outline(tree, child)})"
+    :separator => "-"
+    else => entry.label
+  })
+
+  parts.join(" ")
+}
+
+test "each submenu leads to its own items, in order" {
+  tree = Tree.new([
+    Item.submenu("a", "A", [
+      Item.submenu("b", "B", [Item.command("c", "C")]),
+      Item.separator(),
+      Item.submenu("d", "D", []),
+      Item.separator(),
+    ]),
+    Item.submenu("e", "E", [Item.command("f", "F")]),
+  ])
+
+  expect outline(tree, 0) == "A(B(C) - D() -) E(F)"
+}
+
+test "an id can't be used twice, even in different panels" {
+  items: List<Item> = [Item.command("a", "One"), Item.submenu("b", "B", [Item.command("a", "Two")])]
+  expect Tree.new(items) fails DuplicateId { id: "a" }
+}
