@@ -9,7 +9,11 @@ pub type Kind = command | submenu(PanelId) | separator
 
 pub data Entry { id: Text, label: Text, kind: Kind }
 
-pub type Tree { pub readonly panels: List<List<Entry>>, pub readonly kinds: Map<Text, Kind> }
+pub type Tree {
+  pub readonly panels: List<List<Entry>>,
+  pub readonly kinds: Map<Text, Kind>,
+  pub readonly disabled_at_first: Set<Text>,
+}
   claim @panels.size >= 1
   claim every entries in @panels { links_are_below(entries, @panels.size) }
 
@@ -28,6 +32,7 @@ DuplicateId is Shown {
 
 pub fn Tree.new(take bar: List<Item>) -> Tree fails DuplicateId {
   var panels = List<List<Entry>>(), kinds = Map<Text, Kind>(), waiting = Deque<List<Item>>()
+  var disabled_at_first = Set<Text>()
   waiting.push_back(bar)
   while waiting.pop_front() is some(items) {
     invariant panels.size + waiting.size >= 1
@@ -38,7 +43,7 @@ pub fn Tree.new(take bar: List<Item>) -> Tree fails DuplicateId {
       invariant links_are_below(entries, panels.size + waiting.size + 1)
       invariant every done in panels { links_are_below(done, panels.size + waiting.size + 1) }
 
-      Item { id, label, kind: item_kind } = take item
+      Item { id, label, kind: item_kind, is_enabled } = take item
       kind: Kind = match take item_kind {
         :command => :command
         :separator => :separator
@@ -51,6 +56,7 @@ pub fn Tree.new(take bar: List<Item>) -> Tree fails DuplicateId {
       if kind is not :separator {
         if kinds.has(id) { fail DuplicateId { id } }
         kinds[id] = kind
+        if not is_enabled { disabled_at_first.add(id) }
       }
 
       entries.push(Entry { id, label, kind })
@@ -59,5 +65,5 @@ pub fn Tree.new(take bar: List<Item>) -> Tree fails DuplicateId {
     panels.push(entries)
   }
 
-  Tree { panels, kinds }
+  Tree { panels, kinds, disabled_at_first }
 }

@@ -1,0 +1,101 @@
+// Which panels are open, and which row of each is highlighted. Keys and the pointer can only change
+// that through the methods here, so neither can break the chain or highlight a disabled row.
+import ./tree { Entry, PanelId, Tree }
+
+// One open panel. Its depth is its position in the chain, where the bar's is 0.
+pub data Level { panel: PanelId, highlight: Size? = none }
+
+pub type Chain {
+  pub readonly tree: Tree,
+  pub readonly disabled: Set<Text>,
+  pub readonly levels: List<Level>,
+}
+  // The chain starts at the bar.
+  claim @levels.size >= 1 and @levels[0].panel == 0
+  // Only a row that's enabled is ever highlighted.
+  claim every level in @levels { is_sound(@tree, @disabled, level) }
+  // Each panel is the submenu of the row that's highlighted in the one before.
+  claim every depth in 1..@levels.size { leads_to(@tree, @levels[depth - 1], @levels[depth].panel) }
+
+pub spec fn is_sound(tree: Tree, disabled: Set<Text>, level: Level) -> Bool {
+  level.panel < tree.panels.size
+    and if level.highlight is some(row) {
+      tree.panels[level.panel].get(row) is some(entry)
+        and entry.kind is not :separator
+        and not disabled.has(entry.id)
+    }
+}
+
+pub spec fn leads_to(tree: Tree, level: Level, panel: PanelId) -> Bool {
+  level.highlight is some(row)
+    and tree.panels.get(level.panel) is some(entries)
+    and entries.get(row) is some(entry)
+    and entry.kind == :submenu(panel)
+}
+
+pub fn Chain.new(take tree: Tree) -> Chain {
+  disabled = copy tree.disabled_at_first
+  Chain { tree, disabled, levels: [Level { panel: 0 }] }
+}
+
+pub fn Chain.is_active(self) -> Bool { @levels[0].highlight is not none }
+
+pub fn Chain.deepest(self) -> Size { @levels.size - 1 }
+
+pub fn Chain.entries(self, depth: Size) -> [Entry] {
+  require depth < @levels.size
+
+  @tree.panels[@levels[depth].panel]
+}
+
+pub fn Chain.highlighted(self, depth: Size) -> read Entry? {
+  require depth < @levels.size
+
+  @entries(depth)[try @levels[depth].highlight]
+}
+
+pub fn Chain.is_enabled(self, entry: Entry) -> Bool {
+  entry.kind is not :separator and not @disabled.has(entry.id)
+}
+
+// Highlights a row, and closes the panels beyond its own.
+pub fn Chain.highlight(edit self, depth: Size, row: Size) {
+  require depth < @levels.size and row < @entries(depth).size and @is_enabled(@entries(depth)[row])
+
+  @levels.truncate(depth + 1)
+  @levels[depth].highlight = row
+}
+
+// Leaves a panel with no highlight, and closes those beyond it. At depth 0 that closes the menus.
+pub fn Chain.clear(edit self, depth: Size) {
+  require depth < @levels.size
+
+  @levels.truncate(depth + 1)
+  @levels[depth].highlight = none
+}
+
+pub fn Chain.close_beyond(edit self, depth: Size) {
+  if depth < @levels.size { @levels.truncate(depth + 1) }
+}
+
+// Opens the submenu of the row that's highlighted in the deepest panel, if it has one.
+pub fn Chain.open_submenu(edit self) {
+  if @highlighted(@deepest())?.kind is some(:submenu(panel)) { @levels.push(Level { panel }) }
+}
+
+// A row that's disabled loses its highlight, and its submenu closes.
+pub fn Chain.set_enabled(edit self, id: Str, is_enabled: Bool) {
+  if is_enabled {
+    _ = @disabled.swap_remove(id)
+    return
+  }
+
+  for depth in 0..@levels.size {
+    if @highlighted(depth) is some(entry) and entry.id == id {
+      @clear(depth)
+      break
+    }
+  }
+
+  @disabled.add(id)
+}
