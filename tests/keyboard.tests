@@ -1,0 +1,90 @@
+import menus { Item, Key, UnknownId }
+import ./helpers { User }
+
+fn after(keys: [Key]) -> Text {
+  var user = User.new()
+  user.keys([:menu])
+  user.keys(keys)
+  user.sees()
+}
+
+test "keys belong to the program until the menu key is pressed" {
+  var user = User.new()
+  expect user.send(:key(each(Key.down, Key.right, Key.enter, Key.escape))) == :ignored
+  expect user.sees() == "_" and not user.menus.is_active()
+}
+
+test "the menu key enters the bar, and leaves from any depth" {
+  expect after([]) == "File"
+  expect after([:down, :down, :right, :menu]) == "_"
+}
+
+test "up and down skip separators and disabled rows, and go around" {
+  expect after([:down]) == "File > New"
+  expect after([:up]) == "File > Quit"
+  expect after([:down, :down, :down, :down]) == "File > Share"
+  expect after([:up, :up, :up]) == "File > Save"
+  expect after([:down, :up]) == "File > Quit"
+  expect after([:up, :down]) == "File > New"
+}
+
+test "home and end go to the first and last enabled rows" {
+  expect after([:down, :end]) == "File > Quit"
+  expect after([:right, :up, :home]) == "Edit > Cut"
+  expect after([:end]) == "Help"
+}
+
+test "left and right move along the bar, and keep a drop-down open" {
+  expect after([:right, :right]) == "Help"
+  expect after([:left]) == "Help"
+  expect after([:down, :right]) == "Edit > Cut"
+  expect after([:down, :right, :left]) == "File > New"
+  expect after([:down, :down, :right, :right]) == "Edit > Cut"
+}
+
+test "right and enter go into a submenu, and left and escape come back one level" {
+  into = each(Key.right, Key.enter)
+  expect after([:down, :down, into, :down, into]) == "File > Recent > Older > Draft"
+  expect after([:down, :down, into, :down, into, each(Key.left, Key.escape)])
+    == "File > Recent > Older"
+  expect after([:down, :escape]) == "File"
+  expect after([:down, :escape, :escape]) == "_"
+}
+
+test "enter chooses a command and closes the menus" {
+  var user = User.new()
+  user.keys([:menu, :down, :down, :right])
+  expect user.send(:key(:enter)) == :chosen("notes")
+  expect user.sees() == "_"
+  user.keys([:menu, :end])
+  expect user.send(:key(:enter)) == :chosen("help")
+}
+
+test "a command that's disabled while it's highlighted doesn't fire" {
+  var user = User.new()
+  user.keys([:menu, :down])
+  user.menus.set_enabled("new", false)
+  user.keys([:enter])
+  expect user.sees() == "File > _" and not user.menus.is_enabled("new")
+  user.menus.set_enabled("new", true)
+  user.keys([:down])
+  expect user.send(:key(:enter)) == :chosen("new")
+}
+
+test "an unknown id is refused, and a separator has none" {
+  var user = User.new()
+  expect user.menus.set_enabled("nope", false) fails UnknownId { id: "nope" }
+  expect user.menus.is_enabled("") fails UnknownId { id: "" }
+}
+
+test "an empty bar can't be entered, and an empty submenu doesn't trap the keys" {
+  var nobody = User.new([])
+  expect nobody.send(:key(:menu)) == :ignored
+
+  var user =
+    User.new([Item.submenu("a", "A", [Item.submenu("b", "B", []), Item.command("c", "C")])])
+  user.keys([:menu, :down, :enter, :enter])
+  expect user.sees() == "A > B > _"
+  user.keys([:down])
+  expect user.sees() == "A > C"
+}
