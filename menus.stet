@@ -6,11 +6,12 @@ pub module
 import ./src/chain { Chain }
 import ./src/items
 import ./src/keyboard { Request }
+import ./src/marks { Marks }
 import ./src/tree { Tree }
 
 pub type Item = items.Item
 pub type ItemKind = items.ItemKind
-pub type DuplicateId = tree.DuplicateId
+pub type InvalidTree = tree.InvalidTree
 pub type Kind = tree.Kind
 pub type PanelId = tree.PanelId
 pub type Key = keyboard.Key
@@ -18,25 +19,32 @@ pub type Key = keyboard.Key
 pub type Event = key(Key)
 
 // An event that's `ignored` wasn't meant for the menus, so the rest of your program should get it.
-// `chosen` has the item's id.
+// `chosen` has the item's id. If that item is checkable, its mark has already changed.
 pub type Outcome = ignored | handled | chosen(Text)
 
 // An open panel, as you should draw it.
 pub data Panel { id: PanelId, rows: List<Row>, highlight: Size? }
 
-pub data Row { id: Text, label: Text, kind: Kind, is_enabled: Bool }
+pub data Row { id: Text, label: Text, kind: Kind, is_enabled: Bool, is_checked: Bool }
 
-pub data UnknownId { id: Text }
+// Each case has the id that you gave.
+pub type BadId = unknown(Text) | not_checkable(Text)
 
-UnknownId is Shown {
-  fn text(self) -> Text { "no menu item has the id \"{@id}\"" }
+BadId is Shown {
+  fn text(self) -> Text {
+    match self {
+      :unknown(id) => "no menu item has the id \"{id}\""
+      :not_checkable(id) => "the menu item \"{id}\" isn't a checkbox or a radio item"
+    }
+  }
 }
 
-pub type Menus { chain: Chain }
+pub type Menus { chain: Chain, marks: Marks }
 
 // `bar` has the titles, which are usually submenus.
-pub fn Menus.new(take bar: List<Item>) -> Menus fails DuplicateId {
-  Menus { chain: Chain.new(Tree.new(bar)) }
+pub fn Menus.new(take bar: List<Item>) -> Menus fails InvalidTree {
+  chain = Chain.new(Tree.new(bar))
+  Menus { marks: chain.tree.checked_at_first, chain }
 }
 
 // The bar, followed by each open submenu. Draw them in this order, so that later ones are on top.
@@ -48,6 +56,7 @@ pub fn Menus.panels(self) -> List<Panel> {
       label: entry.label,
       kind: entry.kind,
       is_enabled: @chain.is_enabled(entry),
+      is_checked: @marks.has(entry.id, entry.kind),
     }),
     highlight: level.highlight,
   })
@@ -74,6 +83,7 @@ pub fn Menus.handle(edit self, event: Event) -> Outcome {
 fn Menus.choose(edit self) -> Text? {
   entry = try @chain.highlighted(@chain.deepest())
   if entry.kind is :submenu(_) { return none }
+  @marks.choose(entry.id, entry.kind)
   id = copy entry.id
   @close()
   id
@@ -82,17 +92,31 @@ fn Menus.choose(edit self) -> Text? {
 // Leaves the menus without choosing anything. Call it when your window loses the focus.
 pub fn Menus.close(edit self) { @chain.clear(0) }
 
-pub fn Menus.is_enabled(self, id: Str) -> Bool fails UnknownId {
+pub fn Menus.is_enabled(self, id: Str) -> Bool fails BadId {
   _ = @kind_of(id)
   not @chain.disabled.has(id)
 }
 
 // This takes effect at once, even while the item is highlighted or its submenu is open.
-pub fn Menus.set_enabled(edit self, id: Str, is_enabled: Bool) fails UnknownId {
+pub fn Menus.set_enabled(edit self, id: Str, is_enabled: Bool) fails BadId {
   _ = @kind_of(id)
   @chain.set_enabled(id, is_enabled)
 }
 
-fn Menus.kind_of(self, id: Str) -> Kind fails UnknownId {
-  @chain.tree.kinds.get(id) else fail UnknownId { id }
+pub fn Menus.is_checked(self, id: Str) -> Bool fails BadId {
+  @marks.has(id, @checkable_kind_of(id))
+}
+
+// Checking a radio item unchecks the rest of its group. Unchecking it leaves the group with none.
+pub fn Menus.set_checked(edit self, id: Str, is_checked: Bool) fails BadId {
+  @marks.set(id, @checkable_kind_of(id), is_checked)
+}
+
+fn Menus.checkable_kind_of(self, id: Str) -> Kind fails BadId {
+  kind = @kind_of(id)
+  if marks.is_checkable(kind) { kind } else { fail :not_checkable(id) }
+}
+
+fn Menus.kind_of(self, id: Str) -> Kind fails BadId {
+  @chain.tree.kinds.get(id) else fail :unknown(id)
 }

@@ -1,11 +1,21 @@
 // The tree of labeled commands, as the caller writes it.
 
-pub type ItemKind = command | submenu(List<Item>) | separator
+// A Bool says whether the item is checked at first, and a radio item's Text names its group.
+pub type ItemKind = command | checkbox(Bool) | radio(Text, Bool) | submenu(List<Item>) | separator
 
 // An id names one item in the whole tree. It's what you get back when the item is chosen.
 pub data Item { id: Text, label: Text, kind: ItemKind, is_enabled: Bool = true }
 
 pub fn Item.command(id: Str, label: Str) -> Item { Item { id, label, kind: :command } }
+
+pub fn Item.checkbox(id: Str, label: Str, is_checked: Bool = false) -> Item {
+  Item { id, label, kind: :checkbox(is_checked) }
+}
+
+// Checking a radio item unchecks the others in its group, whichever panels they're in.
+pub fn Item.radio(id: Str, label: Str, group: Str, is_checked: Bool = false) -> Item {
+  Item { id, label, kind: :radio(group, is_checked) }
+}
 
 pub fn Item.submenu(id: Str, label: Str, take items: List<Item>) -> Item {
   Item { id, label, kind: :submenu(items) }

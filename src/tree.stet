@@ -1,11 +1,13 @@
 // The caller's items, flattened into numbered panels so that nothing has to recurse. A Tree never
 // changes once it's built.
 import ./items { Item }
+import ./marks { Marks }
 
 // The bar is panel 0, and each submenu has a number of its own.
 pub type PanelId = Size
 
-pub type Kind = command | submenu(PanelId) | separator
+// A radio item has the name of its group, and a submenu has the panel that it opens.
+pub type Kind = command | checkbox | radio(Text) | submenu(PanelId) | separator
 
 pub data Entry { id: Text, label: Text, kind: Kind }
 
@@ -13,6 +15,7 @@ pub type Tree {
   pub readonly panels: List<List<Entry>>,
   pub readonly kinds: Map<Text, Kind>,
   pub readonly disabled_at_first: Set<Text>,
+  pub readonly checked_at_first: Marks,
 }
   claim @panels.size >= 1
   claim every entries in @panels { links_are_below(entries, @panels.size) }
@@ -24,15 +27,21 @@ pub spec fn links_are_below(entries: [Entry], limit: Int) -> Bool {
 }
 
 // With two items under one id, disabling or choosing "it" would have no single meaning.
-pub data DuplicateId { id: Text }
+// `two_checked` names a radio group that has more than one item checked.
+pub type InvalidTree = duplicate_id(Text) | two_checked(Text)
 
-DuplicateId is Shown {
-  fn text(self) -> Text { "two menu items have the id \"{@id}\"" }
+InvalidTree is Shown {
+  fn text(self) -> Text {
+    match self {
+      :duplicate_id(id) => "two menu items have the id \"{id}\""
+      :two_checked(group) => "two items are checked in the radio group \"{group}\""
+    }
+  }
 }
 
-pub fn Tree.new(take bar: List<Item>) -> Tree fails DuplicateId {
+pub fn Tree.new(take bar: List<Item>) -> Tree fails InvalidTree {
   var panels = List<List<Entry>>(), kinds = Map<Text, Kind>(), waiting = Deque<List<Item>>()
-  var disabled_at_first = Set<Text>()
+  var disabled_at_first = Set<Text>(), checked_at_first = Marks.new()
   waiting.push_back(bar)
   while waiting.pop_front() is some(items) {
     invariant panels.size + waiting.size >= 1
@@ -44,8 +53,11 @@ pub fn Tree.new(take bar: List<Item>) -> Tree fails DuplicateId {
       invariant every done in panels { links_are_below(done, panels.size + waiting.size + 1) }
 
       Item { id, label, kind: item_kind, is_enabled } = take item
+      is_checked = item_kind is :checkbox(true) | :radio(_, true)
       kind: Kind = match take item_kind {
         :command => :command
+        :checkbox(_) => :checkbox
+        :radio(group, _) => :radio(group)
         :separator => :separator
         :submenu(children) => {
           waiting.push_back(children)
@@ -54,9 +66,17 @@ pub fn Tree.new(take bar: List<Item>) -> Tree fails DuplicateId {
       }
 
       if kind is not :separator {
-        if kinds.has(id) { fail DuplicateId { id } }
+        if kinds.has(id) { fail :duplicate_id(id) }
         kinds[id] = kind
         if not is_enabled { disabled_at_first.add(id) }
+      }
+
+      if is_checked {
+        if kind is :radio(group) and checked_at_first.has_checked_radio(group) {
+          fail :two_checked(group)
+        }
+
+        checked_at_first.set(id, kind, true)
       }
 
       entries.push(Entry { id, label, kind })
@@ -65,5 +85,5 @@ pub fn Tree.new(take bar: List<Item>) -> Tree fails DuplicateId {
     panels.push(entries)
   }
 
-  Tree { panels, kinds, disabled_at_first }
+  Tree { panels, kinds, disabled_at_first, checked_at_first }
 }

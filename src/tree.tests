@@ -24,5 +24,5 @@ test "each submenu leads to its own items, in order" {
 
 test "an id can't be used twice, even in different panels" {
   items: List<Item> = [Item.command("a", "One"), Item.submenu("b", "B", [Item.command("a", "Two")])]
-  expect Tree.new(items) fails DuplicateId { id: "a" }
+  expect Tree.new(items) fails :duplicate_id("a")
 }

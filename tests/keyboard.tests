@@ -1,4 +1,4 @@
-import menus { Item, Key, UnknownId }
+import menus { Item, Key }
 import ./helpers { User }
 
 fn after(keys: [Key]) -> Text {
@@ -73,8 +73,8 @@ test "a command that's disabled while it's highlighted doesn't fire" {
 
 test "an unknown id is refused, and a separator has none" {
   var user = User.new()
-  expect user.menus.set_enabled("nope", false) fails UnknownId { id: "nope" }
-  expect user.menus.is_enabled("") fails UnknownId { id: "" }
+  expect user.menus.set_enabled("nope", false) fails :unknown("nope")
+  expect user.menus.is_enabled("") fails :unknown("")
 }
 
 test "an empty bar can't be entered, and an empty submenu doesn't trap the keys" {
