@@ -5,15 +5,19 @@ pub module
 
 import ./src/chain { Chain }
 import ./src/items
-import ./src/keyboard { Request }
+import ./src/keyboard { Keyboard, Request }
 import ./src/marks { Marks }
+import ./src/options as settings
 import ./src/tree { Tree }
+
+pub type Delay = settings.Delay
 
 pub type Item = items.Item
 pub type ItemKind = items.ItemKind
 pub type InvalidTree = tree.InvalidTree
 pub type Kind = tree.Kind
 pub type PanelId = tree.PanelId
+pub type Options = settings.Options
 pub type Key = keyboard.Key
 
 pub type Event = key(Key)
@@ -39,12 +43,12 @@ BadId is Shown {
   }
 }
 
-pub type Menus { chain: Chain, marks: Marks }
+pub type Menus { chain: Chain, marks: Marks, keyboard: Keyboard, options: Options }
 
 // `bar` has the titles, which are usually submenus.
-pub fn Menus.new(take bar: List<Item>) -> Menus fails InvalidTree {
+pub fn Menus.new(take bar: List<Item>, options: Options = Options {}) -> Menus fails InvalidTree {
   chain = Chain.new(Tree.new(bar))
-  Menus { marks: chain.tree.checked_at_first, chain }
+  Menus { marks: chain.tree.checked_at_first, chain, keyboard: Keyboard.new(), options }
 }
 
 // The bar, followed by each open submenu. Draw them in this order, so that later ones are on top.
@@ -65,17 +69,23 @@ pub fn Menus.panels(self) -> List<Panel> {
 // Whether the user is in the menus. If so, a title is highlighted, and the menus take all input.
 pub fn Menus.is_active(self) -> Bool { @chain.is_active() }
 
-pub fn Menus.handle(edit self, event: Event) -> Outcome {
+// `now` is when the event happened, counted from any start that you like on a clock that never goes
+// back.
+pub fn Menus.handle(edit self, event: Event, now: Duration) -> Outcome {
   was_active = @is_active()
   request: Request = match event {
     :key(key) => if was_active or key is :menu {
-      keyboard.press_key(edit @chain, key)
+      @keyboard.press(edit @chain, key, now, @options)
     } else {
       :nothing
     }
   }
 
-  if request is :choose and @choose() is some(id) { return :chosen(id) }
+  if request is not :nothing and @choose() is some(id) {
+    if request is :choose { @close() }
+    return :chosen(id)
+  }
+
   if was_active or @is_active() { :handled } else { :ignored }
 }
 
@@ -84,9 +94,7 @@ fn Menus.choose(edit self) -> Text? {
   entry = try @chain.highlighted(@chain.deepest())
   if entry.kind is :submenu(_) { return none }
   @marks.choose(entry.id, entry.kind)
-  id = copy entry.id
-  @close()
-  id
+  entry.id
 }
 
 // Leaves the menus without choosing anything. Call it when your window loses the focus.

@@ -1,17 +1,37 @@
 // What each key does to the chain.
 import ./chain { Chain }
+import ./marks
+import ./options { Options }
 import ./ring
+import ./tree { PanelId }
+import ./typeahead { Search }
 
-// `menu` is the key that moves to the bar and back again, which is often F10 or Alt.
-pub type Key = menu | up | down | left | right | home | end | enter | escape
+// `menu` is the key that moves to the bar and back again, which is often F10 or Alt. The space bar
+// is `:char(' ')`.
+pub type Key = menu | up | down | left | right | home | end | enter | escape | char(Char)
 
 // Input never fires a command itself. It asks for the deepest highlighted row to be chosen.
-pub type Request = nothing | choose
+pub type Request = nothing | choose | choose_and_stay
 
 type Direction = forward | backward
 
-pub fn press_key(edit chain: Chain, key: Key) -> Request {
+// A search, and when and where its last letter left the highlight.
+type Typing { search: Search, at: Duration, panel: PanelId, highlight: Size? }
+
+pub type Keyboard { typing: Typing? = none }
+
+pub fn Keyboard.new() -> Keyboard { Keyboard {} }
+
+pub fn Keyboard.press(
+  edit self,
+  edit chain: Chain,
+  key: Key,
+  now: Duration,
+  options: Options,
+) -> Request {
   depth = focus(chain)
+  search = @live_search(chain, now, options)
+  @typing = none
   match key {
     :menu => if chain.is_active() { chain.clear(0) } else { go_to_end(edit chain, 0, :forward) }
     :down => go_vertically(edit chain, depth, :forward)
@@ -28,13 +48,53 @@ pub fn press_key(edit chain: Chain, key: Key) -> Request {
     } else {
       go_along_bar(edit chain, :forward)
     }
-    :enter => {
-      if not is_on_submenu(chain, depth) { return :choose }
-      enter_submenu(edit chain, depth, :forward)
-    }
     :escape => close_one(edit chain)
+    :enter => return activate(edit chain, depth)
+    :char(' ') if search is none => {
+      is_on_checkable = chain.highlighted(depth) is some(entry) and marks.is_checkable(entry.kind)
+      return if is_on_checkable { :choose_and_stay } else { activate(edit chain, depth) }
+    }
+    :char(typed) => @typing = type_letter(edit chain, search, typeahead.letter_of(typed), now)
   }
 
+  :nothing
+}
+
+// A search ends after a pause, or when something else has moved the highlight.
+fn Keyboard.live_search(self, chain: Chain, now: Duration, options: Options) -> Search? {
+  typing = try @typing
+  level = chain.levels[focus(chain)]
+  is_in_place = typing.panel == level.panel and typing.highlight == level.highlight
+  if is_in_place and now - typing.at < options.typing_pause { typing.search } else { none }
+}
+
+// A letter only moves the highlight. If it opened a submenu, the next letter would search that one.
+fn type_letter(edit chain: Chain, search: Search?, letter: Str, now: Duration) -> Typing? {
+  depth = focus(chain)
+  var next = copy search
+  if not letter.is_empty() {
+    (longer, found) = typeahead.advance(
+      search,
+      letter,
+      chain.levels[depth].highlight,
+      prefix => matching(chain, depth, prefix),
+    )
+    if found is some(row) { chain.highlight(depth, row) }
+    next = longer
+  }
+
+  level = chain.levels[depth]
+  Typing { search: try next, at: now, panel: level.panel, highlight: level.highlight }
+}
+
+fn matching(chain: Chain, depth: Size, prefix: Str) -> List<Bool> {
+  chain.entries(depth)
+    .map(entry => entry.search_key.starts_with(prefix) and chain.is_enabled(entry))
+}
+
+fn activate(edit chain: Chain, depth: Size) -> Request {
+  if not is_on_submenu(chain, depth) { return :choose }
+  enter_submenu(edit chain, depth, :forward)
   :nothing
 }
 

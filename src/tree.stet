@@ -2,6 +2,7 @@
 // changes once it's built.
 import ./items { Item }
 import ./marks { Marks }
+import ./typeahead
 
 // The bar is panel 0, and each submenu has a number of its own.
 pub type PanelId = Size
@@ -9,7 +10,7 @@ pub type PanelId = Size
 // A radio item has the name of its group, and a submenu has the panel that it opens.
 pub type Kind = command | checkbox | radio(Text) | submenu(PanelId) | separator
 
-pub data Entry { id: Text, label: Text, kind: Kind }
+pub data Entry { id: Text, label: Text, search_key: Text, kind: Kind }
 
 pub type Tree {
   pub readonly panels: List<List<Entry>>,
@@ -79,7 +80,7 @@ pub fn Tree.new(take bar: List<Item>) -> Tree fails InvalidTree {
         checked_at_first.set(id, kind, true)
       }
 
-      entries.push(Entry { id, label, kind })
+      entries.push(Entry { id, search_key: typeahead.search_key(label), label, kind })
     }
 
     panels.push(entries)

@@ -68,3 +68,12 @@ test "a radio group can't start with two checked" {
     Item.radio("b", "B", "g", true),
   ]) fails :two_checked("g")
 }
+
+test "space changes a mark and leaves the menu open" {
+  var user = view_menu()
+  user.keys([:menu, :down])
+  expect user.send(:key(:char(' '))) == :chosen("ruler")
+  expect user.sees() == "View > Ruler" and user.menus.is_checked("ruler")
+  expect user.send(:key(:char(' '))) == :chosen("ruler")
+  expect not user.menus.is_checked("ruler")
+}

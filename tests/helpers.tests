@@ -27,11 +27,19 @@ pub fn sample() -> List<Item> {
   ]
 }
 
-pub data User { menus: Menus }
+pub data User { menus: Menus, now: Duration = 0s }
 
 pub fn User.new(take bar: List<Item> = sample()) -> User { User { menus: Menus.new(bar) } }
 
-pub fn User.send(edit self, event: Event) -> Outcome { @menus.handle(event) }
+// Each event comes 10 ms after the last.
+pub fn User.send(edit self, event: Event) -> Outcome {
+  @now += 10ms
+  @menus.handle(event, @now)
+}
+
+pub fn User.wait(edit self, time: Duration) { @now += time }
+
+pub fn User.types(edit self, text: Str) { @keys(text.char_list().map(typed => Key.char(typed))) }
 
 // Presses keys that shouldn't choose anything.
 pub fn User.keys(edit self, keys: [Key]) {

@@ -1,0 +1,46 @@
+// Finds a row from the letters that are typed.
+import text_search
+import unicode
+import ./ring
+
+// The form in which a label is searched, without case, accents or indentation.
+pub fn search_key(label: Str) -> Text { text_search.fold(unicode.trim(label)) }
+
+// The same for a typed character. One may become several, as ß does, or none, as a lone accent
+// does.
+pub fn letter_of(typed: Char) -> Text { text_search.fold("{typed}") }
+
+// The letters typed so far. `repeated` is the letter that they all are, if they're all the same.
+pub data Search { prefix: Text, repeated: Text? }
+
+// Whether a letter moves on to the next row that starts with it, whatever else the labels hold.
+pub fn is_cycling(search: Search?, letter: Str) -> Bool {
+  if search is some(so_far) {
+    so_far.repeated is some(repeated) and repeated == letter
+  } else {
+    true
+  }
+}
+
+// Adds a letter to a search, or starts one. Returns the new search and the row to go to.
+// `matching` says which rows are enabled and start with a prefix.
+pub fn advance(
+  search: Search?,
+  letter: Str,
+  highlight: Size?,
+  matching: fn(Str) -> List<Bool>,
+) -> (Search, Size?) {
+  // A run of one letter is kept in the prefix too, so that "aar" goes on to find Aardvark.
+  prefix: Text = "{search?.prefix else ""}{letter}"
+  if is_cycling(search, letter) {
+    return (Search { prefix, repeated: letter }, ring.next(matching(letter), highlight))
+  }
+
+  matches = matching(prefix)
+  is_still_matching = highlight is some(row) and matches[row]
+  found = if is_still_matching { highlight } else { ring.next(matches, highlight) }
+  if found is not none { return (Search { prefix, repeated: none }, found) }
+
+  // Starting over keeps one stray letter from blocking all that follow it.
+  (Search { prefix: letter, repeated: letter }, ring.next(matching(letter), highlight))
+}

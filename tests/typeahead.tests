@@ -1,0 +1,107 @@
+import menus { Item }
+import ./helpers { User }
+
+// Opens a drop-down of these labels, with the first highlighted.
+fn list_of(labels: [Str]) -> User {
+  var user = User.new([Item.submenu("m", "M", labels.map(label => Item.command(label, label)))])
+  user.keys([:menu, :down])
+  user
+}
+
+fn after(labels: [Str], typed: Str) -> Text {
+  var user = list_of(labels)
+  user.types(typed)
+  user.sees().trim_prefix("M > ")
+}
+
+test "one letter cycles through the enabled matches, and opens no submenu" {
+  var user = User.new()
+  user.keys([:menu, :down])
+  for label in ["Save", "Share", "Save", "Share"] {
+    user.types("s")
+    expect user.sees() == "File > {label}"
+  }
+}
+
+test "more letters narrow the search, and stay on a row that still matches" {
+  expect after(["Top", "Save", "Send", "Select"], "se") == "Send"
+  expect after(["Top", "Save", "Send", "Select"], "sel") == "Select"
+  expect after(["Top", "Select", "Send"], "se") == "Select"
+  expect after(["Save", "Send"], "sa") == "Save"
+}
+
+test "a doubled letter cycles, but a word that starts with one can still be typed" {
+  expect after(["Top", "Aardvark", "Ant", "Ape"], "aa") == "Ant"
+  expect after(["Top", "Aardvark", "Ant", "Ape"], "aar") == "Aardvark"
+  expect after(["Top", "Bold", "Book", "Open"], "boo") == "Book"
+}
+
+test "a letter that continues no label starts over" {
+  expect after(["Top", "Save", "Send"], "x") == "Top"
+  expect after(["Top", "Save", "Send"], "xss") == "Send"
+  expect after(["Top", "Save", "Send"], "sat") == "Top"
+}
+
+test "a pause of a second, or another key, ends the search" {
+  labels = ["Top", "Send", "Exit"]
+  pause = each(989ms, 990ms)
+  var user = list_of(labels)
+  user.types("s")
+  user.wait(pause)
+  user.types("e")
+  expect user.sees() == if pause == 989ms { "M > Send" } else { "M > Exit" }
+
+  user = list_of(labels)
+  user.types("s")
+  user.keys([:up, :down])
+  user.types("e")
+  expect user.sees() == "M > Exit"
+}
+
+test "case, accents and indentation don't count" {
+  expect after(["Top", "Édition"], "ed") == "Édition"
+  expect after(["Top", "Exit", "Edit"], "e\u{301}D") == "Edit"
+  expect after(["Top", "Ébène", "Exit"], "Eé") == "Exit"
+  expect after(["Top", "Strand", "Straße"], "straß") == "Straße"
+  expect after(["Top", "  Правка"], "п") == "  Правка"
+}
+
+test "a space is part of a search, and otherwise chooses" {
+  var user = list_of(["Top", "Save", "Save As"])
+  user.types("save a")
+  expect user.sees() == "M > Save As"
+  user.types("x ")
+  user.wait(1s)
+  expect user.send(:key(:char(' '))) == :chosen("Save As")
+  expect user.sees() == "_"
+}
+
+test "letters search the bar when no drop-down is open" {
+  var user = User.new()
+  expect user.send(:key(:char('e'))) == :ignored
+  user.keys([:menu])
+  user.types("et")
+  expect user.sees() == "Edit"
+}
+
+data Fruit { starts_with_a: Bool, is_enabled: Bool }
+
+test "repeating a letter visits each enabled match in order, at any pace" (
+  fruits: List<Fruit>,
+  pauses: List<Bool>,
+) {
+  var items = List<Item>(), expected = List<Size>()
+  for row, fruit in fruits {
+    item = Item.command("{row}", if fruit.starts_with_a { "Aa{row}" } else { "Ba{row}" })
+    items.push(if fruit.is_enabled { item } else { item.disabled() })
+    if fruit.starts_with_a and fruit.is_enabled { expected.push(row + 1) }
+  }
+
+  var user = User.new([Item.submenu("m", "M", [Item.command("top", "Top")] + items)])
+  user.keys([:menu, :down])
+  for turn, row in expected + expected {
+    if pauses.get(turn) == true { user.wait(2s) }
+    user.types("a")
+    expect user.menus.panels()[1].highlight == row
+  }
+}
