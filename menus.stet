@@ -3,11 +3,13 @@
 
 pub module
 
-import ./src/chain { Chain }
+import ./src/chain { Chain, Layout }
+import ./src/geometry
 import ./src/items
 import ./src/keyboard { Keyboard, Request }
 import ./src/marks { Marks }
 import ./src/options as settings
+import ./src/pointer { Pointer }
 import ./src/tree { Tree }
 
 pub type Delay = settings.Delay
@@ -19,8 +21,12 @@ pub type Kind = tree.Kind
 pub type PanelId = tree.PanelId
 pub type Options = settings.Options
 pub type Key = keyboard.Key
+pub type Coordinate = geometry.Coordinate
+pub type Length = geometry.Length
+pub type Point = geometry.Point
+pub type Rect = geometry.Rect
 
-pub type Event = key(Key)
+pub type Event = key(Key) | move(Point)
 
 // An event that's `ignored` wasn't meant for the menus, so the rest of your program should get it.
 // `chosen` has the item's id. If that item is checkable, its mark has already changed.
@@ -43,12 +49,32 @@ BadId is Shown {
   }
 }
 
-pub type Menus { chain: Chain, marks: Marks, keyboard: Keyboard, options: Options }
+pub data WrongRowCount { expected: Size, given: Size }
+
+WrongRowCount is Shown {
+  fn text(self) -> Text {
+    "the panel has {@expected.with_noun("row", "rows")}, but its layout has {@given}"
+  }
+}
+
+pub type Menus {
+  chain: Chain,
+  marks: Marks,
+  keyboard: Keyboard,
+  pointer: Pointer,
+  options: Options,
+}
 
 // `bar` has the titles, which are usually submenus.
 pub fn Menus.new(take bar: List<Item>, options: Options = Options {}) -> Menus fails InvalidTree {
   chain = Chain.new(Tree.new(bar))
-  Menus { marks: chain.tree.checked_at_first, chain, keyboard: Keyboard.new(), options }
+  Menus {
+    marks: chain.tree.checked_at_first,
+    chain,
+    keyboard: Keyboard.new(),
+    pointer: Pointer.new(),
+    options,
+  }
 }
 
 // The bar, followed by each open submenu. Draw them in this order, so that later ones are on top.
@@ -66,6 +92,17 @@ pub fn Menus.panels(self) -> List<Panel> {
   })
 }
 
+// Says where you drew a panel, with a rectangle for each of its rows, separators included. The
+// pointer can't reach a panel until you have, so call it each time that one opens or moves. If the
+// panel has closed since you drew it, there's nothing to record.
+pub fn Menus.set_layout(edit self, panel: PanelId, bounds: Rect, take rows: List<Rect>)
+    fails WrongRowCount {
+  depth = @chain.levels.find_where(level => level.panel == panel) else return
+  expected = @chain.entries(depth).size
+  if rows.size != expected { fail WrongRowCount { expected, given: rows.size } }
+  @chain.set_layout(depth, Layout { bounds, rows })
+}
+
 // Whether the user is in the menus. If so, a title is highlighted, and the menus take all input.
 pub fn Menus.is_active(self) -> Bool { @chain.is_active() }
 
@@ -77,6 +114,10 @@ pub fn Menus.handle(edit self, event: Event, now: Duration) -> Outcome {
     :key(key) => if was_active or key is :menu {
       @keyboard.press(edit @chain, key, now, @options)
     } else {
+      :nothing
+    }
+    :move(to) => {
+      @pointer.move(edit @chain, to)
       :nothing
     }
   }

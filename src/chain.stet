@@ -1,9 +1,18 @@
 // Which panels are open, and which row of each is highlighted. Keys and the pointer can only change
 // that through the methods here, so neither can break the chain or highlight a disabled row.
+import ./geometry { Point, Rect }
 import ./tree { Entry, PanelId, Tree }
 
 // One open panel. Its depth is its position in the chain, where the bar's is 0.
-pub data Level { panel: PanelId, highlight: Size? = none }
+pub data Level { panel: PanelId, highlight: Size? = none, layout: Layout? = none }
+
+// Where a panel was drawn. It's forgotten when the panel closes, since it may open somewhere else.
+pub data Layout { bounds: Rect, rows: List<Rect> }
+
+pub data Spot { depth: Size, row: Size }
+
+// What's under a point. `margin` is the part of the panel at that depth that no row covers.
+pub type Hit = row(Spot) | margin(Size) | outside
 
 pub type Chain {
   pub readonly tree: Tree,
@@ -14,6 +23,9 @@ pub type Chain {
   claim @levels.size >= 1 and @levels[0].panel == 0
   // Only a row that's enabled is ever highlighted.
   claim every level in @levels { is_sound(@tree, @disabled, level) }
+  claim every level in @levels {
+    if level.layout is some(layout) { @tree.panels.get(level.panel)?.size == layout.rows.size }
+  }
   // Each panel is the submenu of the row that's highlighted in the one before.
   claim every depth in 1..@levels.size { leads_to(@tree, @levels[depth - 1], @levels[depth].panel) }
 
@@ -56,6 +68,29 @@ pub fn Chain.highlighted(self, depth: Size) -> read Entry? {
 
 pub fn Chain.is_enabled(self, entry: Entry) -> Bool {
   entry.kind is not :separator and not @disabled.has(entry.id)
+}
+
+// Whether a row's submenu is open.
+pub fn Chain.is_open(self, spot: Spot) -> Bool {
+  spot.depth < @deepest() and @levels[spot.depth].highlight == spot.row
+}
+
+// A deeper panel covers those before it, and a row only counts where it's inside its panel.
+pub fn Chain.hit(self, point: Point) -> Hit {
+  for depth, level in reverse @levels {
+    if level.layout is some(layout) and layout.bounds.contains(point) {
+      row = layout.rows.find_where(rect => rect.contains(point)) else return :margin(depth)
+      return :row(Spot { depth, row })
+    }
+  }
+
+  :outside
+}
+
+pub fn Chain.set_layout(edit self, depth: Size, take layout: Layout) {
+  require depth < @levels.size and layout.rows.size == @entries(depth).size
+
+  @levels[depth].layout = layout
 }
 
 // Highlights a row, and closes the panels beyond its own.

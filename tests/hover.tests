@@ -1,0 +1,98 @@
+import menus { Point, Rect, WrongRowCount }
+import ./helpers { User }
+
+fn in_file_menu() -> User {
+  var user = User.new()
+  user.keys([:menu, :down])
+  user
+}
+
+test "the pointer does nothing to a bar that isn't active" {
+  var user = User.new()
+  expect user.send(:move(Point { x: 10, y: 10 })) == :ignored
+  expect user.sees() == "_"
+}
+
+test "pointing at a row highlights it, and opens its submenu" {
+  var user = in_file_menu()
+  user.moves(50, 70)
+  expect user.sees() == "File > Save"
+  user.moves(50, 50)
+  expect user.sees() == "File > Recent > _"
+  user.moves(150, 70)
+  expect user.sees() == "File > Recent > Older > _"
+  user.moves(70, 10)
+  expect user.sees() == "Edit > _"
+}
+
+test "a disabled row or a separator takes no highlight" {
+  var user = in_file_menu()
+  user.moves(50, 50)
+  user.moves(50, each(90, 110))
+  expect user.sees() == "File > _"
+  user.moves(130, 10)
+  expect user.sees() == "File > _"
+}
+
+test "leaving the panels keeps them open" {
+  var user = in_file_menu()
+  user.moves(50, 50)
+  user.moves(150, 50)
+  user.moves(each(50, 300), 50)
+  expect user.sees() == "File > Recent > _"
+}
+
+test "a pointer that's still, or is elsewhere, doesn't undo what a key did" {
+  var user = in_file_menu()
+  user.moves(50, 70)
+  user.keys([:end])
+  user.moves(50, 70)
+  expect user.sees() == "File > Quit"
+  user.moves(300, 300)
+  user.moves(310, 300)
+  expect user.sees() == "File > Quit"
+}
+
+test "keys stay in the parent of a submenu that opened under the pointer" {
+  var user = in_file_menu()
+  user.moves(50, 50)
+  user.keys([:down])
+  expect user.sees() == "File > Save"
+  user.moves(51, 50)
+  user.keys([:right])
+  expect user.sees() == "File > Recent > Notes"
+}
+
+test "pointing at another row ends a search" {
+  var user = in_file_menu()
+  user.types("q")
+  user.moves(50, 70)
+  expect user.send(:key(:char(' '))) == :chosen("save")
+}
+
+test "a row that's scrolled out of its panel can't be reached" {
+  var user = in_file_menu()
+  rows = List.filled_by(7, i => Rect { x: 0, y: 20 * i - 20, width: 100, height: 20 })
+  user.menus.set_layout(
+    user.menus.panels()[1].id,
+    Rect { x: 0, y: 20, width: 100, height: 40 },
+    rows,
+  )
+  _ = user.menus.handle(:move(Point { x: 50, y: 25 }), 1s)
+  expect user.sees() == "File > Save"
+  _ = user.menus.handle(:move(Point { x: 50, y: 110 }), 2s)
+  expect user.sees() == "File > _"
+}
+
+test "a layout needs a rectangle for each row, and doesn't outlast its panel" {
+  var user = in_file_menu()
+  file = user.menus.panels()[1].id
+  bounds = Rect { x: 0, y: 20, width: 100, height: 140 }
+  expect user.menus.set_layout(file, bounds, [bounds]) fails WrongRowCount { expected: 7, given: 1 }
+
+  user.keys([:escape])
+  user.menus.set_layout(file, bounds, List.filled(7, bounds))
+  _ = user.menus.handle(:key(:up), 1s)
+  _ = user.menus.handle(:move(Point { x: 50, y: 70 }), 2s)
+  expect user.sees() == "File > Quit"
+}
