@@ -6,7 +6,7 @@ pub module
 import ./src/chain { Chain, Layout }
 import ./src/geometry
 import ./src/items
-import ./src/keyboard { Keyboard, Request }
+import ./src/keyboard { Keyboard }
 import ./src/marks { Marks }
 import ./src/options as settings
 import ./src/pointer { Pointer }
@@ -26,7 +26,8 @@ pub type Length = geometry.Length
 pub type Point = geometry.Point
 pub type Rect = geometry.Rect
 
-pub type Event = key(Key) | move(Point)
+// `press` and `release` are of the main button. A drag is a `move` between them.
+pub type Event = key(Key) | move(Point) | press(Point) | release(Point)
 
 // An event that's `ignored` wasn't meant for the menus, so the rest of your program should get it.
 // `chosen` has the item's id. If that item is checkable, its mark has already changed.
@@ -109,25 +110,22 @@ pub fn Menus.is_active(self) -> Bool { @chain.is_active() }
 // `now` is when the event happened, counted from any start that you like on a clock that never goes
 // back.
 pub fn Menus.handle(edit self, event: Event, now: Duration) -> Outcome {
-  was_active = @is_active()
-  request: Request = match event {
-    :key(key) => if was_active or key is :menu {
-      @keyboard.press(edit @chain, key, now, @options)
-    } else {
-      :nothing
-    }
-    :move(to) => {
-      @pointer.move(edit @chain, to)
-      :nothing
-    }
+  request = match event {
+    :key(key) => @keyboard.press(edit @chain, key, now, @options)
+    :move(to) => @pointer.move(edit @chain, to, @options)
+    :press(at) => @pointer.press(edit @chain, at)
+    :release(at) => @pointer.release(edit @chain, at, @options)
   }
 
-  if request is not :nothing and @choose() is some(id) {
-    if request is :choose { @close() }
-    return :chosen(id)
+  match request {
+    :ignore => :ignored
+    :handle => :handled
+    :choose | :choose_and_stay => {
+      id = @choose() else return :handled
+      if request is :choose { @chain.clear(0) }
+      :chosen(id)
+    }
   }
-
-  if was_active or @is_active() { :handled } else { :ignored }
 }
 
 // Every command fires here.
@@ -139,7 +137,10 @@ fn Menus.choose(edit self) -> Text? {
 }
 
 // Leaves the menus without choosing anything. Call it when your window loses the focus.
-pub fn Menus.close(edit self) { @chain.clear(0) }
+pub fn Menus.close(edit self) {
+  @chain.clear(0)
+  @pointer = Pointer.new()
+}
 
 pub fn Menus.is_enabled(self, id: Str) -> Bool fails BadId {
   _ = @kind_of(id)

@@ -6,6 +6,11 @@ pub type Length = Int where 0 <= it < 1 << 31
 
 pub data Point { x: Coordinate, y: Coordinate }
 
+// Whether two points are at most this far apart on each axis.
+pub fn Point.is_within(self, distance: Length, other: Point) -> Bool {
+  (@x - other.x).abs() <= distance and (@y - other.y).abs() <= distance
+}
+
 // It covers x up to but not including x + width, so rows that touch don't overlap.
 pub data Rect { x: Coordinate, y: Coordinate, width: Length, height: Length }
 

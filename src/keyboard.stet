@@ -2,6 +2,7 @@
 import ./chain { Chain }
 import ./marks
 import ./options { Options }
+import ./request { Request }
 import ./ring
 import ./tree { PanelId }
 import ./typeahead { Search }
@@ -9,9 +10,6 @@ import ./typeahead { Search }
 // `menu` is the key that moves to the bar and back again, which is often F10 or Alt. The space bar
 // is `:char(' ')`.
 pub type Key = menu | up | down | left | right | home | end | enter | escape | char(Char)
-
-// Input never fires a command itself. It asks for the deepest highlighted row to be chosen.
-pub type Request = nothing | choose | choose_and_stay
 
 type Direction = forward | backward
 
@@ -29,11 +27,13 @@ pub fn Keyboard.press(
   now: Duration,
   options: Options,
 ) -> Request {
-  depth = focus(chain)
   search = @live_search(chain, now, options)
   @typing = none
+  if not chain.is_active() { return enter_bar(edit chain, key) }
+
+  depth = focus(chain)
   match key {
-    :menu => if chain.is_active() { chain.clear(0) } else { go_to_end(edit chain, 0, :forward) }
+    :menu => chain.clear(0)
     :down => go_vertically(edit chain, depth, :forward)
     :up => go_vertically(edit chain, depth, :backward)
     :home => go_to_end(edit chain, depth, :forward)
@@ -57,7 +57,12 @@ pub fn Keyboard.press(
     :char(typed) => @typing = type_letter(edit chain, search, typeahead.letter_of(typed), now)
   }
 
-  :nothing
+  :handle
+}
+
+fn enter_bar(edit chain: Chain, key: Key) -> Request {
+  if key is :menu { go_to_end(edit chain, 0, :forward) }
+  if chain.is_active() { :handle } else { :ignore }
 }
 
 // A search ends after a pause, or when something else has moved the highlight.
@@ -95,7 +100,7 @@ fn matching(chain: Chain, depth: Size, prefix: Str) -> List<Bool> {
 fn activate(edit chain: Chain, depth: Size) -> Request {
   if not is_on_submenu(chain, depth) { return :choose }
   enter_submenu(edit chain, depth, :forward)
-  :nothing
+  :handle
 }
 
 // The depth of the panel that keys act on. A nested submenu that has opened under the pointer

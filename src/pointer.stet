@@ -1,16 +1,22 @@
 // What the pointer does to the chain.
-import ./chain { Chain, Spot }
+import ./chain { Chain, Hit, Spot }
 import ./geometry { Point }
+import ./options { Options }
+import ./request { Request }
 
-pub type Pointer { position: Point? = none }
+// A press that the menus took, and that hasn't been released yet.
+type Press { at: Point, hit: Hit, was_on_open_title: Bool, has_dragged: Bool = false }
+
+pub type Pointer { position: Point? = none, held: Press? = none }
 
 pub fn Pointer.new() -> Pointer { Pointer {} }
 
-pub fn Pointer.move(edit self, edit chain: Chain, to: Point) {
-  previous = replace(edit @position, to)
+pub fn Pointer.move(edit self, edit chain: Chain, to: Point, options: Options) -> Request {
+  previous = @go_to(to, options)
+  if not chain.is_active() { return :ignore }
 
   // Some systems report a move after each redraw, which mustn't undo what a key did.
-  if previous == to or not chain.is_active() { return }
+  if previous == to { return :handle }
 
   hit = chain.hit(to)
   if previous is some(from) and chain.hit(from) is :row(left) and hit != :row(left) {
@@ -18,7 +24,52 @@ pub fn Pointer.move(edit self, edit chain: Chain, to: Point) {
   }
 
   if hit is :row(spot) { point_at(edit chain, spot) }
+  :handle
 }
+
+pub fn Pointer.press(edit self, edit chain: Chain, at: Point) -> Request {
+  @position = at
+  @held = none
+  hit = chain.hit(at)
+  if is_away(hit) and not chain.is_active() { return :ignore }
+
+  was_on_open_title = hit is :row(title) and title.depth == 0 and chain.is_open(title)
+  @held = Press { at, hit, was_on_open_title }
+  if hit is :row(spot) { point_at(edit chain, spot) } else if is_away(hit) { chain.clear(0) }
+  :handle
+}
+
+// A release goes to whoever took its press, so the end of some other drag never chooses anything.
+pub fn Pointer.release(edit self, edit chain: Chain, at: Point, options: Options) -> Request {
+  _ = @go_to(at, options)
+  press = @held.take() else return :ignore
+
+  // A panel may have opened over the row that was clicked, and the click wasn't meant for it.
+  is_covered = not press.has_dragged and chain.hit(press.at) != press.hit
+  if is_covered or not chain.is_active() { return :handle }
+
+  hit = chain.hit(at)
+  if (press.was_on_open_title and hit == press.hit) or (press.has_dragged and is_away(hit)) {
+    chain.clear(0)
+  } else if hit is :row(spot) {
+    point_at(edit chain, spot)
+    if chain.levels[spot.depth].highlight == spot.row and not chain.is_open(spot) { return :choose }
+  }
+
+  :handle
+}
+
+// Returns where the pointer was before.
+fn Pointer.go_to(edit self, to: Point, options: Options) -> Point? {
+  if edit @held is some(press) and not to.is_within(options.wobble, press.at) {
+    press.has_dragged = true
+  }
+
+  replace(edit @position, to)
+}
+
+// The empty part of the bar counts as the rest of the window.
+fn is_away(hit: Hit) -> Bool { hit is :outside | :margin(0) }
 
 // A row loses its highlight when the pointer leaves it, unless the chain goes through it.
 fn leave(edit chain: Chain, spot: Spot) {

@@ -74,6 +74,15 @@ pub fn User.keys(edit self, keys: [Key]) {
 
 pub fn User.moves(edit self, x: Int, y: Int) { _ = @send(:move(Point { x, y })) }
 
+pub fn User.presses(edit self, x: Int, y: Int) -> Outcome { @send(:press(Point { x, y })) }
+
+pub fn User.releases(edit self, x: Int, y: Int) -> Outcome { @send(:release(Point { x, y })) }
+
+pub fn User.clicks(edit self, x: Int, y: Int) -> Outcome {
+  expect @presses(x, y) == :handled
+  @releases(x, y)
+}
+
 // The highlighted label of each open panel, or _ if it has none.
 pub fn User.sees(self) -> Text {
   labels: List<Text> = @menus.panels().map(panel => {
