@@ -10,9 +10,8 @@ import ./src/keyboard { Keyboard }
 import ./src/marks { Marks }
 import ./src/options as settings
 import ./src/pointer { Pointer }
+import ./src/request { Request }
 import ./src/tree { Tree }
-
-pub type Delay = settings.Delay
 
 pub type Item = items.Item
 pub type ItemKind = items.ItemKind
@@ -20,14 +19,16 @@ pub type InvalidTree = tree.InvalidTree
 pub type Kind = tree.Kind
 pub type PanelId = tree.PanelId
 pub type Options = settings.Options
+pub type Delay = settings.Delay
 pub type Key = keyboard.Key
 pub type Coordinate = geometry.Coordinate
 pub type Length = geometry.Length
 pub type Point = geometry.Point
 pub type Rect = geometry.Rect
 
-// `press` and `release` are of the main button. A drag is a `move` between them.
-pub type Event = key(Key) | move(Point) | press(Point) | release(Point)
+// `press` and `release` are of the main button. A drag is a `move` between them. `tick` only says
+// what time it is: send one when `deadline` arrives.
+pub type Event = key(Key) | move(Point) | press(Point) | release(Point) | tick
 
 // An event that's `ignored` wasn't meant for the menus, so the rest of your program should get it.
 // `chosen` has the item's id. If that item is checkable, its mark has already changed.
@@ -110,9 +111,16 @@ pub fn Menus.is_active(self) -> Bool { @chain.is_active() }
 // `now` is when the event happened, counted from any start that you like on a clock that never goes
 // back.
 pub fn Menus.handle(edit self, event: Event, now: Duration) -> Outcome {
-  request = match event {
+  // Time passes first, so that a late or missing tick doesn't change what an event does.
+  has_settled = @pointer.settle(edit @chain, now)
+
+  // A key or a button says what the user wants, so there's no longer any need to guess.
+  if event is :key(_) | :press(_) | :release(_) { @pointer.end_trip() }
+
+  request: Request = match event {
+    :tick => if has_settled { :handle } else { :ignore }
     :key(key) => @keyboard.press(edit @chain, key, now, @options)
-    :move(to) => @pointer.move(edit @chain, to, @options)
+    :move(to) => @pointer.move(edit @chain, to, now, @options)
     :press(at) => @pointer.press(edit @chain, at)
     :release(at) => @pointer.release(edit @chain, at, @options)
   }
@@ -127,6 +135,9 @@ pub fn Menus.handle(edit self, event: Event, now: Duration) -> Outcome {
     }
   }
 }
+
+// When to send a `tick` if nothing else has happened by then. Ask again after each event.
+pub fn Menus.deadline(self) -> Duration? { @pointer.deadline() }
 
 // Every command fires here.
 fn Menus.choose(edit self) -> Text? {

@@ -87,6 +87,18 @@ pub fn Chain.hit(self, point: Point) -> Hit {
   :outside
 }
 
+// Where the panels beyond a depth were drawn, deepest first.
+pub fn Chain.bounds_beyond(self, depth: Size) -> List<Rect> {
+  require depth < @levels.size
+
+  var found = List<Rect>()
+  for deeper in reverse depth + 1..@levels.size {
+    if @levels[deeper].layout is some(layout) { found.push(layout.bounds) }
+  }
+
+  found
+}
+
 pub fn Chain.set_layout(edit self, depth: Size, take layout: Layout) {
   require depth < @levels.size and layout.rows.size == @entries(depth).size
 

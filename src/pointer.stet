@@ -1,4 +1,5 @@
 // What the pointer does to the chain.
+import ./aim { Trip }
 import ./chain { Chain, Hit, Spot }
 import ./geometry { Point }
 import ./options { Options }
@@ -7,25 +8,52 @@ import ./request { Request }
 // A press that the menus took, and that hasn't been released yet.
 type Press { at: Point, hit: Hit, was_on_open_title: Bool, has_dragged: Bool = false }
 
-pub type Pointer { position: Point? = none, held: Press? = none }
+pub type Pointer { position: Point? = none, held: Press? = none, trip: Trip? = none }
 
 pub fn Pointer.new() -> Pointer { Pointer {} }
 
-pub fn Pointer.move(edit self, edit chain: Chain, to: Point, options: Options) -> Request {
+pub fn Pointer.move(
+  edit self,
+  edit chain: Chain,
+  to: Point,
+  now: Duration,
+  options: Options,
+) -> Request {
   previous = @go_to(to, options)
   if not chain.is_active() { return :ignore }
 
   // Some systems report a move after each redraw, which mustn't undo what a key did.
   if previous == to { return :handle }
 
+  trip = @trip.take()
   hit = chain.hit(to)
   if previous is some(from) and chain.hit(from) is :row(left) and hit != :row(left) {
     leave(edit chain, left)
   }
 
-  if hit is :row(spot) { point_at(edit chain, spot) }
+  :row(spot) = hit else return :handle
+  if previous is some(from) and not chain.is_open(spot) {
+    @trip = aim.follow(trip, from, to, chain.bounds_beyond(spot.depth), now, options)
+  }
+
+  if @trip is none { point_at(edit chain, spot) }
   :handle
 }
+
+pub fn Pointer.deadline(self) -> Duration? { @trip?.deadline }
+
+// Gives the highlight to the row under the pointer, if the pointer has come to rest there by now.
+pub fn Pointer.settle(edit self, edit chain: Chain, now: Duration) -> Bool {
+  if not (@deadline() is some(deadline) and deadline <= now) { return false }
+  @end_trip()
+  if chain.is_active() and @position is some(at) and chain.hit(at) is :row(spot) {
+    point_at(edit chain, spot)
+  }
+
+  true
+}
+
+pub fn Pointer.end_trip(edit self) { @trip = none }
 
 pub fn Pointer.press(edit self, edit chain: Chain, at: Point) -> Request {
   @position = at
@@ -61,7 +89,7 @@ pub fn Pointer.release(edit self, edit chain: Chain, at: Point, options: Options
 
 // Returns where the pointer was before.
 fn Pointer.go_to(edit self, to: Point, options: Options) -> Point? {
-  if edit @held is some(press) and not to.is_within(options.wobble, press.at) {
+  if edit @held is some(press) and to.distance(press.at) > options.wobble {
     press.has_dragged = true
   }
 

@@ -63,7 +63,13 @@ pub fn User.send(edit self, event: Event) -> Outcome {
   outcome
 }
 
-pub fn User.wait(edit self, time: Duration) { @now += time }
+pub fn User.wait(edit self, time: Duration) {
+  @now += time
+  if @menus.deadline() is some(deadline) and deadline <= @now {
+    expect @menus.handle(:tick, deadline) == :handled
+    draw(edit @menus)
+  }
+}
 
 pub fn User.types(edit self, text: Str) { @keys(text.char_list().map(typed => Key.char(typed))) }
 

@@ -1,0 +1,78 @@
+// Judges whether the pointer is only crossing a row on its way to an open submenu.
+//
+// One move says little, since a slow mouse reports even a diagonal as steps of one pixel across or
+// down. So a trip is judged as a whole, from the point at which it began.
+import ./geometry { Point, Rect }
+import ./heading { is_on_way }
+import ./options { Options }
+
+// The pointer's progress toward one panel. `nearest` is where it has come closest, and `drifted` is
+// how far it has gone from there while staying as close.
+data Course { target: Rect, origin: Point, nearest: Point, drifted: Int = 0 }
+
+type Verdict = advanced(Course) | lingered | turned_away
+
+// A run of moves over rows that haven't been given the highlight. `deadline` is when the pointer
+// will count as resting, unless it advances first.
+pub type Trip { courses: List<Course>, pub readonly deadline: Duration }
+
+// Continues a trip or begins one. Returns none if this move isn't heading for any of the targets.
+pub fn follow(
+  trip: Trip?,
+  from: Point,
+  to: Point,
+  targets: [Rect],
+  now: Duration,
+  options: Options,
+) -> Trip? {
+  var courses = List<Course>(), has_advanced = false, is_on_course = false
+  for index, target in targets {
+    course = if trip is some(so_far)
+        and so_far.courses.get(index) is some(known)
+        and known.target == target {
+      known
+    } else {
+      Course { target, origin: from, nearest: from }
+    }
+
+    verdict = course.judge(from, to, options)
+    courses.push(if verdict is :advanced(next) { next } else { course })
+    if verdict is :advanced(_) { has_advanced = true }
+    if verdict is not :turned_away { is_on_course = true }
+  }
+
+  if not is_on_course { return none }
+  deadline = if trip is some(so_far) and not has_advanced {
+    so_far.deadline
+  } else {
+    now + options.rest_delay
+  }
+
+  Trip { courses, deadline }
+}
+
+// Only new ground counts as an advance, or a trembling hand would never be at rest. That includes
+// ground that's no farther off, since a steep approach takes many steps down for each one across.
+fn Course.judge(self, from: Point, to: Point, options: Options) -> Verdict {
+  if is_on_way(@origin, to, @target, options.wobble) {
+    gain = @target.distance(@nearest) - @target.distance(to)
+    if gain > 0 { return :advanced(Course { ..self, nearest: to, drifted: 0 }) }
+
+    drifted = to.distance(@nearest)
+    has_backed_off = -gain > 2 * options.wobble  // A wobble can add to the distance on both axes.
+    if drifted <= options.drift and not has_backed_off {
+      return if gain == 0 and drifted > @drifted {
+        :advanced(Course { ..self, drifted })
+      } else {
+        :lingered
+      }
+    }
+  }
+
+  // Wherever the pointer has been, a move that points at the target sets a new course.
+  if is_on_way(from, to, @target, 0) {
+    return :advanced(Course { target: @target, origin: from, nearest: to })
+  }
+
+  :turned_away
+}

@@ -1,0 +1,166 @@
+import menus { Point, Rect }
+import ./helpers { User }
+
+// The Recent row covers x from 0 to 99 and y from 40 to 59. Its submenu starts at x = 100, and
+// reaches down to y = 143.
+fn on_recent(x: Int = 20) -> User {
+  var user = User.new()
+  _ = user.clicks(30, 10)
+  user.moves(x, 50)
+  expect user.sees() == "File > Recent > _"
+  user
+}
+
+fn is_recent_open(user: User) -> Bool { user.sees().starts_with("File > Recent >") }
+
+// Moves along a straight line in equal steps, rounded to pixels, and checks after each.
+fn glide(edit user: User, from: Point, to: Point, steps: Int, check: fn(User) -> Bool) {
+  for step in 1..=steps {
+    user.moves(from.x + (to.x - from.x) * step / steps, from.y + (to.y - from.y) * step / steps)
+    expect check(user)
+  }
+}
+
+test "a diagonal to any row of the submenu keeps it open, at any speed" {
+  from = Point { x: each(2, 50, 90), y: 50 }
+  to = Point { x: each(100, 190), y: each(65, 110, 143) }
+  var user = on_recent(from.x)
+  glide(edit user, from, to, each(3, 20, 300), is_recent_open)
+  user.wait(1s)
+  expect is_recent_open(user)
+}
+
+test "a slow advance is never taken for a rest" {
+  var user = on_recent()
+  for step in 1..80 {
+    user.moves(20 + step, 50 + step)
+    user.wait(280ms)
+    expect is_recent_open(user)
+  }
+}
+
+test "nor is a slow, steep one, which seldom gains a pixel across" {
+  var user = on_recent(90)
+  for step in 1..90 {
+    user.moves(90 + step / 9, 50 + step)
+    user.wait(280ms)
+    expect is_recent_open(user)
+  }
+}
+
+test "resting on another row switches to it after 300 ms" {
+  var user = on_recent()
+  user.moves(50, 70)
+  expect user.menus.deadline() == user.now + 300ms
+  expect user.menus.handle(:tick, user.now + 299ms) == :ignored and is_recent_open(user)
+  user.wait(300ms)
+  expect user.sees() == "File > Save" and user.menus.deadline() is none
+}
+
+test "resting on a disabled row closes the submenu, and on another submenu opens that" {
+  var user = on_recent()
+  user.moves(70, 90)
+  user.wait(300ms)
+  expect user.sees() == "File > _"
+
+  user = on_recent()
+  user.moves(95, 125)
+  expect is_recent_open(user)
+  user.wait(300ms)
+  expect user.sees() == "File > Share > _"
+}
+
+test "a trembling hand is resting" {
+  var user = on_recent()
+  user.moves(50, 70)
+  for step in 1..=32 { user.moves(50 + step % 2, 70 + step % 2) }
+  expect user.sees() == "File > Save"
+}
+
+test "a rest counts even if the tick was never sent" {
+  var user = on_recent()
+  user.moves(50, 70)
+  expect user.menus.handle(:key(:enter), user.now + 300ms) == :chosen("save")
+}
+
+test "heading anywhere else switches at once" {
+  var user = on_recent()
+  user.moves(each(5, 20, 25), 70)
+  expect user.sees() == "File > Save"
+
+  user = on_recent()
+  user.moves(60, 30)
+  expect user.sees() == "File > New"
+}
+
+test "turning away partway switches without waiting" {
+  var user = on_recent()
+  user.moves(80, 62)
+  glide(edit user, Point { x: 80, y: 62 }, Point { x: 80, y: 74 }, 12, is_recent_open)
+  if each(true, false) { user.moves(80, 75) } else { user.moves(60, 70) }
+  expect user.sees() == "File > Save"
+}
+
+test "backing off by more than a wobble switches too" {
+  x = each(76, 75)
+  var user = on_recent()
+  user.moves(80, 70)
+  user.moves(x, 70)
+  expect is_recent_open(user) == (x == 76)
+}
+
+test "a submenu that was flipped to the left is protected on that side" {
+  x = each(10, 70)
+  var user = on_recent(40)
+  flipped = Rect { x: -100, y: 40, width: 100, height: 100 }
+  user.menus.set_layout(user.menus.panels()[2].id, flipped, List.filled(5, flipped))
+  user.moves(x, 70)
+  expect is_recent_open(user) == (x == 10)
+}
+
+test "cutting across a title keeps a drop-down open, but running along the bar doesn't" {
+  var user = User.new()
+  _ = user.clicks(50, 5)
+  glide(
+    edit user,
+    Point { x: 50, y: 5 },
+    Point { x: 90, y: 25 },
+    40,
+    now => now.sees().starts_with("File"),
+  )
+  expect user.sees() == "File > New"
+
+  user = User.new()
+  _ = user.clicks(50, 5)
+  glide(edit user, Point { x: 50, y: 5 }, Point { x: 72, y: 5 }, 22, _ => true)
+  expect user.sees() == "Edit > _"
+}
+
+test "crossing a panel further up the chain keeps the deepest submenu open" {
+  var user = on_recent()
+  tall = Rect { x: 100, y: 0, width: 100, height: 10 }
+  user.menus.set_layout(user.menus.panels()[2].id, tall, List.filled(5, tall))
+  user.moves(90, 13)
+  expect is_recent_open(user)
+}
+
+test "a key ends the trip, and a click acts on the row under the pointer" {
+  var user = on_recent()
+  user.moves(50, 70)
+  user.keys([:right])
+  user.wait(1s)
+  expect user.sees() == "File > Recent > Notes"
+
+  user = on_recent()
+  user.moves(50, 70)
+  expect user.clicks(50, 70) == :chosen("save")
+}
+
+test "a rest doesn't reopen menus that the program has closed" {
+  var user = User.new()
+  _ = user.clicks(50, 5)
+  user.moves(70, 15)
+  if each(true, false) { user.menus.close() } else { user.menus.set_enabled("file", false) }
+  user.wait(1s)
+  expect user.sees() == "_"
+}
