@@ -81,6 +81,20 @@ pub fn Menus.new(take bar: List<Item>, options: Options = Options {}) -> Menus f
 
 // The bar, followed by each open submenu. Draw them in this order, so that later ones are on top.
 pub fn Menus.panels(self) -> List<Panel> {
+  // The panels form one chain from the bar, in which each is the submenu of a highlighted row.
+  claim result.size == @chain.levels.size and result[0].id == 0
+  claim every depth in 1..result.size {
+    result[depth - 1].highlight is some(row)
+      and result[depth - 1].rows[row].kind == :submenu(result[depth].id)
+  }
+
+  // No disabled row is highlighted, so no disabled submenu is open.
+  claim every panel in result {
+    if panel.highlight is some(row) {
+      panel.rows[row].is_enabled and not @chain.disabled.has(panel.rows[row].id)
+    }
+  }
+
   @chain.levels.map(level => Panel {
     id: level.panel,
     rows: @chain.tree.panels[level.panel].map(entry => Row {
@@ -111,6 +125,14 @@ pub fn Menus.is_active(self) -> Bool { @chain.is_active() }
 // `now` is when the event happened, counted from any start that you like on a clock that never goes
 // back.
 pub fn Menus.handle(edit self, event: Event, now: Duration) -> Outcome {
+  // A disabled command never fires, and no event enables one.
+  claim if result is :chosen(id) { not (old @chain.disabled).has(id) }
+  claim identical(@chain.disabled, old @chain.disabled)
+
+  // Moving the pointer or waiting never chooses anything, and only a choice changes a check mark.
+  claim if event is :move(_) | :press(_) | :tick { result is not :chosen(_) }
+  claim if result is not :chosen(_) { identical(@marks, old @marks) }
+
   // Time passes first, so that a late or missing tick doesn't change what an event does.
   has_settled = @pointer.settle(edit @chain, now)
 
@@ -160,6 +182,12 @@ pub fn Menus.is_enabled(self, id: Str) -> Bool fails BadId {
 
 // This takes effect at once, even while the item is highlighted or its submenu is open.
 pub fn Menus.set_enabled(edit self, id: Str, is_enabled: Bool) fails BadId {
+  claim succeeds == @chain.tree.kinds.has(id)
+  claim if succeeds { @chain.disabled.has(id) != is_enabled }
+  claim every other: Text {
+    other == id or @chain.disabled.has(other) == (old @chain.disabled).has(other)
+  }
+
   _ = @kind_of(id)
   @chain.set_enabled(id, is_enabled)
 }
