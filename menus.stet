@@ -3,7 +3,7 @@
 
 pub module
 
-import ./src/chain { Chain, Layout }
+import ./src/chain { Chain, Layout, Spot }
 import ./src/geometry
 import ./src/items
 import ./src/keyboard { Keyboard }
@@ -133,6 +133,37 @@ pub fn Menus.handle(edit self, event: Event, now: Duration) -> Outcome {
   claim if event is :move(_) | :press(_) | :tick { result is not :chosen(_) }
   claim if result is not :chosen(_) { identical(@marks, old @marks) }
 
+  // A pointer that's advancing toward an open submenu switches nothing, unless it had come to rest.
+  claim if event is :move(to) and not (old self).is_due(now) {
+    every depth: Int {
+      if (old @pointer).is_advancing(old @chain, to, depth) {
+        pointer.has_same_panels(old @chain, @chain)
+      }
+    }
+  }
+
+  // A pointer that has come to rest on an enabled row gives it the highlight.
+  claim if event is :tick and (old self).is_due(now) and old @pointer.position is some(at) {
+    every spot: Spot {
+      if pointer.is_over_enabled(old @chain, at, spot) {
+        @chain.levels[spot.depth].highlight == spot.row
+      }
+    }
+  }
+
+  // A move onto an enabled row highlights it at once, or leaves a deadline for doing so.
+  claim if event is :move(to) and old @pointer.position != to and not (old self).is_due(now) {
+    every spot: Spot {
+      if pointer.is_over_enabled(old @chain, to, spot) {
+        @chain.levels[spot.depth].highlight == spot.row or @deadline() is not none
+      }
+    }
+  }
+
+  claim if @deadline() is some(due) {
+    due == now + @options.rest_delay or due == (old self).deadline()
+  }
+
   // Time passes first, so that a late or missing tick doesn't change what an event does.
   has_settled = @pointer.settle(edit @chain, now)
 
@@ -160,6 +191,8 @@ pub fn Menus.handle(edit self, event: Event, now: Duration) -> Outcome {
 
 // When to send a `tick` if nothing else has happened by then. Ask again after each event.
 pub fn Menus.deadline(self) -> Duration? { @pointer.deadline() }
+
+spec fn Menus.is_due(self, now: Duration) -> Bool { @deadline() is some(due) and due <= now }
 
 // Every command fires here.
 fn Menus.choose(edit self) -> Text? {

@@ -3,7 +3,7 @@
 // One move says little, since a slow mouse reports even a diagonal as steps of one pixel across or
 // down. So a trip is judged as a whole, from the point at which it began.
 import ./geometry { Point, Rect }
-import ./heading { is_on_way }
+import ./heading { heads_for, is_on_way }
 import ./options { Options }
 
 // The pointer's progress toward one panel. `nearest` is where it has come closest, and `drifted` is
@@ -25,8 +25,15 @@ pub fn follow(
   now: Duration,
   options: Options,
 ) -> Trip? {
+  claim if targets.any(target => heads_for(from, to, target)) { result is not none }
+  claim if result is some(next) {
+    next.deadline == now + options.rest_delay or next.deadline == trip?.deadline
+  }
+
   var courses = List<Course>(), has_advanced = false, is_on_course = false
   for index, target in targets {
+    invariant is_on_course or every earlier in targets[..index] { not heads_for(from, to, earlier) }
+
     course = if trip is some(so_far)
         and so_far.courses.get(index) is some(known)
         and known.target == target {
@@ -54,6 +61,8 @@ pub fn follow(
 // Only new ground counts as an advance, or a trembling hand would never be at rest. That includes
 // ground that's no farther off, since a steep approach takes many steps down for each one across.
 fn Course.judge(self, from: Point, to: Point, options: Options) -> Verdict {
+  claim if heads_for(from, to, @target) { result is not :turned_away }
+
   if is_on_way(@origin, to, @target, options.wobble) {
     gain = @target.distance(@nearest) - @target.distance(to)
     if gain > 0 { return :advanced(Course { ..self, nearest: to, drifted: 0 }) }

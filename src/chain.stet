@@ -77,6 +77,14 @@ pub fn Chain.is_open(self, spot: Spot) -> Bool {
 
 // A deeper panel covers those before it, and a row only counts where it's inside its panel.
 pub fn Chain.hit(self, point: Point) -> Hit {
+  claim if result is :row(spot) {
+    spot.depth < @levels.size
+      and @levels[spot.depth].layout is some(layout)
+      and layout.bounds.contains(point)
+      and spot.row < layout.rows.size
+      and layout.rows[spot.row].contains(point)
+  }
+
   for depth, level in reverse @levels {
     if level.layout is some(layout) and layout.bounds.contains(point) {
       row = layout.rows.find_where(rect => rect.contains(point)) else return :margin(depth)
@@ -90,6 +98,10 @@ pub fn Chain.hit(self, point: Point) -> Hit {
 // Where the panels beyond a depth were drawn, deepest first.
 pub fn Chain.bounds_beyond(self, depth: Size) -> List<Rect> {
   require depth < @levels.size
+
+  claim every deeper in depth + 1..@levels.size {
+    if @levels[deeper].layout is some(layout) { result.has(layout.bounds) }
+  }
 
   var found = List<Rect>()
   for deeper in reverse depth + 1..@levels.size {

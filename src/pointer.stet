@@ -2,15 +2,38 @@
 import ./aim { Trip }
 import ./chain { Chain, Hit, Spot }
 import ./geometry { Point }
+import ./heading { heads_for }
 import ./options { Options }
 import ./request { Request }
 
 // A press that the menus took, and that hasn't been released yet.
 type Press { at: Point, hit: Hit, was_on_open_title: Bool, has_dragged: Bool = false }
 
-pub type Pointer { position: Point? = none, held: Press? = none, trip: Trip? = none }
+pub type Pointer { pub readonly position: Point? = none, held: Press? = none, trip: Trip? = none }
 
 pub fn Pointer.new() -> Pointer { Pointer {} }
+
+// Whether a move heads straight for the panel at this depth, and hasn't yet reached a row of that
+// panel or a deeper one.
+pub spec fn Pointer.is_advancing(self, chain: Chain, to: Point, depth: Int) -> Bool {
+  @position is some(from)
+    and 1 <= depth < chain.levels.size
+    and chain.levels[depth].layout is some(layout)
+    and heads_for(from, to, layout.bounds)
+    and if chain.hit(to) is :row(spot) { spot.depth < depth }
+}
+
+pub spec fn has_same_panels(before: Chain, after: Chain) -> Bool {
+  after.levels.size == before.levels.size
+    and every depth, level in before.levels { after.levels[depth].panel == level.panel }
+}
+
+// Whether the pointer is over this row, and the row could take the highlight.
+pub spec fn is_over_enabled(chain: Chain, at: Point, spot: Spot) -> Bool {
+  chain.is_active()
+    and chain.hit(at) == :row(spot)
+    and chain.is_enabled(chain.entries(spot.depth)[spot.row])
+}
 
 pub fn Pointer.move(
   edit self,
@@ -19,6 +42,10 @@ pub fn Pointer.move(
   now: Duration,
   options: Options,
 ) -> Request {
+  claim every depth: Int {
+    if (old self).is_advancing(old chain, to, depth) { has_same_panels(old chain, chain) }
+  }
+
   previous = @go_to(to, options)
   if not chain.is_active() { return :ignore }
 
