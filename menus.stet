@@ -3,6 +3,8 @@
 
 pub module
 
+part proofs/cycling
+
 import ./src/chain { Chain, Layout, Spot }
 import ./src/geometry
 import ./src/items

@@ -20,6 +20,34 @@ pub type Keyboard { typing: Typing? = none }
 
 pub fn Keyboard.new() -> Keyboard { Keyboard {} }
 
+// Whether no other letter is part of the search so far.
+pub spec fn Keyboard.has_only_typed(self, letter: Str) -> Bool {
+  if @typing is some(typing) {
+    typing.search.repeated is some(repeated) and repeated == letter
+  }
+}
+
+pub spec fn is_match(chain: Chain, depth: Int, row: Int, letter: Str) -> Bool {
+  chain.levels.get(depth) is some(level)
+    and chain.tree.panels.get(level.panel) is some(entries)
+    and entries.get(row) is some(entry)
+    and entry.search_key.starts_with(letter)
+    and entry.kind is not :separator
+    and not chain.disabled.has(entry.id)
+}
+
+// Whether the highlight has moved on to a match in the same panel, without passing over this row.
+pub spec fn has_cycled(before: Chain, after: Chain, letter: Str, row: Int) -> Bool {
+  depth = focus(before)
+  from = before.levels[depth].highlight
+  size = before.entries(depth).size
+  after.levels.size == depth + 1
+    and after.levels[depth].panel == before.levels[depth].panel
+    and after.levels[depth].highlight is some(found)
+    and is_match(before, depth, found, letter)
+    and ring.place(found, from, size) <= ring.place(row, from, size)
+}
+
 pub fn Keyboard.press(
   edit self,
   edit chain: Chain,
@@ -27,6 +55,17 @@ pub fn Keyboard.press(
   now: Duration,
   options: Options,
 ) -> Request {
+  claim if key is :char(typed) and typed != ' ' and (old chain).is_active() {
+    letter = typeahead.letter_of(typed)
+    if not letter.is_empty() and (old self).has_only_typed(letter) {
+      @has_only_typed(letter) and result is :handle and every row: Int {
+        if is_match(old chain, focus(old chain), row, letter) {
+          has_cycled(old chain, chain, letter, row)
+        }
+      }
+    }
+  }
+
   search = @live_search(chain, now, options)
   @typing = none
   if not chain.is_active() { return enter_bar(edit chain, key) }

@@ -9,6 +9,14 @@ pub fn next(is_wanted: [Bool], from: Size?) -> Size? {
     not is_wanted.has(true)
   }
 
+  claim if result is some(found) {
+    every row, wanted in is_wanted {
+      if wanted {
+        place(found, from, is_wanted.size) <= place(row, from, is_wanted.size)
+      }
+    }
+  }
+
   if from is some(start) {
     for row in start + 1..is_wanted.size {
       if is_wanted[row] { return row }
@@ -18,7 +26,16 @@ pub fn next(is_wanted: [Bool], from: Size?) -> Size? {
   is_wanted.find(true)
 }
 
-// The same, going the other way.
+// Orders the rows as they're met going forward from `from`, which comes last.
+pub spec fn place(row: Int, from: Size?, size: Int) -> Int {
+  if from is some(start) {
+    if row > start { row - start } else { row - start + size }
+  } else {
+    row + 1
+  }
+}
+
+// The same as `next`, going the other way.
 pub fn previous(is_wanted: [Bool], from: Size?) -> Size? {
   claim if result is some(row) {
     row < is_wanted.size and is_wanted[row]

@@ -1,0 +1,40 @@
+// A law about several events. Nothing calls this function, which is only here to be proved.
+part of menus
+
+import ../src/ring
+import ../src/typeahead
+
+// Types one letter at each of these times, and returns whether `row` was ever highlighted.
+fn visits_by_repeating(edit menus: Menus, typed: Char, times: [Duration], row: Size) -> Bool {
+  spec letter = typeahead.letter_of(typed)
+  spec start = keyboard.focus((old menus).chain)
+
+  require menus.is_active() and menus.deadline() is none
+  require typed != ' ' and not typeahead.letter_of(typed).is_empty()
+  proved require menus.keyboard.has_only_typed(letter)
+
+  // Every enabled match is reached before the letter has been typed more times than there are rows.
+  claim if keyboard.is_match(old menus.chain, start, row, letter)
+      and times.size >= (old menus.chain).entries(start).size {
+    result
+  }
+
+  depth = keyboard.focus(menus.chain)
+  size = menus.chain.entries(depth).size
+  for count, now in times {
+    invariant if keyboard.is_match(old menus.chain, depth, row, letter) {
+      menus.is_active()
+        and menus.deadline() is none
+        and menus.keyboard.has_only_typed(letter)
+        and keyboard.focus(menus.chain) == depth
+        and menus.chain.entries(depth).size == size
+        and keyboard.is_match(menus.chain, depth, row, letter)
+        and ring.place(row, menus.chain.levels[depth].highlight, size) <= size - count
+    }
+
+    _ = menus.handle(:key(:char(typed)), now)
+    if menus.chain.levels[depth].highlight == row { return true }
+  }
+
+  false
+}
