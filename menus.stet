@@ -5,6 +5,9 @@ pub module
 
 part proofs/cycling
 
+// A panic would take its host down in the middle of a gesture.
+must not panic
+
 import ./src/chain { Chain, Layout, Spot }
 import ./src/geometry
 import ./src/items

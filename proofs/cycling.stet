@@ -33,7 +33,7 @@ fn visits_by_repeating(edit menus: Menus, typed: Char, times: [Duration], row: S
     }
 
     _ = menus.handle(:key(:char(typed)), now)
-    if menus.chain.levels[depth].highlight == row { return true }
+    if menus.chain.levels.get(depth) is some(level) and level.highlight == row { return true }
   }
 
   false

@@ -117,12 +117,8 @@ fn type_letter(edit chain: Chain, search: Search?, letter: Str, now: Duration) -
   depth = focus(chain)
   var next = copy search
   if not letter.is_empty() {
-    (longer, found) = typeahead.advance(
-      search,
-      letter,
-      chain.levels[depth].highlight,
-      prefix => matching(chain, depth, prefix),
-    )
+    (longer, found) =
+      typeahead.advance(search, letter, chain.levels[depth].highlight, search_keys(chain, depth))
     if found is some(row) { chain.highlight(depth, row) }
     next = longer
   }
@@ -131,12 +127,16 @@ fn type_letter(edit chain: Chain, search: Search?, letter: Str, now: Duration) -
   Typing { search: try next, at: now, panel: level.panel, highlight: level.highlight }
 }
 
-fn matching(chain: Chain, depth: Size, prefix: Str) -> List<Bool> {
+fn search_keys(chain: Chain, depth: Size) -> List<Str?> {
+  require depth < chain.levels.size
+
   chain.entries(depth)
-    .map(entry => entry.search_key.starts_with(prefix) and chain.is_enabled(entry))
+    .map(entry => if chain.is_enabled(entry) { some(entry.search_key[..]) } else { none })
 }
 
 fn activate(edit chain: Chain, depth: Size) -> Request {
+  require depth < chain.levels.size
+
   if not is_on_submenu(chain, depth) { return :choose }
   enter_submenu(edit chain, depth, :forward)
   :handle
@@ -152,6 +152,8 @@ pub fn focus(chain: Chain) -> Size {
 }
 
 fn is_on_submenu(chain: Chain, depth: Size) -> Bool {
+  require depth < chain.levels.size
+
   chain.highlighted(depth)?.kind is some(:submenu(_))
 }
 
@@ -160,6 +162,8 @@ fn close_one(edit chain: Chain) {
 }
 
 fn go_vertically(edit chain: Chain, depth: Size, direction: Direction) {
+  require depth < chain.levels.size
+
   if depth > 0 {
     step(edit chain, depth, chain.levels[depth].highlight, direction)
   } else if is_on_submenu(chain, 0) {
@@ -181,11 +185,15 @@ fn enter_submenu(edit chain: Chain, depth: Size, direction: Direction) {
 
 // Highlights the first enabled row, or going backward, the last.
 fn go_to_end(edit chain: Chain, depth: Size, direction: Direction) {
+  require depth < chain.levels.size
+
   step(edit chain, depth, none, direction)
 }
 
 // Highlights the next enabled row after `from`, going around at the end.
 fn step(edit chain: Chain, depth: Size, from: Size?, direction: Direction) {
+  require depth < chain.levels.size
+
   enabled = chain.entries(depth).map(entry => chain.is_enabled(entry))
   found = match direction {
     :forward => ring.next(enabled, from)

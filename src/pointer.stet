@@ -138,6 +138,8 @@ fn leave(edit chain: Chain, spot: Spot) {
 // Gives a row the highlight, and opens its submenu. A row that can't have it takes it from the
 // others, except in the bar, where that would close the menus.
 fn point_at(edit chain: Chain, spot: Spot) {
+  require spot.depth < chain.levels.size and spot.row < chain.entries(spot.depth).size
+
   if chain.is_open(spot) { return }
   if chain.is_enabled(chain.entries(spot.depth)[spot.row]) {
     chain.highlight(spot.depth, spot.row)

@@ -23,24 +23,25 @@ pub fn is_cycling(search: Search?, letter: Str) -> Bool {
 }
 
 // Adds a letter to a search, or starts one. Returns the new search and the row to go to.
-// `matching` says which rows are enabled and start with a prefix.
-pub fn advance(
-  search: Search?,
-  letter: Str,
-  highlight: Size?,
-  matching: fn(Str) -> List<Bool>,
-) -> (Search, Size?) {
+// `keys` has each row's search key, or none if the row isn't enabled.
+pub fn advance(search: Search?, letter: Str, highlight: Size?, keys: [Str?]) -> (Search, Size?) {
+  require if highlight is some(row) { row < keys.size }
+
   // A run of one letter is kept in the prefix too, so that "aar" goes on to find Aardvark.
   prefix: Text = "{search?.prefix else ""}{letter}"
   if is_cycling(search, letter) {
-    return (Search { prefix, repeated: letter }, ring.next(matching(letter), highlight))
+    return (Search { prefix, repeated: letter }, ring.next(matching(keys, letter), highlight))
   }
 
-  matches = matching(prefix)
+  matches = matching(keys, prefix)
   is_still_matching = highlight is some(row) and matches[row]
   found = if is_still_matching { highlight } else { ring.next(matches, highlight) }
   if found is not none { return (Search { prefix, repeated: none }, found) }
 
   // Starting over keeps one stray letter from blocking all that follow it.
-  (Search { prefix: letter, repeated: letter }, ring.next(matching(letter), highlight))
+  (Search { prefix: letter, repeated: letter }, ring.next(matching(keys, letter), highlight))
+}
+
+fn matching(keys: [Str?], prefix: Str) -> List<Bool> {
+  keys.map(key => key is some(text) and text.starts_with(prefix))
 }
