@@ -164,3 +164,34 @@ test "a rest doesn't reopen menus that the program has closed" {
   user.wait(1s)
   expect user.sees() == "_"
 }
+
+type Side = right | left | below
+type Offset = Int where 0 <= it < 100
+type Steps = Int where 1 <= it <= 200
+
+// The submenu is on the right, on the left or below, and the line ends anywhere inside it.
+test "any straight line into the submenu keeps it open" (
+  start: Offset,
+  end: (Offset, Offset),
+  side: Side,
+  steps: Steps,
+) {
+  bounds = match side {
+    :right => Rect { x: 110, y: -20, width: 100, height: 100 }
+    :left => Rect { x: -110, y: 60, width: 100, height: 100 }
+    :below => Rect { x: 30, y: 150, width: 100, height: 100 }
+  }
+
+  var user = on_recent(start)
+  user.menus.set_layout(user.menus.panels()[2].id, bounds, List.filled(5, Rect {
+    ..bounds,
+    width: 0,
+  }))
+
+  for step in 1..=steps {
+    x = start + (bounds.x + end.0 - start) * step / steps
+    y = 50 + (bounds.y + end.1 - 50) * step / steps
+    _ = user.menus.handle(:move(Point { x, y }), 1s + 10ms * step)
+    expect is_recent_open(user)
+  }
+}
