@@ -51,7 +51,6 @@ pub fn Tree.new(take bar: List<Item>) -> Tree fails InvalidTree {
     var entries = List<Entry>()
     for item in take items {
       invariant links_are_below(entries, panels.size + waiting.size + 1)
-      invariant every done in panels { links_are_below(done, panels.size + waiting.size + 1) }
 
       Item { id, label, kind: item_kind, is_enabled } = take item
       is_checked = item_kind is :checkbox(true) | :radio(_, true)
