@@ -5,6 +5,11 @@
   even one that isn't highlighted because the pointer seemed to be on its way to a submenu.
 - **Is "aa" a repeated letter, or the start of "Aardvark"?** We say a repeated letter, since SPEC.md
   promises that it cycles. "aar" does find Aardvark.
+- **How steep can an advance be?** A pointer that travels more than `drift` (12 pixels) along the rows
+  without gaining a pixel toward the submenu is taken to be running along them, and switches. A
+  slow line that's steeper than about 12 to 1 looks the same. The other choice would make every sweep
+  down a menu lag.
+- **Is the root always a bar?** We say yes. SPEC.md doesn't mention context menus, so there are none.
 
 ## Rules that must always hold
 1. The panels that I see form one unbroken chain: each hangs from the highlighted row of the one
@@ -15,3 +20,30 @@
 5. A disabled command never fires, and nor does one inside a disabled submenu.
 6. A check mark changes only when I choose its item, or another in its radio group, or the program
    sets it. A radio group never shows two.
+
+## Other rules
+- A submenu opens as soon as its row takes the highlight from the pointer, but not from a key.
+- A drop-down is protected like any submenu, so cutting across the next title doesn't switch menus.
+- Backing away from a submenu by more than twice the `wobble` switches at once.
+- Resting on a disabled row or a separator closes the open submenu, and highlights nothing. A disabled
+  title in the bar changes nothing.
+- Moving over the bar does nothing until the menus have been entered by a press or the menu key.
+- Moving out of the panels leaves them open. The row that the pointer left loses its highlight, unless
+  it's a title or its submenu is open.
+- A move to where the pointer already is does nothing, so it can't undo a key.
+- A click on a title opens its menu, and a second click closes it.
+- A press outside the panels, or on the empty part of the bar, closes the menus and isn't passed on. So
+  does a drag that ends there.
+- A release on a submenu's row, a disabled row, a separator or a margin leaves the menus open.
+- A release is `:ignored` exactly when the menus didn't take its press, or `close` has been called since.
+- If a panel opens on top of the row that was pressed, the release chooses nothing unless the pointer
+  was dragged by more than the `wobble`.
+- The pointer can't reach a panel, or aim at it, until its layout has been given since it last opened.
+- Keys act on the deepest panel. A nested submenu with no highlight leaves them with its parent.
+- The arrow keys and typeahead go around from the last row to the first.
+- A letter never chooses a row or opens a submenu, even if it has only one match.
+- A letter that continues no label starts a new search. Any other key ends a search, and so does
+  pointing at another row.
+- Disabling the highlighted row removes its highlight and closes its submenu. For a title, that closes
+  the menus.
+- A radio group may have nothing checked, but a tree that checks two in one group is refused.
