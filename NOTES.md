@@ -27,6 +27,11 @@
 - Backing away from a submenu by more than twice the `wobble` switches at once.
 - Resting on a disabled row or a separator closes the open submenu, and highlights nothing. A disabled
   title in the bar changes nothing.
+- The wait for a row that the pointer has stopped on is ended by a press, by a release that acts on
+  what's under it, and by a key that chooses, moves a highlight or opens or closes a panel. Any other
+  key or release leaves the deadline as it was.
+- A release that's `:ignored` highlights nothing and starts no wait. It does say where the pointer is,
+  for a wait that's under way.
 - Moving over the bar does nothing until the menus have been entered by a press or the menu key.
 - Moving out of the panels leaves them open. The row that the pointer left loses its highlight, unless
   it's a title or its submenu is open.

@@ -172,9 +172,7 @@ pub fn Menus.handle(edit self, event: Event, now: Duration) -> Outcome {
   // Time passes first, so that a late or missing tick doesn't change what an event does.
   has_settled = @pointer.settle(edit @chain, now)
 
-  // A key or a button says what the user wants, so there's no longer any need to guess.
-  if event is :key(_) | :press(_) | :release(_) { @pointer.end_trip() }
-
+  tip = @chain.tip()
   request: Request = match event {
     :tick => if has_settled { :handle } else { :ignore }
     :key(key) => @keyboard.press(edit @chain, key, now, @options)
@@ -183,11 +181,16 @@ pub fn Menus.handle(edit self, event: Event, now: Duration) -> Outcome {
     :release(at) => @pointer.release(edit @chain, at, @options)
   }
 
+  // A key that has an effect says what the user wants, so there's no longer any need to guess. Any
+  // other has to leave the deadline, or the row under the pointer would never take over.
+  if event is :key(_) and @chain.tip() != tip { @pointer.end_trip() }
+
   match request {
     :ignore => :ignored
     :handle => :handled
     :choose | :choose_and_stay => {
       id = @choose() else return :handled
+      @pointer.end_trip()
       if request is :choose { @chain.clear(0) }
       :chosen(id)
     }

@@ -54,6 +54,13 @@ pub fn Chain.is_active(self) -> Bool { @levels[0].highlight is not none }
 
 pub fn Chain.deepest(self) -> Size { @levels.size - 1 }
 
+// The deepest panel and its highlight. Only one chain leads there, so this changes whenever a panel
+// opens or closes, or any highlight moves.
+pub fn Chain.tip(self) -> (PanelId, Size?) {
+  level = @levels[@deepest()]
+  (level.panel, level.highlight)
+}
+
 pub fn Chain.entries(self, depth: Size) -> [Entry] {
   require depth < @levels.size
 

@@ -85,6 +85,7 @@ pub fn Pointer.end_trip(edit self) { @trip = none }
 pub fn Pointer.press(edit self, edit chain: Chain, at: Point) -> Request {
   @position = at
   @held = none
+  @end_trip()
   hit = chain.hit(at)
   if is_away(hit) and not chain.is_active() { return :ignore }
 
@@ -103,6 +104,8 @@ pub fn Pointer.release(edit self, edit chain: Chain, at: Point, options: Options
   is_covered = not press.has_dragged and chain.hit(press.at) != press.hit
   if is_covered or not chain.is_active() { return :handle }
 
+  // The releases above do nothing, so they leave the deadline of a row that is waiting.
+  @end_trip()
   hit = chain.hit(at)
   if (press.was_on_open_title and hit == press.hit) or (press.has_dragged and is_away(hit)) {
     chain.clear(0)
