@@ -171,6 +171,7 @@ pub fn Menus.handle(edit self, event: Event, now: Duration) -> Outcome {
 
   // Time passes first, so that a late or missing tick doesn't change what an event does.
   has_settled = @pointer.settle(edit @chain, now)
+  @keyboard.forget_ended_search(@chain, now, @options)
 
   tip = @chain.tip()
   request: Request = match event {

@@ -104,6 +104,12 @@ fn enter_bar(edit chain: Chain, key: Key) -> Request {
   if chain.is_active() { :handle } else { :ignore }
 }
 
+// Call this before each event. Otherwise a search would come back to life if the pointer left its
+// row and returned.
+pub fn Keyboard.forget_ended_search(edit self, chain: Chain, now: Duration, options: Options) {
+  if @live_search(chain, now, options) is none { @typing = none }
+}
+
 // A search ends after a pause, or when something else has moved the highlight.
 fn Keyboard.live_search(self, chain: Chain, now: Duration, options: Options) -> Search? {
   typing = try @typing

@@ -100,6 +100,14 @@ test "a press whose release was lost with the focus is forgotten" {
   expect user.releases(30, 70) == :ignored
 }
 
+test "so is one that's followed by a press of the program's own" {
+  var user = holding_file()
+  user.keys([:menu])
+  expect user.presses(300, 300) == :ignored
+  user.keys([:menu, :down])
+  expect user.releases(30, 70) == :ignored
+}
+
 test "a panel that opens under a click isn't chosen from, unless the pointer is dragged" {
   x = each(32, 33)
   var user = holding_file()

@@ -70,6 +70,40 @@ test "pointing at another row ends a search" {
   expect user.send(:key(:char(' '))) == :chosen("save")
 }
 
+test "so does pointing at the row with the same number in another panel" {
+  var user = in_file_menu()
+  user.keys([:down, :right])
+  user.types("p")
+  expect user.sees() == "File > Recent > Plan"
+  user.moves(10, 70)
+  expect user.sees() == "File > Save"
+  expect user.send(:key(:char(' '))) == :chosen("save")
+}
+
+test "a search stays ended when the pointer comes back to its row" {
+  var user = in_file_menu()
+  user.types("q")
+  if each(true, false) {
+    user.moves(50, 70)
+  } else {
+    user.menus.close()
+    _ = user.clicks(30, 10)
+  }
+
+  user.moves(50, 150)
+  expect user.send(:key(:char(' '))) == :chosen("quit")
+}
+
+test "a search goes on while the pointer stays on its row" {
+  var user = in_file_menu()
+  user.moves(50, 70)
+  user.keys([:home])
+  user.types("s")
+  user.moves(51, 71)
+  user.types("h")
+  expect user.sees() == "File > Share"
+}
+
 test "a row that's scrolled out of its panel can't be reached" {
   var user = in_file_menu()
   rows = List.filled_by(7, i => Rect { x: 0, y: 20 * i - 20, width: 100, height: 20 })
