@@ -3,7 +3,7 @@
 
 pub module
 
-part proofs/cycling
+part proofs/cycling, proofs/journey
 
 // A panic would take its host down in the middle of a gesture.
 must not panic
@@ -147,6 +147,21 @@ pub fn Menus.handle(edit self, event: Event, now: Duration) -> Outcome {
     }
   }
 
+  // An advance puts the deadline off, so the submenu stays open for the next one.
+  claim if event is :move(to) {
+    every depth in 1..(old @chain).levels.size {
+      if (old @chain).levels[depth].layout is some(layout)
+          and (old @pointer).gains_ground(to, layout.bounds)
+          and not (old self).has_rested_short_of(depth, now) {
+        pointer.keeps_open(old @chain, @chain, depth)
+          and @pointer.is_at_nearest(layout.bounds)
+          and if @deadline() is some(due) {
+            due == now + @options.rest_delay or pointer.has_arrived(@chain, to, depth)
+          }
+      }
+    }
+  }
+
   // A pointer that has come to rest on an enabled row gives it the highlight.
   claim if event is :tick and (old self).is_due(now) and old @pointer.position is some(at) {
     every spot: Spot {
@@ -202,6 +217,11 @@ pub fn Menus.handle(edit self, event: Event, now: Duration) -> Outcome {
 pub fn Menus.deadline(self) -> Duration? { @pointer.deadline() }
 
 spec fn Menus.is_due(self, now: Duration) -> Bool { @deadline() is some(due) and due <= now }
+
+// Whether the pointer has come to rest by now, without having reached the panel at this depth.
+spec fn Menus.has_rested_short_of(self, depth: Int, now: Duration) -> Bool {
+  @is_due(now) and not (@pointer.position is some(at) and pointer.has_arrived(@chain, at, depth))
+}
 
 // Every command fires here.
 fn Menus.choose(edit self) -> Text? {

@@ -16,6 +16,22 @@ type Verdict = advanced(Course) | lingered | turned_away
 // will count as resting, unless it advances first.
 pub type Trip { courses: List<Course>, pub readonly deadline: Duration }
 
+// Whether the trip, if there is one, hasn't yet come nearer to the target than this.
+pub spec fn has_kept_back(trip: Trip?, target: Rect, distance: Int) -> Bool {
+  if trip is some(so_far) {
+    every course in so_far.courses {
+      if course.target == target { target.distance(course.nearest) >= distance }
+    }
+  }
+}
+
+// Whether a move points straight at the target, and ends nearer to it than the trip has yet been.
+pub spec fn gains_ground(trip: Trip?, from: Point, to: Point, target: Rect) -> Bool {
+  heads_for(from, to, target)
+    and target.distance(to) < target.distance(from)
+    and has_kept_back(trip, target, target.distance(to) + 1)
+}
+
 // Continues a trip or begins one. Returns none if this move isn't heading for any of the targets.
 pub fn follow(
   trip: Trip?,
@@ -30,9 +46,23 @@ pub fn follow(
     next.deadline == now + options.rest_delay or next.deadline == trip?.deadline
   }
 
+  // An advance puts the deadline off, and leaves the next one free to do the same.
+  claim every target: Rect {
+    if gains_ground(trip, from, to, target) {
+      has_kept_back(result, target, target.distance(to))
+        and if targets.has(target) { result?.deadline == now + options.rest_delay }
+    }
+  }
+
   var courses = List<Course>(), has_advanced = false, is_on_course = false
   for index, target in targets {
     invariant is_on_course or every earlier in targets[..index] { not heads_for(from, to, earlier) }
+    invariant has_advanced
+      or every earlier in targets[..index] { not gains_ground(trip, from, to, earlier) }
+
+    invariant every done in courses {
+      if gains_ground(trip, from, to, done.target) { done.nearest == to }
+    }
 
     course = if trip is some(so_far)
         and so_far.courses.get(index) is some(known)
@@ -62,6 +92,10 @@ pub fn follow(
 // ground that's no farther off, since a steep approach takes many steps down for each one across.
 fn Course.judge(self, from: Point, to: Point, options: Options) -> Verdict {
   claim if heads_for(from, to, @target) { result is not :turned_away }
+  claim if result is :advanced(next) { next.target == @target }
+  claim if heads_for(from, to, @target) and @target.distance(to) < @target.distance(@nearest) {
+    result is :advanced(next) and next.nearest == to
+  }
 
   if is_on_way(@origin, to, @target, options.wobble) {
     gain = @target.distance(@nearest) - @target.distance(to)

@@ -82,6 +82,13 @@ pub fn Chain.is_open(self, spot: Spot) -> Bool {
   spot.depth < @deepest() and @levels[spot.depth].highlight == spot.row
 }
 
+// Whether the panel at this depth is open, and was drawn where the point is.
+pub spec fn Chain.covers(self, depth: Int, point: Point) -> Bool {
+  @levels.get(depth) is some(level)
+    and level.layout is some(layout)
+    and layout.bounds.contains(point)
+}
+
 // A deeper panel covers those before it, and a row only counts where it's inside its panel.
 pub fn Chain.hit(self, point: Point) -> Hit {
   claim if result is :row(spot) {
@@ -90,6 +97,20 @@ pub fn Chain.hit(self, point: Point) -> Hit {
       and layout.bounds.contains(point)
       and spot.row < layout.rows.size
       and layout.rows[spot.row].contains(point)
+  }
+
+  // It's in the deepest panel that was drawn there, and only misses a row if none has the point.
+  claim every depth: Size {
+    if @covers(depth, point) {
+      (result is :row(spot) and spot.depth >= depth)
+        or (result is :margin(found) and found >= depth)
+    }
+  }
+
+  claim if result is :margin(depth) {
+    @covers(depth, point)
+      and @levels[depth].layout is some(layout)
+      and every row in layout.rows { not row.contains(point) }
   }
 
   for depth, level in reverse @levels {

@@ -27,6 +27,16 @@ pub spec fn heads_for(from: Point, point: Point, target: Rect) -> Bool {
   }
 }
 
+// A move that points at a target from outside it gets closer, however short it is.
+pub proof fn heading_gets_closer(from: Point, point: Point, target: Rect) {
+  claim if heads_for(from, point, target) and point != from and not target.contains(from) {
+    target.distance(point) < target.distance(from)
+  }
+
+  // From inside, it stays inside.
+  claim if heads_for(from, point, target) and target.contains(from) { target.contains(point) }
+}
+
 // Whether `point` is within `slack`, on each axis, of some straight path from `from` into `target`.
 pub fn is_on_way(from: Point, point: Point, target: Rect, slack: Length) -> Bool {
   claim if heads_for(from, point, target) { result }

@@ -1,7 +1,7 @@
 // What the pointer does to the chain.
 import ./aim { Trip }
 import ./chain { Chain, Hit, Spot }
-import ./geometry { Point }
+import ./geometry { Point, Rect }
 import ./heading { heads_for }
 import ./options { Options }
 import ./request { Request }
@@ -28,6 +28,28 @@ pub spec fn has_same_panels(before: Chain, after: Chain) -> Bool {
     and every depth, level in before.levels { after.levels[depth].panel == level.panel }
 }
 
+// Whether the panels as far as this depth are still open, and still where they were drawn.
+pub spec fn keeps_open(before: Chain, after: Chain, depth: Int) -> Bool {
+  0 <= depth < min(before.levels.size, after.levels.size) and every shallower in 0..=depth {
+    after.levels[shallower].panel == before.levels[shallower].panel
+      and after.levels[shallower].layout == before.levels[shallower].layout
+  }
+}
+
+// Whether the pointer is as near to the target as it has been since it set out.
+pub spec fn Pointer.is_at_nearest(self, target: Rect) -> Bool {
+  @position is some(at) and aim.has_kept_back(@trip, target, target.distance(at))
+}
+
+pub spec fn Pointer.gains_ground(self, to: Point, target: Rect) -> Bool {
+  @position is some(from) and aim.gains_ground(@trip, from, to, target)
+}
+
+// Whether the point is in the panel at this depth, or in one beyond it.
+pub spec fn has_arrived(chain: Chain, at: Point, depth: Int) -> Bool {
+  any deeper in depth..chain.levels.size { chain.covers(deeper, at) }
+}
+
 // Whether the pointer is over this row, and the row could take the highlight.
 pub spec fn is_over_enabled(chain: Chain, at: Point, spot: Spot) -> Bool {
   chain.is_active()
@@ -44,6 +66,18 @@ pub fn Pointer.move(
 ) -> Request {
   claim every depth: Int {
     if (old self).is_advancing(old chain, to, depth) { has_same_panels(old chain, chain) }
+  }
+
+  claim every depth in 1..(old chain).levels.size {
+    if (old chain).levels[depth].layout is some(layout) {
+      if (old self).gains_ground(to, layout.bounds) {
+        keeps_open(old chain, chain, depth)
+          and @is_at_nearest(layout.bounds)
+          and if @deadline() is some(due) {
+            due == now + options.rest_delay or has_arrived(chain, to, depth)
+          }
+      }
+    }
   }
 
   previous = @go_to(to, options)

@@ -48,6 +48,14 @@ test "nor is a slow, steep one, which seldom gains a pixel across" {
   }
 }
 
+test "a move that points at the submenu sets a new course, even once the drift is used up" {
+  var user = on_recent()
+  for (x, y) in [(80, 62), (80, 74), (78, 74)] { user.moves(x, y) }
+  user.wait(200ms)
+  user.moves(79, 76)
+  expect is_recent_open(user) and user.menus.deadline() == user.now + 300ms
+}
+
 test "resting on another row switches to it after 300 ms" {
   var user = on_recent()
   user.moves(50, 70)
