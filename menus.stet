@@ -3,7 +3,7 @@
 
 pub module
 
-part proofs/cycling, proofs/journey
+part proofs/cycling, proofs/journey, proofs/resting
 
 // A panic would take its host down in the middle of a gesture.
 must not panic
@@ -180,6 +180,45 @@ pub fn Menus.handle(edit self, event: Event, now: Duration) -> Outcome {
     }
   }
 
+  // An event that does nothing else leaves that deadline as it was.
+  claim if not (old self).is_due(now)
+      and result is not :chosen(_)
+      and pointer.has_same_highlights(old @chain, @chain)
+      and (event is :key(_) | :tick or (event is :move(to) and old @pointer.position == to)) {
+    @deadline() == (old self).deadline()
+  }
+
+  // A press, a choice, or a key that has an effect says what the user wants, and ends the wait.
+  claim if event is :press(_) or result is :chosen(_) { @deadline() is none }
+  claim if event is :key(_) and @chain.tip() != (old @chain).tip() { @deadline() is none }
+
+  // So does a release, unless it does nothing. It never leaves a row with no way to take over.
+  claim if event is :release(_) and not (old self).is_due(now) {
+    does_nothing = identical(@chain, old @chain) and @deadline() == (old self).deadline()
+    does_nothing or (result is not :ignored and @deadline() is none)
+  }
+
+  claim if event is :press(at) | :release(at) and not (old self).is_due(now) {
+    every spot: Spot {
+      if pointer.is_over_enabled(old @chain, at, spot) and @is_active() {
+        @chain.levels[spot.depth].highlight == spot.row
+          or (event is :release(_) and @deadline() == (old self).deadline())
+      }
+    }
+  }
+
+  // The pointer is wherever it was last reported.
+  claim @pointer.position
+    == if event is :move(at) | :press(at) | :release(at) { at } else { old @pointer.position }
+
+  // A release is ignored exactly when the menus didn't take its press.
+  claim if event is :release(_) { (result is :ignored) != (old @pointer).is_held() }
+  claim @pointer.is_held() == match event {
+    :press(_) => result is :handled
+    :release(_) => false
+    :key(_) | :move(_) | :tick => (old @pointer).is_held()
+  }
+
   claim if @deadline() is some(due) {
     due == now + @options.rest_delay or due == (old self).deadline()
   }
@@ -233,6 +272,8 @@ fn Menus.choose(edit self) -> Text? {
 
 // Leaves the menus without choosing anything. Call it when your window loses the focus.
 pub fn Menus.close(edit self) {
+  claim not @is_active() and @deadline() is none and not @pointer.is_held()
+
   @chain.clear(0)
   @pointer = Pointer.new()
 }

@@ -97,6 +97,7 @@ pub fn Chain.hit(self, point: Point) -> Hit {
       and layout.bounds.contains(point)
       and spot.row < layout.rows.size
       and layout.rows[spot.row].contains(point)
+      and every row in 0..spot.row { not layout.rows[row].contains(point) }
   }
 
   // It's in the deepest panel that was drawn there, and only misses a row if none has the point.

@@ -13,6 +13,9 @@ pub type Pointer { pub readonly position: Point? = none, held: Press? = none, tr
 
 pub fn Pointer.new() -> Pointer { Pointer {} }
 
+// Whether the menus took the last press, and are still waiting for its release.
+pub spec fn Pointer.is_held(self) -> Bool { @held is not none }
+
 // Whether a move heads straight for the panel at this depth, and hasn't yet reached a row of that
 // panel or a deeper one.
 pub spec fn Pointer.is_advancing(self, chain: Chain, to: Point, depth: Int) -> Bool {
@@ -26,6 +29,11 @@ pub spec fn Pointer.is_advancing(self, chain: Chain, to: Point, depth: Int) -> B
 pub spec fn has_same_panels(before: Chain, after: Chain) -> Bool {
   after.levels.size == before.levels.size
     and every depth, level in before.levels { after.levels[depth].panel == level.panel }
+}
+
+pub spec fn has_same_highlights(before: Chain, after: Chain) -> Bool {
+  has_same_panels(before, after)
+    and every depth, level in before.levels { after.levels[depth].highlight == level.highlight }
 }
 
 // Whether the panels as far as this depth are still open, and still where they were drawn.

@@ -1,0 +1,42 @@
+// A law about stopping on a row. Nothing calls its function, which is only here to be proved.
+part of menus
+
+data Timed { event: Event, at: Duration }
+
+// Whether the pointer is on this enabled row, which has the highlight or will be given it in time.
+spec fn is_waiting_on(menus: Menus, to: Point, spot: Spot, limit: Duration) -> Bool {
+  menus.pointer.position == to
+    and pointer.is_over_enabled(menus.chain, to, spot)
+    and if menus.deadline() is some(due) {
+      due <= limit
+    } else {
+      menus.chain.levels[spot.depth].highlight == spot.row
+    }
+}
+
+// Stops on a row, sends some other events, and then sends a tick once the rest delay has passed.
+// Returns false if one of those events came after the deadline, moved the pointer or had an effect.
+fn stays_still(edit menus: Menus, to: Point, now: Duration, others: [Timed], spot: Spot) -> Bool {
+  spec is_new_row = pointer.is_over_enabled(old menus.chain, to, spot)
+    and old menus.pointer.position != to
+    and if (old menus).deadline() is some(due) { now < due <= now + (old menus).options.rest_delay }
+
+  // The row has taken over.
+  claim if is_new_row and result { menus.chain.levels.get(spot.depth)?.highlight == spot.row }
+
+  limit = now + menus.options.rest_delay
+  _ = menus.handle(:move(to), now)
+  for other in others {
+    invariant if is_new_row { is_waiting_on(menus, to, spot, limit) }
+
+    if menus.deadline() is some(due) and due <= other.at { return false }
+    before = copy menus.chain.levels
+    outcome = menus.handle(other.event, other.at)
+    if outcome is :chosen(_) or menus.chain.levels != before or menus.pointer.position != to {
+      return false
+    }
+  }
+
+  _ = menus.handle(:tick, limit)
+  true
+}
