@@ -134,6 +134,27 @@ pub fn Menus.handle(edit self, event: Event, now: Duration) -> Outcome {
   claim if result is :chosen(id) { not (old @chain.disabled).has(id) }
   claim identical(@chain.disabled, old @chain.disabled)
 
+  // What's chosen is a row of a panel that was open, and isn't inside any disabled submenu.
+  claim if result is :chosen(id) { (old @chain).offers(id) }
+  claim if result is :chosen(id) { not (old @chain).is_shut_in(id) } by {
+    chain.offers_nothing_shut_in(old @chain)
+  }
+
+  // A key chooses only the deepest highlighted row, and Enter always does if it isn't a submenu.
+  claim if event is :key(key) and not (old self).is_due(now) {
+    entry = (old @chain).highlighted((old @chain).deepest())
+    if result is :chosen(id) {
+      entry?.id == id
+    } else {
+      key != :enter or entry is none or entry?.kind is some(:submenu(_))
+    }
+  }
+
+  // A release chooses only the row under it.
+  claim if event is :release(at) and result is :chosen(id) and not (old self).is_due(now) {
+    (old @chain).hit(at) is :row(spot) and (old @chain).entries(spot.depth)[spot.row].id == id
+  }
+
   // Moving the pointer or waiting never chooses anything, and only a choice changes a check mark.
   claim if event is :move(_) | :press(_) | :tick { result is not :chosen(_) }
   claim if result is not :chosen(_) { identical(@marks, old @marks) }

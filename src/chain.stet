@@ -45,6 +45,43 @@ pub spec fn leads_to(tree: Tree, level: Level, panel: PanelId) -> Bool {
     and entry.kind == :submenu(panel)
 }
 
+// Whether this id is that of an enabled row in an open panel, and of one that can be chosen.
+pub spec fn Chain.offers(self, id: Str) -> Bool {
+  any level in @levels {
+    any entry in @tree.panels[level.panel] {
+      entry.id == id and entry.kind is :command | :checkbox | :radio(_) and not @disabled.has(id)
+    }
+  }
+}
+
+// Whether a row with this id is inside a disabled submenu, anywhere in the tree and at any depth.
+pub spec fn Chain.is_shut_in(self, id: Str) -> Bool {
+  any panel, entries in @tree.panels {
+    entries.any(entry => entry.id == id and entry.kind is not :separator)
+      and @tree.is_shut_off(panel, @disabled)
+  }
+}
+
+pub proof fn offers_nothing_shut_in(chain: Chain) {
+  claim every id: Text {
+    if chain.offers(id) { not chain.is_shut_in(id) }
+  }
+
+  prove every depth, level in chain.levels {
+    not chain.tree.is_shut_off(level.panel, chain.disabled)
+  } by {
+    is_never_shut_off(chain, depth)
+  }
+}
+
+proof fn is_never_shut_off(chain: Chain, depth: Int) {
+  require 0 <= depth < chain.levels.size
+
+  claim not chain.tree.is_shut_off(chain.levels[depth].panel, chain.disabled)
+
+  if depth > 0 { is_never_shut_off(chain, depth - 1) }
+}
+
 pub fn Chain.new(take tree: Tree) -> Chain {
   disabled = copy tree.disabled_at_first
   Chain { tree, disabled, levels: [Level { panel: 0 }] }

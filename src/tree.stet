@@ -20,10 +20,61 @@ pub type Tree {
 }
   claim @panels.size >= 1
   claim every entries in @panels { links_are_below(entries, @panels.size) }
+  // A submenu's panel comes after its parent's, so no panel is inside itself.
+  claim every panel, entries in @panels { links_are_above(entries, panel) }
+  // An id is that of one row alone, and so is a submenu's panel.
+  claim every entries in @panels { are_listed(entries, @kinds) }
+  claim every entries in @panels { are_distinct(entries) }
+  claim every later in 0..@panels.size {
+    every earlier in 0..later { are_apart(@panels[earlier], @panels[later]) }
+  }
 
 pub spec fn links_are_below(entries: [Entry], limit: Int) -> Bool {
   every entry in entries {
     if entry.kind is :submenu(panel) { panel < limit }
+  }
+}
+
+pub spec fn links_are_above(entries: [Entry], limit: Int) -> Bool {
+  every entry in entries {
+    if entry.kind is :submenu(panel) { panel > limit }
+  }
+}
+
+pub spec fn are_listed(entries: [Entry], kinds: Map<Text, Kind>) -> Bool {
+  every entry in entries {
+    entry.kind is :separator or kinds.get(entry.id) == entry.kind
+  }
+}
+
+// Whether two rows have the same id, or open the same panel.
+pub spec fn clash(a: Entry, b: Entry) -> Bool {
+  (a.id == b.id and a.kind is not :separator and b.kind is not :separator)
+    or (a.kind is :submenu(_) and a.kind == b.kind)
+}
+
+pub spec fn are_distinct(entries: [Entry]) -> Bool {
+  every later in 0..entries.size {
+    every earlier in 0..later { not clash(entries[earlier], entries[later]) }
+  }
+}
+
+pub spec fn are_apart(these: [Entry], those: [Entry]) -> Bool {
+  every a in these {
+    every b in those { not clash(a, b) }
+  }
+}
+
+// Whether a disabled row leads to this panel, directly or through any number of other submenus.
+pub spec fn Tree.is_shut_off(self, panel: Int, disabled: Set<Text>) -> Bool {
+  decreases max(panel, 0)
+
+  any parent in 0..min(panel, @panels.size) {
+    any entry in @panels[parent] {
+      entry.kind is :submenu(child)
+        and child == panel
+        and (disabled.has(entry.id) or @is_shut_off(parent, disabled))
+    }
   }
 }
 
@@ -47,10 +98,22 @@ pub fn Tree.new(take bar: List<Item>) -> Tree fails InvalidTree {
   while waiting.pop_front() is some(items) {
     invariant panels.size + waiting.size >= 1
     invariant every done in panels { links_are_below(done, panels.size + waiting.size) }
+    invariant every panel, done in panels { links_are_above(done, panel) }
+    invariant every done in panels { are_listed(done, kinds) }
+    invariant every done in panels { are_distinct(done) }
+    invariant every later in 0..panels.size {
+      every earlier in 0..later { are_apart(panels[earlier], panels[later]) }
+    }
 
     var entries = List<Entry>()
     for item in take items {
       invariant links_are_below(entries, panels.size + waiting.size + 1)
+      invariant every done in panels { links_are_below(done, panels.size + waiting.size + 1) }
+      invariant links_are_above(entries, panels.size)
+      invariant are_listed(entries, kinds)
+      invariant every done in panels { are_listed(done, kinds) }
+      invariant are_distinct(entries)
+      invariant every done in panels { are_apart(done, entries) }
 
       Item { id, label, kind: item_kind, is_enabled } = take item
       is_checked = item_kind is :checkbox(true) | :radio(_, true)
