@@ -71,6 +71,13 @@ pub type Menus {
   pointer: Pointer,
   options: Options,
 }
+  // These hold for any method that's added later too.
+  claim every pub method {
+    identical(@chain.tree, old @chain.tree) and @options == old @options
+  }
+  claim every pub method except [handle, set_checked] { identical(@marks, old @marks) }
+  claim every pub method except [set_enabled] { identical(@chain.disabled, old @chain.disabled) }
+  claim every pub method except [handle, close] { identical(@pointer, old @pointer) }
 
 // `bar` has the titles, which are usually submenus.
 pub fn Menus.new(take bar: List<Item>, options: Options = Options {}) -> Menus fails InvalidTree {
@@ -97,6 +104,27 @@ pub fn Menus.panels(self) -> List<Panel> {
   claim every panel in result {
     if panel.highlight is some(row) {
       panel.rows[row].is_enabled and not @chain.disabled.has(panel.rows[row].id)
+    }
+  }
+
+  // Each row is shown as it's recorded, under the id that the other methods know it by.
+  claim every depth, panel in result {
+    level = @chain.levels[depth]
+    panel.id == level.panel
+      and panel.highlight == level.highlight
+      and panel.rows.size == @chain.entries(depth).size
+      and every index, row in panel.rows {
+        row.id == @chain.entries(depth)[index].id
+          and (row.kind is :separator or @chain.tree.kinds.get(row.id) == row.kind)
+          and row.is_enabled == (row.kind is not :separator and not @chain.disabled.has(row.id))
+          and row.is_checked == @marks.has(row.id, row.kind)
+      }
+  }
+
+  // A radio group never shows two marks, even in different panels.
+  claim every one in result, other in result {
+    every a in one.rows, b in other.rows {
+      if a.kind is :radio(_) and a.kind == b.kind and a.is_checked and b.is_checked { a.id == b.id }
     }
   }
 
@@ -158,6 +186,14 @@ pub fn Menus.handle(edit self, event: Event, now: Duration) -> Outcome {
   // Moving the pointer or waiting never chooses anything, and only a choice changes a check mark.
   claim if event is :move(_) | :press(_) | :tick { result is not :chosen(_) }
   claim if result is not :chosen(_) { identical(@marks, old @marks) }
+
+  // A choice flips a checkbox or checks a radio item, and unchecks only the rest of that group.
+  claim if result is :chosen(id) {
+    @chain.tree.kinds.get(id) is some(kind)
+      and @marks.has(id, kind)
+        == (kind is :radio(_) or (kind is :checkbox and not (old @marks).has(id, kind)))
+      and marks.others_follow(old @marks, @marks, id, kind)
+  }
 
   // A pointer that's advancing toward an open submenu switches nothing, unless it had come to rest.
   claim if event is :move(to) and not (old self).is_due(now) {
@@ -300,6 +336,9 @@ pub fn Menus.close(edit self) {
 }
 
 pub fn Menus.is_enabled(self, id: Str) -> Bool fails BadId {
+  claim succeeds == @chain.tree.kinds.has(id)
+  claim if succeeds { result != @chain.disabled.has(id) }
+
   _ = @kind_of(id)
   not @chain.disabled.has(id)
 }
@@ -317,11 +356,20 @@ pub fn Menus.set_enabled(edit self, id: Str, is_enabled: Bool) fails BadId {
 }
 
 pub fn Menus.is_checked(self, id: Str) -> Bool fails BadId {
+  claim succeeds == (@chain.tree.kinds.get(id) is some(:checkbox | :radio(_)))
+  claim if succeeds and @chain.tree.kinds.get(id) is some(kind) { result == @marks.has(id, kind) }
+
   @marks.has(id, @checkable_kind_of(id))
 }
 
 // Checking a radio item unchecks the rest of its group. Unchecking it leaves the group with none.
 pub fn Menus.set_checked(edit self, id: Str, is_checked: Bool) fails BadId {
+  claim succeeds == (@chain.tree.kinds.get(id) is some(:checkbox | :radio(_)))
+  claim if fails { identical(@marks, old @marks) }
+  claim if succeeds and @chain.tree.kinds.get(id) is some(kind) {
+    @marks.has(id, kind) == is_checked and marks.others_follow(old @marks, @marks, id, kind)
+  }
+
   @marks.set(id, @checkable_kind_of(id), is_checked)
 }
 
