@@ -27,6 +27,10 @@ pub spec fn Keyboard.has_only_typed(self, letter: Str) -> Bool {
   }
 }
 
+pub spec fn Keyboard.is_searching(self, chain: Chain, now: Duration, options: Options) -> Bool {
+  @live_search(chain, now, options) is not none
+}
+
 pub spec fn is_match(chain: Chain, depth: Int, row: Int, letter: Str) -> Bool {
   chain.levels.get(depth) is some(level)
     and chain.tree.panels.get(level.panel) is some(entries)
