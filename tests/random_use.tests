@@ -14,7 +14,10 @@ data Known {
   is_checked: Bool = false,
 }
 
-type World { known: Map<Text, Known> = Map() }
+fn Known.is_checkable(self) -> Bool { @is_checkbox or @group is not none }
+
+// `is_held` says that the menus took the last press, and haven't had its release.
+type World { known: Map<Text, Known> = Map(), is_held: Bool = false }
 
 fn World.grow(edit self, edit rng: Rng, parent: Text?, depth: Int) -> List<Item> {
   var items = List<Item>()
@@ -57,11 +60,53 @@ fn World.can_reach(self, id: Str) -> Bool {
 fn World.note_choice(edit self, id: Str) {
   chosen = copy @item(id)
   expect @can_reach(id) and not chosen.is_submenu
-  if chosen.is_checkbox { @item(id).is_checked = not chosen.is_checked }
-  if chosen.group is none { return }
-  for other in @known.keys() {
-    if @item(other).group == chosen.group { @item(other).is_checked = other == id }
+  if chosen.is_checkable() {
+    @note_mark(id, not (chosen.is_checkbox and chosen.is_checked))
   }
+}
+
+fn World.note_mark(edit self, id: Str, is_checked: Bool) {
+  group = copy @item(id).group
+  for other in @known.keys() {
+    if is_checked and group is not none and @item(other).group == group {
+      @item(other).is_checked = false
+    }
+  }
+
+  @item(id).is_checked = is_checked
+}
+
+// Sends an event, and checks what it does to the deadline and to the press that's held.
+fn World.send(edit self, edit user: User, event: Event) -> Outcome {
+  panels = user.menus.panels()
+  deadline = user.menus.deadline()
+  outcome = user.send(event)
+  if event is :press(_) { @is_held = outcome == :handled }
+  if event is :release(_) {
+    expect (outcome != :ignored) == replace(edit @is_held, false)
+  }
+
+  if deadline is some(due) and due <= user.now { return outcome }
+
+  is_idle = outcome is not :chosen(_) and user.menus.panels() == panels
+  if event is :key(_) {
+    expect user.menus.deadline() == if is_idle { deadline } else { none }
+  }
+
+  if event is :release(_) and outcome == :ignored {
+    expect is_idle and user.menus.deadline() == deadline
+  }
+
+  outcome
+}
+
+// An event after the deadline has to do the same whether or not the tick was sent.
+fn check_without_tick(menus: Menus, event: Event) {
+  deadline = menus.deadline() else return
+  var ticked = copy menus, unticked = copy menus
+  _ = ticked.handle(:tick, deadline)
+  expect ticked.handle(event, deadline + 50ms) == unticked.handle(event, deadline + 50ms)
+  expect ticked.panels() == unticked.panels() and ticked.deadline() == unticked.deadline()
 }
 
 fn World.check(self, panels: [Panel]) {
@@ -129,6 +174,16 @@ fn run(seed: u32) -> (Int, Int) {
       user.menus.set_enabled(id, world.item(id).is_enabled)
     }
 
+    if rng.below(6) == 0 and rng.choice(ids) is some(id) and world.item(id).is_checkable() {
+      world.note_mark(id, rng.below(2) == 0)
+      user.menus.set_checked(id, world.item(id).is_checked)
+    }
+
+    if rng.below(60) == 0 {
+      user.menus.close()
+      world.is_held = false
+    }
+
     if rng.below(4) == 0 {
       if user.menus.deadline() is not none { rests += 1 }
       user.wait(300ms)
@@ -138,10 +193,12 @@ fn run(seed: u32) -> (Int, Int) {
     // Most input would be ignored otherwise.
     if not user.menus.is_active() and rng.below(4) > 0 {
       pointer = Point { x: rng.below(240), y: 10 }
-      _ = user.send(:press(pointer))
+      _ = world.send(edit user, :press(pointer))
     }
 
-    if user.send(random_event(edit rng, edit pointer)) is :chosen(id) {
+    event = random_event(edit rng, edit pointer)
+    check_without_tick(user.menus, event)
+    if world.send(edit user, event) is :chosen(id) {
       world.note_choice(id)
       choices += 1
     }
