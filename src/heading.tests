@@ -37,6 +37,7 @@ test "it agrees with the triangles, on every side of a target" {
 test "nothing is on the way to an empty rectangle" {
   origin = Point { x: 0, y: 0 }
   expect not is_on_way(origin, origin, Rect { x: 5, y: 0, width: 0, height: 9 }, 2)
+  expect not is_on_way(origin, origin, Rect { x: 5, y: 0, width: 9, height: 0 }, 2)
 }
 
 test "it's exact at the ends of the range" {

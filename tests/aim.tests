@@ -56,6 +56,38 @@ test "a move that points at the submenu sets a new course, even once the drift i
   expect is_recent_open(user) and user.menus.deadline() == user.now + 300ms
 }
 
+test "that course starts where the move did, so slipping back there isn't turning away" {
+  var user = on_recent()
+  for (x, y) in [(80, 62), (80, 74), (78, 74), (80, 80), (78, 74)] { user.moves(x, y) }
+  expect is_recent_open(user)
+}
+
+test "edging away from the submenu doesn't put the deadline off" {
+  var user = on_recent()
+  user.moves(80, 70)
+  deadline = user.now + 300ms
+  for x in [79, 78, 77] { user.moves(x, 70) }
+  expect is_recent_open(user) and user.menus.deadline() == deadline
+}
+
+test "a journey can start from a press that no move came before" {
+  var user = User.new()
+  _ = user.clicks(30, 10)
+  user.moves(95, 65)
+  _ = user.presses(20, 50)
+  user.moves(50, 70)
+  expect is_recent_open(user)
+}
+
+test "a submenu that's redrawn elsewhere is no longer protected where it was" {
+  var user = on_recent()
+  user.moves(50, 70)
+  flipped = Rect { x: -100, y: 40, width: 100, height: 100 }
+  user.menus.set_layout(user.menus.panels()[2].id, flipped, List.filled(5, flipped))
+  user.moves(70, 75)
+  expect user.sees() == "File > Save"
+}
+
 test "resting on another row switches to it after 300 ms" {
   var user = on_recent()
   user.moves(50, 70)

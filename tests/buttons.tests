@@ -30,6 +30,13 @@ test "a click on a title leaves its menu open, and a second closes it" {
   expect user.sees() == "_"
 }
 
+test "a click on the row of a submenu that's already open leaves it open" {
+  var user = in_file_menu()
+  user.moves(30, 50)
+  expect user.clicks(30, 50) == :handled
+  expect user.sees() == "File > Recent > _"
+}
+
 test "a drag can start from a title that's already open" {
   var user = in_file_menu()
   _ = user.presses(30, 10)

@@ -42,6 +42,14 @@ test "leaving the panels keeps them open" {
   expect user.sees() == "File > Recent > _"
 }
 
+test "a title keeps its highlight when the pointer leaves it" {
+  var user = User.new()
+  user.keys([:menu])
+  user.moves(200, 10)
+  user.moves(200, 100)
+  expect user.sees() == "Help"
+}
+
 test "a pointer that's still, or is elsewhere, doesn't undo what a key did" {
   var user = in_file_menu()
   user.moves(50, 70)

@@ -32,6 +32,7 @@ test "home and end go to the first and last enabled rows" {
   expect after([:down, :end]) == "File > Quit"
   expect after([:right, :up, :home]) == "Edit > Cut"
   expect after([:end]) == "Help"
+  expect after([:up, :up, :home]) == "File > New"
 }
 
 test "left and right move along the bar, and keep a drop-down open" {
@@ -42,11 +43,17 @@ test "left and right move along the bar, and keep a drop-down open" {
   expect after([:down, :down, :right, :right]) == "Edit > Cut"
 }
 
+test "they open no drop-down if none was open, and stop on a command in the bar" {
+  expect after([:right]) == "Edit"
+  expect after([:down, :right, :right]) == "Help"
+}
+
 test "right and enter go into a submenu, and left and escape come back one level" {
   into = each(Key.right, Key.enter)
   expect after([:down, :down, into, :down, into]) == "File > Recent > Older > Draft"
   expect after([:down, :down, into, :down, into, each(Key.left, Key.escape)])
     == "File > Recent > Older"
+  expect after([:down, :down, into, each(Key.left, Key.escape)]) == "File > Recent"
   expect after([:down, :escape]) == "File"
   expect after([:down, :escape, :escape]) == "_"
 }

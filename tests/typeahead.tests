@@ -58,6 +58,22 @@ test "a pause of a second, or another key, ends the search" {
   expect user.sees() == "M > Exit"
 }
 
+test "a key ends the search even if it doesn't move the highlight" {
+  var user = list_of(["Top", "Send"])
+  user.types("s")
+  user.keys([:end])
+  expect user.send(:key(:char(' '))) == :chosen("Send")
+}
+
+test "a letter that's repeated in the middle of a search goes on to cycle" {
+  var user = list_of(["Top", "Add", "Save", "Apply"])
+  user.types("sa")
+  for label in ["Apply", "Add", "Apply"] {
+    user.types("a")
+    expect user.sees() == "M > {label}"
+  }
+}
+
 test "case, accents and indentation don't count" {
   expect after(["Top", "Édition"], "ed") == "Édition"
   expect after(["Top", "Exit", "Edit"], "e\u{301}D") == "Edit"
