@@ -142,10 +142,14 @@ pub fn Menus.panels(self) -> List<Panel> {
 }
 
 // Says where you drew a panel, with a rectangle for each of its rows, separators included. The
-// pointer can't reach a panel until you have, so call it each time that one opens or moves. If the
+// pointer can't reach a panel until you have, so call it each time that one opens or moves. One
+// event can close a panel and open it again, so it's safest to call this after each. If the
 // panel has closed since you drew it, there's nothing to record.
 pub fn Menus.set_layout(edit self, panel: PanelId, bounds: Rect, take rows: List<Rect>)
     fails WrongRowCount {
+  // Drawing opens, closes and highlights nothing.
+  claim pointer.has_same_highlights(old @chain, @chain)
+
   depth = @chain.levels.find_where(level => level.panel == panel) else return
   expected = @chain.entries(depth).size
   if rows.size != expected { fail WrongRowCount { expected, given: rows.size } }
@@ -249,12 +253,13 @@ pub fn Menus.handle(edit self, event: Event, now: Duration) -> Outcome {
   claim if event is :press(_) or result is :chosen(_) { @deadline() is none }
   claim if event is :key(_) and @chain.tip() != (old @chain).tip() { @deadline() is none }
 
-  // So does a release, unless it does nothing. It never leaves a row with no way to take over.
+  // So does a release, unless it does nothing.
   claim if event is :release(_) and not (old self).is_due(now) {
     does_nothing = identical(@chain, old @chain) and @deadline() == (old self).deadline()
     does_nothing or (result is not :ignored and @deadline() is none)
   }
 
+  // A press highlights the enabled row under it. A release does too, or else leaves the deadline.
   claim if event is :press(at) | :release(at) and not (old self).is_due(now) {
     every spot: Spot {
       if pointer.is_over_enabled(old @chain, at, spot) and @is_active() {
