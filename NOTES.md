@@ -9,6 +9,11 @@
   without gaining a pixel toward the submenu is taken to be running along them, and switches. A
   slow line that's steeper than about 12 to 1 looks the same. The other choice would make every sweep
   down a menu lag.
+- **Is winning back lost ground an advance?** We say no, or a trembling hand would never be at rest. A
+  pointer that slips back by up to twice the `wobble` has to pass its nearest point before the
+  deadline, even if it's creeping straight toward the submenu.
+- **Does a key overrule a rest?** We say yes if it has an effect, so the row that the pointer has
+  stopped on then doesn't take over until the pointer moves again.
 - **Is the root always a bar?** We say yes. SPEC.md doesn't mention context menus, so there are none.
 
 ## Rules that must always hold
@@ -48,7 +53,7 @@
 - The arrow keys and typeahead go around from the last row to the first.
 - A letter never chooses a row or opens a submenu, even if it has only one match.
 - A letter that continues no label starts a new search. Any other key ends a search, and so does
-  pointing at another row.
+  pointing at another row, even if the pointer comes back.
 - Disabling the highlighted row removes its highlight and closes its submenu. For a title, that closes
   the menus.
 - A radio group may have nothing checked, but a tree that checks two in one group is refused.
