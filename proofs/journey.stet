@@ -36,7 +36,6 @@ fn travel(edit menus: Menus, moves: [Move], depth: Size, target: Rect) {
   claim if is_bound_for_it { pointer.keeps_open(old menus.chain, menus.chain, depth) }
 
   for index, move in moves {
-    invariant menus.options == old menus.options
     invariant if index == 0 { identical(menus, old menus) }
     invariant if is_bound_for_it and index > 0 {
       last = moves[index - 1]

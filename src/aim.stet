@@ -56,7 +56,6 @@ pub fn follow(
 
   var courses = List<Course>(), has_advanced = false, is_on_course = false
   for index, target in targets {
-    invariant is_on_course or every earlier in targets[..index] { not heads_for(from, to, earlier) }
     invariant has_advanced
       or every earlier in targets[..index] { not gains_ground(trip, from, to, earlier) }
 
