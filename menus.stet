@@ -81,6 +81,10 @@ pub type Menus {
 
 // `bar` has the titles, which are usually submenus.
 pub fn Menus.new(take bar: List<Item>, options: Options = Options {}) -> Menus fails InvalidTree {
+  claim if succeeds {
+    not result.is_active() and result.deadline() is none and not result.pointer.is_held()
+  }
+
   chain = Chain.new(Tree.new(bar))
   Menus {
     marks: chain.tree.checked_at_first,

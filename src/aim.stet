@@ -46,6 +46,14 @@ pub fn follow(
     next.deadline == now + options.rest_delay or next.deadline == trip?.deadline
   }
 
+  // A trip never records more progress than the pointer has made.
+  claim every target: Rect, distance: Int {
+    if has_kept_back(trip, target, distance)
+        and distance <= min(target.distance(from), target.distance(to)) {
+      has_kept_back(result, target, distance)
+    }
+  }
+
   // An advance puts the deadline off, and leaves the next one free to do the same.
   claim every target: Rect {
     if gains_ground(trip, from, to, target) {
@@ -58,6 +66,15 @@ pub fn follow(
   for index, target in targets {
     invariant has_advanced
       or every earlier in targets[..index] { not gains_ground(trip, from, to, earlier) }
+
+    invariant every done in courses {
+      done.nearest == from
+        or done.nearest == to
+        or (trip is some(before)
+          and before.courses.any(
+            known => known.target == done.target and known.nearest == done.nearest
+          ))
+    }
 
     invariant every done in courses {
       if gains_ground(trip, from, to, done.target) { done.nearest == to }
