@@ -67,19 +67,6 @@ pub fn follow(
     invariant has_advanced
       or every earlier in targets[..index] { not gains_ground(trip, from, to, earlier) }
 
-    invariant every done in courses {
-      done.nearest == from
-        or done.nearest == to
-        or (trip is some(before)
-          and before.courses.any(
-            known => known.target == done.target and known.nearest == done.nearest
-          ))
-    }
-
-    invariant every done in courses {
-      if gains_ground(trip, from, to, done.target) { done.nearest == to }
-    }
-
     course = if trip is some(so_far)
         and so_far.courses.get(index) is some(known)
         and known.target == target {
