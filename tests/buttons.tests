@@ -1,4 +1,4 @@
-import menus { Point, Rect }
+import menus { Item, Point, Rect }
 import ./helpers { User }
 
 fn holding_file() -> User {
@@ -126,4 +126,31 @@ test "a panel that opens under a click isn't chosen from, unless the pointer is 
   )
   outcome = user.menus.handle(:release(Point { x, y: 10 }), 1s)
   expect outcome == if x == 32 { :handled } else { :chosen("new") }
+}
+
+test "a click that slips over the edge of a title or a disabled row doesn't choose the next row" {
+  var user = User.new()
+  _ = user.presses(30, 19)
+  expect user.releases(30, 20) == :handled and user.sees() == "File > New"
+
+  _ = user.presses(30, 80)
+  expect user.releases(30, 79) == :handled and user.sees() == "File > Save"
+}
+
+test "a second click on a title closes its menu, even if it slips" {
+  var user = in_file_menu()
+  _ = user.presses(30, 19)
+  expect user.releases(30, 20) == :handled and user.sees() == "_"
+}
+
+test "a click doesn't choose from a panel that has taken the place of the one that was pressed" {
+  var user = User.new([
+    Item.submenu("file", "File", [Item.command("save", "Save")]),
+    Item.submenu("edit", "Edit", [Item.command("delete", "Delete")]),
+  ])
+
+  _ = user.clicks(30, 10)
+  _ = user.presses(70, 30)
+  user.keys([:right])
+  expect user.releases(70, 30) == :handled
 }
