@@ -46,8 +46,8 @@
   does a drag that ends there.
 - A release on a submenu's row, a disabled row, a separator or a margin leaves the menus open.
 - A release is `:ignored` exactly when the menus didn't take its press, or `close` has been called since.
-- If a panel opens on top of the row that was pressed, the release chooses nothing unless the pointer
-  was dragged by more than the `wobble`.
+- Until the pointer has been dragged by more than the `wobble`, a release chooses only the row that
+  was pressed. It chooses nothing if it slips onto the next row, or another panel has opened there.
 - The pointer can't reach a panel, or aim at it, until its layout has been given since it last opened.
 - Keys act on the deepest panel. A nested submenu with no highlight leaves them with its parent.
 - The arrow keys and typeahead go around from the last row to the first.

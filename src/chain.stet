@@ -11,6 +11,10 @@ pub data Layout { bounds: Rect, rows: List<Rect> }
 
 pub data Spot { depth: Size, row: Size }
 
+// A row of the tree. A Spot can't stand for one for long, since another panel may open at its
+// depth.
+pub data RowId { panel: PanelId, row: Size }
+
 // What's under a point. `margin` is the part of the panel at that depth that no row covers.
 pub type Hit = row(Spot) | margin(Size) | outside
 
@@ -159,6 +163,11 @@ pub fn Chain.hit(self, point: Point) -> Hit {
   }
 
   :outside
+}
+
+pub fn Chain.row_at(self, point: Point) -> RowId? {
+  :row(spot) = @hit(point) else return none
+  RowId { panel: @levels[spot.depth].panel, row: spot.row }
 }
 
 // Where the panels beyond a depth were drawn, deepest first.

@@ -1,13 +1,13 @@
 // What the pointer does to the chain.
 import ./aim { Trip }
-import ./chain { Chain, Hit, Spot }
+import ./chain { Chain, Hit, RowId, Spot }
 import ./geometry { Point, Rect }
 import ./heading { heads_for }
 import ./options { Options }
 import ./request { Request }
 
 // A press that the menus took, and that hasn't been released yet.
-type Press { at: Point, hit: Hit, was_on_open_title: Bool, has_dragged: Bool = false }
+type Press { at: Point, row: RowId?, was_on_open_title: Bool, has_dragged: Bool = false }
 
 pub type Pointer { pub readonly position: Point? = none, held: Press? = none, trip: Trip? = none }
 
@@ -132,7 +132,7 @@ pub fn Pointer.press(edit self, edit chain: Chain, at: Point) -> Request {
   if is_away(hit) and not chain.is_active() { return :ignore }
 
   was_on_open_title = hit is :row(title) and title.depth == 0 and chain.is_open(title)
-  @held = Press { at, hit, was_on_open_title }
+  @held = Press { at, row: chain.row_at(at), was_on_open_title }
   if hit is :row(spot) { point_at(edit chain, spot) } else if is_away(hit) { chain.clear(0) }
   :handle
 }
@@ -143,16 +143,22 @@ pub fn Pointer.release(edit self, edit chain: Chain, at: Point, options: Options
   press = @held.take() else return :ignore
 
   // A panel may have opened over the row that was clicked, and the click wasn't meant for it.
-  is_covered = not press.has_dragged and chain.hit(press.at) != press.hit
+  is_click = not press.has_dragged
+  is_covered = is_click and chain.row_at(press.at) != press.row
   if is_covered or not chain.is_active() { return :handle }
 
   // The releases above do nothing, so they leave the deadline of a row that is waiting.
   @end_trip()
   hit = chain.hit(at)
-  if (press.was_on_open_title and hit == press.hit) or (press.has_dragged and is_away(hit)) {
+  is_on_pressed_row = chain.row_at(at) == press.row
+  if (press.was_on_open_title and (is_click or is_on_pressed_row))
+      or (not is_click and is_away(hit)) {
     chain.clear(0)
   } else if hit is :row(spot) {
     point_at(edit chain, spot)
+
+    // A click that has slipped over the edge of its row wasn't meant for the next one.
+    if is_click and not is_on_pressed_row { return :handle }
     if chain.levels[spot.depth].highlight == spot.row and not chain.is_open(spot) { return :choose }
   }
 
