@@ -61,6 +61,15 @@ test "a pointer that's still, or is elsewhere, doesn't undo what a key did" {
   expect user.sees() == "File > Quit"
 }
 
+test "nor does a pointer that has been still since before the program closed the menus" {
+  var user = in_file_menu()
+  user.moves(50, 70)
+  user.menus.close()
+  user.keys([:menu, :down])
+  user.moves(50, 70)
+  expect user.send(:key(:enter)) == :chosen("new")
+}
+
 test "keys stay in the parent of a submenu that opened under the pointer" {
   var user = in_file_menu()
   user.moves(50, 50)
