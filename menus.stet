@@ -78,6 +78,7 @@ pub type Menus {
   claim every pub method except [handle, set_checked] { identical(@marks, old @marks) }
   claim every pub method except [set_enabled] { identical(@chain.disabled, old @chain.disabled) }
   claim every pub method except [handle, close] { identical(@pointer, old @pointer) }
+  claim every pub method except [handle] { @pointer.position == old @pointer.position }
 
 // `bar` has the titles, which are usually submenus.
 pub fn Menus.new(take bar: List<Item>, options: Options = Options {}) -> Menus fails InvalidTree {
