@@ -342,7 +342,7 @@ pub fn Menus.close(edit self) {
   claim not @is_active() and @deadline() is none and not @pointer.is_held()
 
   @chain.clear(0)
-  @pointer = Pointer.new()
+  @pointer.cancel()
 }
 
 pub fn Menus.is_enabled(self, id: Str) -> Bool fails BadId {

@@ -124,10 +124,15 @@ pub fn Pointer.settle(edit self, edit chain: Chain, now: Duration) -> Bool {
 
 pub fn Pointer.end_trip(edit self) { @trip = none }
 
-pub fn Pointer.press(edit self, edit chain: Chain, at: Point) -> Request {
-  @position = at
+// Forgets a press and a wait, but not where the pointer is.
+pub fn Pointer.cancel(edit self) {
   @held = none
   @end_trip()
+}
+
+pub fn Pointer.press(edit self, edit chain: Chain, at: Point) -> Request {
+  @position = at
+  @cancel()
   hit = chain.hit(at)
   if is_away(hit) and not chain.is_active() { return :ignore }
 
