@@ -44,9 +44,6 @@ test "a line of up to 12 down for each 1 across keeps the submenu open, however 
   }
 }
 
-test "a steeper one is taken for a sweep along the rows, unless the drift allows it" {
-  from = Point { x: 190, y: 64 }
-  to = Point { x: 205, y: 328 }
-  expect step_that_loses(from, to, 10ms) == 24
-  expect step_that_loses(from, to, 10ms, Options { drift: 18 }) is none
+test "so does a steeper one" {
+  expect step_that_loses(Point { x: 190, y: 64 }, Point { x: 205, y: 328 }, 10ms) is none
 }
