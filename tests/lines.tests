@@ -1,0 +1,73 @@
+// Straight lines into a submenu of any shape, on any side, as a mouse would report them.
+import menus { Item, Key, Menus, Point, Rect }
+import random { Rng }
+
+// The parent panel. Its rows are 200 by 24, and the one in the middle has the submenu.
+const parent = Rect { x: 0, y: 0, width: 200, height: 24 * 41 }
+const own_row = Rect { x: 0, y: 24 * 20, width: 200, height: 24 }
+
+type Hand { menus: Menus, at: Point, now: Duration = 0s }
+
+// Opens the submenu by pointing at its row, and draws it at `target`.
+fn Hand.new(at: Point, target: Rect) -> Hand {
+  var rows = List.filled_by(41, i => Item.command("{i}", "Row"))
+  rows[20] = Item.submenu("sub", "Sub", [])
+  var menus = Menus.new([Item.submenu("menu", "Menu", rows)])
+  for key in [Key.menu, :down] { _ = menus.handle(:key(key), 0s) }
+  rects = List.filled_by(41, i => Rect { ..own_row, y: 24 * i })
+  menus.set_layout(menus.panels()[1].id, parent, rects)
+  _ = menus.handle(:move(at), 0s)
+  menus.set_layout(menus.panels()[2].id, target, [])
+  Hand { menus, at }
+}
+
+fn Hand.has_submenu(self) -> Bool { @menus.panels().size == 3 }
+
+fn Hand.moves(edit self, to: Point, pause: Duration) {
+  @now += pause
+  @at = to
+  _ = @menus.handle(:move(to), @now)
+}
+
+// Follows a line to the goal, and expects the submenu to stay open all the way.
+fn Hand.glides(edit self, edit rng: Rng, goal: Point, pause: Duration) {
+  from = @at
+  steps = max(1, from.distance(goal) / [1, 1, 2, 7][rng.below(4)])
+  rounding = [0, steps / 2, steps - 1][rng.below(3)]  // Down, to the nearest, or up.
+  for step in 1..=steps {
+    x = from.x + ((goal.x - from.x) * step + rounding).floor_div(steps)
+    y = from.y + ((goal.y - from.y) * step + rounding).floor_div(steps)
+    @moves(Point { x, y }, pause)
+    expect @has_submenu()
+  }
+}
+
+// A number below `count`, which is often at or near one end.
+fn offset(edit rng: Rng, count: Int) -> Int {
+  from_end = rng.below([1, min(count, 16), count][rng.below(3)])
+  if rng.below(2) == 0 { from_end } else { count - 1 - from_end }
+}
+
+fn point_in(edit rng: Rng, rect: Rect) -> Point {
+  Point { x: rect.x + offset(edit rng, rect.width), y: rect.y + offset(edit rng, rect.height) }
+}
+
+// Somewhere to the right or left of the parent, or on top of its lower rows.
+fn random_target(edit rng: Rng) -> Rect {
+  width = 1 + rng.below(300)
+  height = 1 + rng.below(450)
+  y = own_row.y - offset(edit rng, height)
+  match rng.below(3) {
+    0 => Rect { x: parent.width + rng.below(4), y, width, height }
+    1 => Rect { x: -width - rng.below(4), y, width, height }
+    else => Rect { x: rng.below(200), y: own_row.y + 24 + offset(edit rng, 60), width, height }
+  }
+}
+
+test "a line to any part of the submenu keeps it open, at any angle and any pace" (seed: u32) {
+  var rng = random.new(seed)
+  target = random_target(edit rng)
+  var hand = Hand.new(point_in(edit rng, own_row), target)
+  goal = point_in(edit rng, target)
+  hand.glides(edit rng, goal, [1ms, 299ms][rng.below(2)])
+}
