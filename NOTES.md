@@ -5,10 +5,9 @@
   even one that isn't highlighted because the pointer seemed to be on its way to a submenu.
 - **Is "aa" a repeated letter, or the start of "Aardvark"?** We say a repeated letter, since SPEC.md
   promises that it cycles. "aar" does find Aardvark.
-- **How steep can an advance be?** A pointer that travels more than `drift` (12 pixels) along the rows
-  without gaining a pixel toward the submenu is taken to be running along them, and switches. A
-  slow line that's steeper than about 12 to 1 looks the same. The other choice would make every sweep
-  down a menu lag.
+- **May a sweep lag next to a tall submenu?** We say yes, since SPEC.md says that an advance never
+  switches, and a steep one begins like a sweep. A pixel from the submenu's edge, a sweep along all of
+  it switches nothing until it rests. The other choice is a limit on how steep an advance can be.
 - **Is winning back lost ground an advance?** We say no, or a trembling hand would never be at rest. A
   pointer that slips back by up to twice the `wobble` has to pass its nearest point before the
   deadline, even if it's creeping straight toward the submenu.

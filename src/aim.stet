@@ -106,7 +106,11 @@ fn Course.judge(self, from: Point, to: Point, options: Options) -> Verdict {
 
     drifted = to.distance(@nearest)
     has_backed_off = -gain > 2 * options.wobble  // A wobble can add to the distance on both axes.
-    if drifted <= options.drift and not has_backed_off {
+
+    // Rounding to pixels makes a steep line look like a sweep along the rows, until it has run on
+    // for longer than any line to the target could.
+    is_sweeping = drifted > options.drift and not is_on_way(@nearest, to, @target, 1)
+    if not is_sweeping and not has_backed_off {
       return if gain == 0 and drifted > @drifted {
         :advanced(Course { ..self, drifted })
       } else {

@@ -11,6 +11,7 @@ pub data Options {
   // How far an unsteady hand may move the pointer without meaning to.
   wobble: Length = 2,
   // How far the pointer may travel on its way to a submenu without coming any closer. Less makes a
-  // sweep along the rows more prompt, and more allows a steeper approach.
+  // sweep along the rows more prompt, and more forgives a crooked approach. A straight one may go
+  // as far as it needs to.
   drift: Length = 12,
 }

@@ -30,6 +30,6 @@ test "so can the pause that ends a search" {
 test "a step straight down is forgiven only within both the wobble and the drift" {
   options = each(Options {}, Options { wobble: 0 }, Options { drift: 1 })
   var user = on_recent(options)
-  user.moves(20, 60)
+  user.moves(20, 61)
   expect user.sees() == if options == Options {} { "File > Recent > _" } else { "File > Save" }
 }

@@ -47,3 +47,10 @@ test "a line of up to 12 down for each 1 across keeps the submenu open, however 
 test "so does a steeper one" {
   expect step_that_loses(Point { x: 190, y: 64 }, Point { x: 205, y: 328 }, 10ms) is none
 }
+
+// Step 11 is the last on the submenu's own row, 432 above its bottom. From x = 190, any line to it
+// gains a pixel within 45 more. From x = 150 the drift is the limit, and from x = 20 the wobble.
+test "a sweep straight down switches as soon as it can't be a line to the submenu" {
+  (x, step) = each((190, 56), (150, 24), (20, 18))
+  expect step_that_loses(Point { x, y: 64 }, Point { x, y: 328 }, 10ms) == step
+}
