@@ -70,6 +70,13 @@ test "edging away from the submenu doesn't put the deadline off" {
   expect is_recent_open(user) and user.menus.deadline() == deadline
 }
 
+test "a line that starts after a slip backward is an advance like any other" {
+  var user = on_recent(70)
+  user.moves(80, 62)
+  user.moves(77, 62)
+  glide(edit user, Point { x: 77, y: 62 }, Point { x: 100, y: 142 }, 80, is_recent_open)
+}
+
 test "a journey can start from a press that no move came before" {
   var user = User.new()
   _ = user.clicks(30, 10)
