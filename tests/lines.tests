@@ -71,3 +71,17 @@ test "a line to any part of the submenu keeps it open, at any angle and any pace
   goal = point_in(edit rng, target)
   hand.glides(edit rng, goal, [1ms, 299ms][rng.below(2)])
 }
+
+// After a slip the approach is crooked, so the drift limits how steep it may be.
+test "so does a line that starts after the pointer has slipped" (seed: u32) {
+  var rng = random.new(seed)
+  target = Rect { x: 200, y: own_row.y - 450, width: 200, height: 900 }
+  var hand = Hand.new(Point { x: rng.below(60), y: own_row.y + 12 }, target)
+  hand.moves(Point { x: 120 + rng.below(60), y: hand.at.y + [-40, 40][rng.below(2)] }, 10ms)
+  hand.moves(Point { x: hand.at.x - rng.below(5), y: hand.at.y + rng.below(9) - 4 }, 10ms)
+  expect hand.has_submenu()
+
+  reach = min(8 * (target.x - hand.at.x), 380)
+  goal = Point { x: target.x, y: hand.at.y - reach + offset(edit rng, 2 * reach + 1) }
+  hand.glides(edit rng, goal, [1ms, 20ms][rng.below(2)])
+}
