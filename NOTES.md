@@ -8,9 +8,10 @@
 - **May a sweep lag next to a tall submenu?** We say yes, since SPEC.md says that an advance never
   switches, and a steep one begins like a sweep. A pixel from the submenu's edge, a sweep along all of
   it switches nothing until it rests. The other choice is a limit on how steep an advance can be.
-- **Is winning back lost ground an advance?** We say no, or a trembling hand would never be at rest. A
-  pointer that slips back by up to twice the `wobble` has to pass its nearest point before the
-  deadline, even if it's creeping straight toward the submenu.
+- **Is winning back a few lost pixels an advance?** We say no, or a trembling hand would never be at
+  rest. A pointer that slips back has to pass its nearest point before the deadline, or get more than
+  twice the `wobble` from it. So after a slip of 4 pixels, creeping straight at the submenu at 13
+  pixels a second counts as resting.
 - **Does a key overrule a rest?** We say yes if it has an effect, so the row that the pointer has
   stopped on then doesn't take over until the pointer moves again.
 - **Is the root always a bar?** We say yes. SPEC.md doesn't mention context menus, so there are none.
@@ -28,7 +29,8 @@
 ## Other rules
 - A submenu opens as soon as its row takes the highlight from the pointer, but not from a key.
 - A drop-down is protected like any submenu, so cutting across the next title doesn't switch menus.
-- Backing away from a submenu by more than twice the `wobble` switches at once.
+- Backing away from a submenu by more than twice the `wobble` switches at once. After a smaller slip,
+  the pointer has to get closer again within the `drift`, however straight it goes.
 - Resting on a disabled row or a separator closes the open submenu, and highlights nothing. A disabled
   title in the bar changes nothing.
 - The wait for a row that the pointer has stopped on is ended by a press, by a release that acts on

@@ -6,8 +6,8 @@ import ./geometry { Point, Rect }
 import ./heading { heads_for, is_on_way }
 import ./options { Options }
 
-// The pointer's progress toward one panel. `nearest` is where it has come closest, and `drifted` is
-// how far it has gone from there while staying as close.
+// The pointer's progress toward one panel. `nearest` is where it last made progress, and `drifted`
+// is how far it has gone from there without making more.
 data Course { target: Rect, origin: Point, nearest: Point, drifted: Int = 0 }
 
 type Verdict = advanced(Course) | lingered | turned_away
@@ -100,18 +100,23 @@ fn Course.judge(self, from: Point, to: Point, options: Options) -> Verdict {
     result is :advanced(next) and next.nearest == to
   }
 
-  if is_on_way(@origin, to, @target, options.wobble) {
-    gain = @target.distance(@nearest) - @target.distance(to)
-    if gain > 0 { return :advanced(Course { ..self, nearest: to, drifted: 0 }) }
+  tremble = 2 * options.wobble  // A wobble can go either way, and on both axes.
+  gain = @target.distance(@nearest) - @target.distance(to)
+  step_gain = @target.distance(from) - @target.distance(to)
+  drifted = to.distance(@nearest)
 
-    drifted = to.distance(@nearest)
-    has_backed_off = -gain > 2 * options.wobble  // A wobble can add to the distance on both axes.
+  // Ground that was lost in a slip is written off once the pointer has left that place behind.
+  is_progress = gain > 0 or (step_gain > 0 and drifted > tremble)
+
+  if is_on_way(@origin, to, @target, options.wobble) {
+    if is_progress { return :advanced(Course { ..self, nearest: to, drifted: 0 }) }
 
     // Rounding to pixels makes a steep line look like a sweep along the rows, until it has run on
     // for longer than any line to the target could.
     is_sweeping = drifted > options.drift and not is_on_way(@nearest, to, @target, 1)
+    has_backed_off = -gain > tremble
     if not is_sweeping and not has_backed_off {
-      return if gain == 0 and drifted > @drifted {
+      return if step_gain >= 0 and drifted > @drifted {
         :advanced(Course { ..self, drifted })
       } else {
         :lingered

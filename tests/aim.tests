@@ -77,6 +77,17 @@ test "a line that starts after a slip backward is an advance like any other" {
   glide(edit user, Point { x: 77, y: 62 }, Point { x: 100, y: 142 }, 80, is_recent_open)
 }
 
+test "even if it's slow and steep" {
+  var user = on_recent(90)
+  user.moves(93, 62)
+  user.moves(92, 62)
+  for step in 1..=80 {
+    user.moves(92 + step / 10, 62 + step)
+    user.wait(250ms)
+    expect is_recent_open(user)
+  }
+}
+
 test "a journey can start from a press that no move came before" {
   var user = User.new()
   _ = user.clicks(30, 10)
