@@ -135,6 +135,22 @@ test "a trembling hand is resting" {
   expect user.sees() == "File > Save"
 }
 
+test "it's resting with two submenus open too" {
+  var user = on_recent()
+  user.moves(150, 70)
+  user.moves(20, 50)
+  expect user.sees() == "File > Recent > Older > _"
+
+  low = Rect { x: 200, y: 120, width: 100, height: 200 }
+  user.menus.set_layout(user.menus.panels()[3].id, low, [low])
+  for step in 0..1000 {
+    shake = [0, 1, 4][step % 3]
+    _ = user.menus.handle(:move(Point { x: 60 + shake, y: 70 + shake }), 1s + 10ms * step)
+  }
+
+  expect user.sees() == "File > Save"
+}
+
 test "a rest counts even if the tick was never sent" {
   var user = on_recent()
   user.moves(50, 70)
