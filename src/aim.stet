@@ -100,6 +100,12 @@ fn Course.judge(self, from: Point, to: Point, options: Options) -> Verdict {
     result is :advanced(next) and next.nearest == to
   }
 
+  // A hand that trembles in one place runs out of advances, since each has to set a record.
+  claim if result is :advanced(next) and to.distance(@nearest) <= 2 * options.wobble {
+    @target.distance(next.nearest) < @target.distance(@nearest)
+      or (next.nearest == @nearest and @drifted < next.drifted <= 2 * options.wobble)
+  }
+
   tremble = 2 * options.wobble  // A wobble can go either way, and on both axes.
   gain = @target.distance(@nearest) - @target.distance(to)
   step_gain = @target.distance(from) - @target.distance(to)
