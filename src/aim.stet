@@ -130,10 +130,11 @@ fn Course.judge(self, from: Point, to: Point, options: Options) -> Verdict {
     }
   }
 
-  // Wherever the pointer has been, a move that points at the target sets a new course.
-  if is_on_way(from, to, @target, 0) {
-    return :advanced(Course { target: @target, origin: from, nearest: to })
+  // Wherever the pointer has been, a move that points at the target hasn't turned away.
+  if not is_on_way(from, to, @target, 0) { return :turned_away }
+  if is_progress {
+    :advanced(Course { target: @target, origin: from, nearest: to })
+  } else {
+    :lingered
   }
-
-  :turned_away
 }

@@ -62,6 +62,18 @@ test "that course starts where the move did, so slipping back there isn't turnin
   expect is_recent_open(user)
 }
 
+test "a pointer can turn from one open submenu to another, and its course starts at the turn" {
+  var user = on_recent()
+  user.moves(150, 70)
+  user.moves(20, 50)
+  flipped = Rect { x: -100, y: 120, width: 100, height: 200 }
+  user.menus.set_layout(user.menus.panels()[3].id, flipped, [flipped])
+  for (x, y, ms) in [(80, 62, 1000), (60, 90, 1200), (60, 91, 1400)] {
+    _ = user.menus.handle(:move(Point { x, y }), 1ms * ms)
+    expect user.sees() == "File > Recent > Older > _"
+  }
+}
+
 test "edging away from the submenu doesn't put the deadline off" {
   var user = on_recent()
   user.moves(80, 70)
