@@ -77,6 +77,9 @@ pub type Menus {
   }
   claim every pub method except [handle, set_checked] { identical(@marks, old @marks) }
   claim every pub method except [set_enabled] { identical(@chain.disabled, old @chain.disabled) }
+  claim every pub method except [handle, close, set_layout, set_enabled] {
+    identical(@chain.levels, old @chain.levels)
+  }
   claim every pub method except [handle, close] { identical(@pointer, old @pointer) }
   claim every pub method except [handle] { @pointer.position == old @pointer.position }
 
@@ -154,6 +157,20 @@ pub fn Menus.set_layout(edit self, panel: PanelId, bounds: Rect, take rows: List
     fails WrongRowCount {
   // Drawing opens, closes and highlights nothing.
   claim pointer.has_same_highlights(old @chain, @chain)
+
+  // An open panel takes any layout with a rectangle for each row, and the others keep theirs.
+  claim fails == any depth, level in (old @chain).levels {
+    level.panel == panel and (old @chain).entries(depth).size != (old rows).size
+  }
+
+  claim every depth, level in (old @chain).levels {
+    @chain.levels[depth].layout
+      == if succeeds and level.panel == panel {
+        Layout { bounds, rows: old rows }
+      } else {
+        level.layout
+      }
+  }
 
   depth = @chain.levels.find_where(level => level.panel == panel) else return
   expected = @chain.entries(depth).size
@@ -244,6 +261,11 @@ pub fn Menus.handle(edit self, event: Event, now: Duration) -> Outcome {
         @chain.levels[spot.depth].highlight == spot.row or @deadline() is not none
       }
     }
+  }
+
+  // A tick before the deadline does nothing, so it's safe to send one on every frame.
+  claim if event is :tick and not (old self).is_due(now) {
+    result is :ignored and identical(@chain, old @chain) and identical(@pointer, old @pointer)
   }
 
   // An event that does nothing else leaves that deadline as it was.
@@ -359,6 +381,11 @@ pub fn Menus.set_enabled(edit self, id: Str, is_enabled: Bool) fails BadId {
   claim if succeeds { @chain.disabled.has(id) != is_enabled }
   claim every other: Text {
     other == id or @chain.disabled.has(other) == (old @chain.disabled).has(other)
+  }
+
+  // The panels only change if a highlighted row is disabled.
+  claim if is_enabled or not (old @chain).is_highlighted(id) {
+    identical(@chain.levels, old @chain.levels)
   }
 
   _ = @kind_of(id)

@@ -118,6 +118,10 @@ pub fn Chain.is_enabled(self, entry: Entry) -> Bool {
   entry.kind is not :separator and not @disabled.has(entry.id)
 }
 
+pub spec fn Chain.is_highlighted(self, id: Str) -> Bool {
+  any depth in 0..@levels.size { @highlighted(depth) is some(entry) and entry.id == id }
+}
+
 // Whether a row's submenu is open.
 pub fn Chain.is_open(self, spot: Spot) -> Bool {
   spot.depth < @deepest() and @levels[spot.depth].highlight == spot.row

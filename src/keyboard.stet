@@ -156,6 +156,8 @@ fn activate(edit chain: Chain, depth: Size) -> Request {
 // doesn't take the keys from its parent until it has been entered, but a drop-down does.
 pub fn focus(chain: Chain) -> Size {
   claim result < chain.levels.size
+  claim result == chain.deepest()
+    or (1 <= result == chain.deepest() - 1 and chain.levels[chain.deepest()].highlight is none)
 
   deepest = chain.deepest()
   if deepest >= 2 and chain.levels[deepest].highlight is none { deepest - 1 } else { deepest }
