@@ -3,7 +3,7 @@
 
 pub module
 
-part proofs/cycling, proofs/journey, proofs/resting
+part proofs/click, proofs/cycling, proofs/journey, proofs/resting
 
 // A panic would take its host down in the middle of a gesture.
 must not panic
@@ -207,6 +207,21 @@ pub fn Menus.handle(edit self, event: Event, now: Duration) -> Outcome {
   // A release chooses only the row under it.
   claim if event is :release(at) and result is :chosen(id) and not (old self).is_due(now) {
     (old @chain).hit(at) is :row(spot) and (old @chain).entries(spot.depth)[spot.row].id == id
+  }
+
+  // A press begins a click, which lasts until the pointer is dragged and chooses only that row.
+  claim if event is :press(at) and result is :handled and not (old self).is_due(now) {
+    @pointer.click() == (at, (old @chain).row_at(at))
+  }
+
+  claim if (old @pointer).click() is some((at, row)) {
+    if keeps_clicking(event, at, @options) { @pointer.click() == (at, row) }
+      and if event is :release(end)
+          and end.distance(at) <= @options.wobble
+          and result is :chosen(id) {
+            row is some(pressed)
+              and @chain.tree.panels.get(pressed.panel)?.get(pressed.row)?.id == id
+          }
   }
 
   // Moving the pointer or waiting never chooses anything, and only a choice changes a check mark.

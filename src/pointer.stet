@@ -16,6 +16,11 @@ pub fn Pointer.new() -> Pointer { Pointer {} }
 // Whether the menus took the last press, and are still waiting for its release.
 pub spec fn Pointer.is_held(self) -> Bool { @held is not none }
 
+// Where that press was and which row it was on, unless it has become a drag.
+pub spec fn Pointer.click(self) -> (Point, RowId?)? {
+  if @held is some(press) and not press.has_dragged { (press.at, press.row) } else { none }
+}
+
 // Whether a move heads straight for the panel at this depth, and hasn't yet reached a row of that
 // panel or a deeper one.
 pub spec fn Pointer.is_advancing(self, chain: Chain, to: Point, depth: Int) -> Bool {

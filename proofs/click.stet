@@ -1,0 +1,45 @@
+// A law about a click. Nothing calls its function, which is only here to be proved.
+part of menus
+
+// Whether an event leaves the button down, and the pointer within the wobble of where it was
+// pressed.
+spec fn keeps_clicking(event: Event, at: Point, options: Options) -> Bool {
+  match event {
+    :key(_) | :tick => true
+    :move(to) => to.distance(at) <= options.wobble
+    :press(_) | :release(_) => false
+  }
+}
+
+// Presses at `at`, sends some other events, and returns what comes of a release at `end`.
+fn click(
+  edit menus: Menus,
+  at: Point,
+  now: Duration,
+  others: [Timed],
+  end: Point,
+  later: Duration,
+) -> Outcome {
+  spec is_click = not (old menus).is_due(now)
+    and end.distance(at) <= (old menus).options.wobble
+    and every other in others { keeps_clicking(other.event, at, (old menus).options) }
+
+  // It chooses the row that was pressed, or nothing.
+  claim if is_click and result is :chosen(id) {
+    (old menus.chain).hit(at) is :row(spot)
+      and (old menus.chain).entries(spot.depth)[spot.row].id == id
+  }
+
+  _ = menus.handle(:press(at), now)
+  for other in others {
+    invariant identical(menus.chain.tree, old menus.chain.tree)
+      and menus.options == old menus.options
+    invariant if is_click and menus.pointer.is_held() {
+      menus.pointer.click() == (at, (old menus.chain).row_at(at))
+    }
+
+    _ = menus.handle(other.event, other.at)
+  }
+
+  menus.handle(:release(end), later)
+}
