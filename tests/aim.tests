@@ -48,7 +48,7 @@ test "nor is a slow, steep one, which seldom gains a pixel across" {
   }
 }
 
-test "a move that points at the submenu sets a new course, even once the drift is used up" {
+test "a move that points at the submenu is an advance, even once the drift is used up" {
   var user = on_recent()
   for (x, y) in [(80, 62), (80, 74), (78, 74)] { user.moves(x, y) }
   user.wait(200ms)
@@ -56,7 +56,7 @@ test "a move that points at the submenu sets a new course, even once the drift i
   expect is_recent_open(user) and user.menus.deadline() == user.now + 300ms
 }
 
-test "that course starts where the move did, so slipping back there isn't turning away" {
+test "slipping back to where that move began isn't turning away" {
   var user = on_recent()
   for (x, y) in [(80, 62), (80, 74), (78, 74), (80, 80), (78, 74)] { user.moves(x, y) }
   expect is_recent_open(user)
@@ -98,6 +98,18 @@ test "even if it's slow and steep" {
     user.wait(250ms)
     expect is_recent_open(user)
   }
+}
+
+test "creeping back over a slip is a rest, unless it's more than twice the wobble from where it was" {
+  y = each(74, 75)
+  var user = on_recent()
+  for (x, next_y) in [(50, 70), (46, y)] { user.moves(x, next_y) }
+  for x in 47..=55 {
+    user.wait(100ms)
+    user.moves(x, y)
+  }
+
+  expect is_recent_open(user) == (y == 75)
 }
 
 test "a journey can start from a press that no move came before" {

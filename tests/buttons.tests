@@ -44,6 +44,13 @@ test "a drag can start from a title that's already open" {
   expect user.releases(30, 150) == :chosen("quit")
 }
 
+test "a drag that comes back to that title closes its menu, like a click" {
+  var user = in_file_menu()
+  _ = user.presses(30, 10)
+  user.moves(30, 150)
+  expect user.releases(30, 10) == :handled and user.sees() == "_"
+}
+
 test "a click chooses a row, or a command in the bar" {
   var user = in_file_menu()
   expect user.clicks(30, 70) == :chosen("save")
