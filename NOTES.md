@@ -12,6 +12,17 @@
   rest. A pointer that slips back has to pass its nearest point before the deadline, or get more than
   twice the `wobble` from it. So after a slip of 4 pixels, creeping straight at the submenu at 13
   pixels a second counts as resting.
+- **How crooked can an advance be?** We say that it stays within the `wobble` of a straight path from
+  where it began. That point may be off too, so a hand that shakes by 2 pixels either way at every
+  step often loses the submenu. A `wobble` of 5 keeps most of those, but makes a sweep switch later.
+- **Does resting on a row of the chain close the submenus beyond its own?** We say no. With File,
+  Recent and Older open, going back to Recent leaves Older open. The other choice is to close it.
+- **Does a space that matches nothing end a search?** We say no, so that a doubled space in a label
+  can't fire a command. But after "r" has found Ruler, Space does nothing for as long as I keep
+  pressing it less than a second apart. The other choice is for the second space to choose.
+- **Should a panel keep its layout if one event closes and reopens it?** We say no, as with Right in a
+  bar of one title. `panels` looks the same afterward, so a caller that only gives layouts when it
+  changes is left with a panel that the pointer can't reach. README.md says to give them every time.
 - **Does a key overrule a rest?** We say yes if it has an effect, so the row that the pointer has
   stopped on then doesn't take over until the pointer moves again.
 - **Is the root always a bar?** We say yes. SPEC.md doesn't mention context menus, so there are none.
