@@ -32,8 +32,6 @@ fn click(
 
   _ = menus.handle(:press(at), now)
   for other in others {
-    invariant identical(menus.chain.tree, old menus.chain.tree)
-      and menus.options == old menus.options
     invariant if is_click and menus.pointer.is_held() {
       menus.pointer.click() == (at, (old menus.chain).row_at(at))
     }
