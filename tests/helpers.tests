@@ -27,31 +27,35 @@ pub fn sample() -> List<Item> {
   ]
 }
 
-// The bar is 400 wide, with a title every 60. Its drop-downs start at y = 20. A row is 100 by 20,
-// and a submenu opens on its right, level with it. So in the File menu, New is at y = 20, Recent at
-// 40, Save at 60, Save All at 80, the separator at 100, Share at 120 and Quit at 140.
-pub fn draw(edit menus: Menus) {
-  var x = 0, y = 20
+// The size of a row, and of the margin below a panel's last one.
+pub data Look { width: Int = 100, height: Int = 20, margin: Int = 4 }
+
+// The bar is 400 wide, with a title every 60, and a submenu opens on the right of its row, level
+// with it. So with the usual look, the File menu has New at y = 20, Recent at 40, Save at 60, Save
+// All at 80, the separator at 100, Share at 120 and Quit at 140.
+pub fn draw(edit menus: Menus, look: Look = Look {}) {
+  Look { width, height, margin } = look
+  var x = 0, y = height
   for depth, panel in menus.panels() {
     count = panel.rows.size
     if depth == 0 {
-      titles = List.filled_by(count, i => Rect { x: 60 * i, y: 0, width: 60, height: 20 })
-      menus.set_layout(panel.id, Rect { x: 0, y: 0, width: 400, height: 20 }, titles)
+      titles = List.filled_by(count, i => Rect { x: 60 * i, y: 0, width: 60, height })
+      menus.set_layout(panel.id, Rect { x: 0, y: 0, width: 400, height }, titles)
       x = 60 * (panel.highlight else return)
     } else {
-      rows = List.filled_by(count, i => Rect { x, y: y + 20 * i, width: 100, height: 20 })
-      menus.set_layout(panel.id, Rect { x, y, width: 100, height: 20 * count + 4 }, rows)
-      x += 100
-      y += 20 * (panel.highlight else return)
+      rows = List.filled_by(count, i => Rect { x, y: y + height * i, width, height })
+      menus.set_layout(panel.id, Rect { x, y, width, height: height * count + margin }, rows)
+      x += width
+      y += height * (panel.highlight else return)
     }
   }
 }
 
-pub data User { menus: Menus, now: Duration = 0s }
+pub data User { menus: Menus, look: Look = Look {}, now: Duration = 0s }
 
-pub fn User.new(take bar: List<Item> = sample()) -> User {
-  var user = User { menus: Menus.new(bar) }
-  draw(edit user.menus)
+pub fn User.new(take bar: List<Item> = sample(), look: Look = Look {}) -> User {
+  var user = User { menus: Menus.new(bar), look }
+  draw(edit user.menus, look)
   user
 }
 
@@ -59,7 +63,7 @@ pub fn User.new(take bar: List<Item> = sample()) -> User {
 pub fn User.send(edit self, event: Event) -> Outcome {
   @now += 10ms
   outcome = @menus.handle(event, @now)
-  draw(edit @menus)
+  draw(edit @menus, @look)
   outcome
 }
 
@@ -67,7 +71,7 @@ pub fn User.wait(edit self, time: Duration) {
   @now += time
   if @menus.deadline() is some(deadline) and deadline <= @now {
     expect @menus.handle(:tick, deadline) == :handled
-    draw(edit @menus)
+    draw(edit @menus, @look)
   }
 }
 
