@@ -260,21 +260,34 @@ pub fn Menus.handle(edit self, event: Event, now: Duration) -> Outcome {
     }
   }
 
-  // A pointer that has come to rest on an enabled row gives it the highlight.
+  // An enabled row that the pointer has come to rest on takes over.
   claim if event is :tick and (old self).is_due(now) and old @pointer.position is some(at) {
     every spot: Spot {
-      if pointer.is_over_enabled(old @chain, at, spot) {
+      if pointer.is_over_enabled(old @chain, at, spot) { pointer.has_taken_over(@chain, spot) }
+    }
+  }
+
+  // A move on an enabled row leaves a deadline, or else highlights it at once. If the pointer is
+  // coming to that row, it takes over too.
+  claim if event is :move(to) and old @pointer.position != to and not (old self).is_due(now) {
+    every spot: Spot {
+      if pointer.is_over_enabled(old @chain, to, spot) and @deadline() is none {
         @chain.levels[spot.depth].highlight == spot.row
+          and if (old @pointer).is_coming_to(old @chain, spot) {
+            pointer.has_taken_over(@chain, spot)
+          }
       }
     }
   }
 
-  // A move onto an enabled row highlights it at once, or leaves a deadline for doing so.
-  claim if event is :move(to) and old @pointer.position != to and not (old self).is_due(now) {
-    every spot: Spot {
-      if pointer.is_over_enabled(old @chain, to, spot) {
-        @chain.levels[spot.depth].highlight == spot.row or @deadline() is not none
-      }
+  // A row that's moved over or pressed keeps its open submenu, where it was drawn. That has no
+  // highlight if further panels have closed.
+  claim if event is :move(at) | :press(at) and not (old self).is_due(now) {
+    if (old @chain).hit(at) is :row(spot) and (old @chain).is_open(spot) {
+      pointer.keeps_open(old @chain, @chain, spot.depth + 1)
+        and if @chain.levels.size < (old @chain).levels.size {
+          @chain.deepest() == spot.depth + 1 and @chain.levels[spot.depth + 1].highlight is none
+        }
     }
   }
 
@@ -301,11 +314,11 @@ pub fn Menus.handle(edit self, event: Event, now: Duration) -> Outcome {
     does_nothing or (result is not :ignored and @deadline() is none)
   }
 
-  // A press highlights the enabled row under it. A release does too, or else leaves the deadline.
+  // The enabled row under a press takes over. So does one under a release, or the deadline stays.
   claim if event is :press(at) | :release(at) and not (old self).is_due(now) {
     every spot: Spot {
       if pointer.is_over_enabled(old @chain, at, spot) and @is_active() {
-        @chain.levels[spot.depth].highlight == spot.row
+        pointer.has_taken_over(@chain, spot)
           or (event is :release(_) and @deadline() == (old self).deadline())
       }
     }

@@ -21,13 +21,19 @@ fn stays_still(edit menus: Menus, to: Point, now: Duration, others: [Timed], spo
     and old menus.pointer.position != to
     and if (old menus).deadline() is some(due) { now < due <= now + (old menus).options.rest_delay }
 
-  // The row has taken over.
+  spec has_come = is_new_row and (old menus.pointer).is_coming_to(old menus.chain, spot)
+
+  // The row has the highlight.
   claim if is_new_row and result { menus.chain.levels.get(spot.depth)?.highlight == spot.row }
+
+  // If the pointer came to it, no panel is open beyond its own submenu.
+  claim if has_come and result { pointer.has_taken_over(menus.chain, spot) }
 
   limit = now + menus.options.rest_delay
   _ = menus.handle(:move(to), now)
   for other in others {
     invariant if is_new_row { is_waiting_on(menus, to, spot, limit) }
+    invariant if has_come and menus.deadline() is none { pointer.has_taken_over(menus.chain, spot) }
 
     if menus.deadline() is some(due) and due <= other.at { return false }
     before = copy menus.chain.levels

@@ -70,6 +70,16 @@ pub spec fn is_over_enabled(chain: Chain, at: Point, spot: Spot) -> Bool {
     and chain.is_enabled(chain.entries(spot.depth)[spot.row])
 }
 
+// Whether the row has the highlight, and no panel is open beyond its own submenu.
+pub spec fn has_taken_over(chain: Chain, spot: Spot) -> Bool {
+  chain.levels.get(spot.depth)?.highlight == spot.row and chain.levels.size <= spot.depth + 2
+}
+
+// Whether a move to this row comes from somewhere else, or during a wait.
+pub spec fn Pointer.is_coming_to(self, chain: Chain, spot: Spot) -> Bool {
+  @trip is not none or if @position is some(from) { chain.hit(from) != :row(spot) }
+}
+
 pub fn Pointer.move(
   edit self,
   edit chain: Chain,

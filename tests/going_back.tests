@@ -1,5 +1,6 @@
 // Going back to a row whose submenu is open, while further panels are open beyond that.
-import menus { Item }
+import menus { Item, Key, Panel, Point }
+import random { Rng }
 import ./helpers { Look, User }
 
 // File's panel is at (0, 24), Recent's at (200, 48) and Older's at (400, 72).
@@ -61,4 +62,39 @@ test "moving within a row leaves open what keys opened while the pointer was on 
   expect user.menus.deadline() is none
   expect user.menus.handle(:tick, user.now + 1s) == :ignored
   expect user.sees() == "File > Recent > a.txt"
+}
+
+// A menu in which every panel has three rows, each of which is a submenu until the last.
+fn nested(id: Str, depth: Int) -> Item {
+  if depth == 0 { return Item.command(id, id) }
+  Item.submenu(id, id, List.filled_by(3, row => nested("{id}{row}", depth - 1)))
+}
+
+// A point on one row of the chain in `nested`, as `draw` lays it out.
+fn point_on_chain(edit rng: Rng, panels: [Panel], depth: Int) -> Point {
+  if depth == 0 { return Point { x: rng.below(60), y: rng.below(20) } }
+  rows_above = panels[1..=depth].sum(panel => panel.highlight else 0)
+  Point { x: 100 * (depth - 1) + rng.below(100), y: 20 * (1 + rows_above) + rng.below(20) }
+}
+
+test "any row of the chain takes over after a rest, wherever the pointer came from" (seed: u32) {
+  var rng = random.new(seed)
+  for _ in 0..10 {
+    var user = User.new([nested("m", 5)])
+    user.keys([:menu, :down])
+    for _ in 0..1 + rng.below(4) { user.keys(List.filled(rng.below(3), Key.down) + [Key.right]) }
+    before = user.menus.panels()
+
+    // An ignored release puts the pointer anywhere, and leaves the panels alone.
+    from = Point { x: rng.below(600) - 50, y: rng.below(300) - 50 }
+    expect user.send(:release(from)) == :ignored
+    depth = rng.below(before.size - 2)
+    at = point_on_chain(edit rng, before, depth)
+    if at == from { continue }  // That would be no move at all.
+
+    user.moves(at.x, at.y)
+    user.wait(300ms)
+    expect user.menus.panels()
+      == before[..=depth] + [Panel { ..before[depth + 1], highlight: none }]
+  }
 }
