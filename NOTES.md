@@ -15,8 +15,6 @@
 - **How crooked can an advance be?** We say that it stays within the `wobble` of a straight path from
   where it began. That point may be off too, so a hand that shakes by 2 pixels either way at every
   step often loses the submenu. A `wobble` of 5 keeps most of those, but makes a sweep switch later.
-- **Does resting on a row of the chain close the submenus beyond its own?** We say no. With File,
-  Recent and Older open, going back to Recent leaves Older open. The other choice is to close it.
 - **Does a space that matches nothing end a search?** We say no, so that a doubled space in a label
   can't fire a command. But after "r" has found Ruler, Space does nothing for as long as I keep
   pressing it less than a second apart. The other choice is for the second space to choose.
@@ -30,8 +28,10 @@
 ## Rules that must always hold
 1. The panels that I see form one unbroken chain: each hangs from the highlighted row of the one
    before it, all the way back to the bar.
-2. While I move the pointer toward the open submenu, it stays open, whatever rows I cross.
-3. If I rest the pointer on another row, that row takes over.
+2. While I move the pointer toward any open submenu, it stays open, whatever rows I cross, even a row
+   of the chain.
+3. If I come to an enabled row and rest there, it takes over, and no panel stays open beyond its own
+   submenu.
 4. If I keep typing one letter, I visit every enabled row that starts with it, in turn.
 5. A disabled command never fires, and nor does one inside a disabled submenu.
 6. A check mark changes only when I choose its item, or another in its radio group, or the program
@@ -39,6 +39,11 @@
 
 ## Other rules
 - A submenu opens as soon as its row takes the highlight from the pointer, but not from a key.
+- A row or title of the chain takes over like any other when further panels are open beyond its
+  submenu: at once, unless the move is on its way to an open submenu beyond that row. Its own submenu
+  stays open, with its layout and no highlight. If no further panel is open, that keeps its highlight.
+- If a key has opened any of those further panels since the pointer came onto the row, moving within
+  the row leaves them all open. A press there still closes them, and so does a release that acts.
 - A drop-down is protected like any submenu, so cutting across the next title doesn't switch menus.
 - Backing away from a submenu by more than twice the `wobble` switches at once. After a smaller slip,
   the pointer has to get closer again within the `drift`, however straight it goes.

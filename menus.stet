@@ -345,6 +345,7 @@ pub fn Menus.handle(edit self, event: Event, now: Duration) -> Outcome {
   @keyboard.forget_ended_search(@chain, now, @options)
 
   tip = @chain.tip()
+  deepest = @chain.deepest()
   request: Request = match event {
     :tick => if has_settled { :handle } else { :ignore }
     :key(key) => @keyboard.press(edit @chain, key, now, @options)
@@ -356,6 +357,9 @@ pub fn Menus.handle(edit self, event: Event, now: Duration) -> Outcome {
   // A key that has an effect says what the user wants, so there's no longer any need to guess. Any
   // other has to leave the deadline, or the row under the pointer would never take over.
   if event is :key(_) and @chain.tip() != tip { @pointer.end_trip() }
+  if event is :key(_) and @chain.deepest() > deepest {
+    @pointer.note_opened_by_key(@chain.deepest())
+  }
 
   match request {
     :ignore => :ignored

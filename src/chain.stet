@@ -127,6 +127,11 @@ pub fn Chain.is_open(self, spot: Spot) -> Bool {
   spot.depth < @deepest() and @levels[spot.depth].highlight == spot.row
 }
 
+// Whether a row's submenu is open, and further panels are open beyond that.
+pub fn Chain.is_open_further(self, spot: Spot) -> Bool {
+  @is_open(spot) and spot.depth + 1 < @deepest()
+}
+
 // Whether the panel at this depth is open, and was drawn where the point is.
 pub spec fn Chain.covers(self, depth: Int, point: Point) -> Bool {
   @levels.get(depth) is some(level)

@@ -9,7 +9,13 @@ import ./request { Request }
 // A press that the menus took, and that hasn't been released yet.
 type Press { at: Point, row: RowId?, was_on_open_title: Bool, has_dragged: Bool = false }
 
-pub type Pointer { pub readonly position: Point? = none, held: Press? = none, trip: Trip? = none }
+pub type Pointer {
+  pub readonly position: Point? = none,
+  held: Press? = none,
+  trip: Trip? = none,
+  // The least depth at which a key has opened a panel since the pointer came onto its row.
+  keyed_depth: Size? = none,
+}
 
 pub fn Pointer.new() -> Pointer { Pointer {} }
 
@@ -103,7 +109,7 @@ pub fn Pointer.move(
     }
   }
 
-  previous = @go_to(to, options)
+  previous = @go_to(chain, to, options)
   if not chain.is_active() { return :ignore }
 
   // Some systems report a move after each redraw, which mustn't undo what a key did.
@@ -116,7 +122,13 @@ pub fn Pointer.move(
   }
 
   :row(spot) = hit else return :handle
-  if previous is some(from) and not chain.is_open(spot) {
+
+  // A row of the chain only has something to take over from if further panels are open. If keys
+  // opened them while the pointer was here, a nudge of the mouse mustn't undo that.
+  is_keyed = trip is none and @keyed_depth is some(depth) and depth <= chain.deepest()
+  if chain.is_open(spot) and (is_keyed or not chain.is_open_further(spot)) { return :handle }
+
+  if previous is some(from) {
     @trip = aim.follow(trip, from, to, chain.bounds_beyond(spot.depth), now, options)
   }
 
@@ -126,7 +138,7 @@ pub fn Pointer.move(
 
 pub fn Pointer.deadline(self) -> Duration? { @trip?.deadline }
 
-// Gives the highlight to the row under the pointer, if the pointer has come to rest there by now.
+// Lets the row under the pointer take over, if the pointer has come to rest there by now.
 pub fn Pointer.settle(edit self, edit chain: Chain, now: Duration) -> Bool {
   if not (@deadline() is some(deadline) and deadline <= now) { return false }
   @end_trip()
@@ -139,6 +151,10 @@ pub fn Pointer.settle(edit self, edit chain: Chain, now: Duration) -> Bool {
 
 pub fn Pointer.end_trip(edit self) { @trip = none }
 
+pub fn Pointer.note_opened_by_key(edit self, depth: Size) {
+  @keyed_depth = min(depth, @keyed_depth else depth)
+}
+
 // Forgets a press and a wait, but not where the pointer is.
 pub fn Pointer.cancel(edit self) {
   @held = none
@@ -147,6 +163,7 @@ pub fn Pointer.cancel(edit self) {
 
 pub fn Pointer.press(edit self, edit chain: Chain, at: Point) -> Request {
   @position = at
+  @keyed_depth = none
   @cancel()
   hit = chain.hit(at)
   if is_away(hit) and not chain.is_active() { return :ignore }
@@ -159,7 +176,7 @@ pub fn Pointer.press(edit self, edit chain: Chain, at: Point) -> Request {
 
 // A release goes to whoever took its press, so the end of some other drag never chooses anything.
 pub fn Pointer.release(edit self, edit chain: Chain, at: Point, options: Options) -> Request {
-  _ = @go_to(at, options)
+  _ = @go_to(chain, at, options)
   press = @held.take() else return :ignore
 
   // A panel may have opened over the row that was clicked, and the click wasn't meant for it.
@@ -186,9 +203,14 @@ pub fn Pointer.release(edit self, edit chain: Chain, at: Point, options: Options
 }
 
 // Returns where the pointer was before.
-fn Pointer.go_to(edit self, to: Point, options: Options) -> Point? {
+fn Pointer.go_to(edit self, chain: Chain, to: Point, options: Options) -> Point? {
   if edit @held is some(press) and to.distance(press.at) > options.wobble {
     press.has_dragged = true
+  }
+
+  if @keyed_depth is not none
+      and not (@position is some(from) and chain.hit(from) == chain.hit(to)) {
+    @keyed_depth = none
   }
 
   replace(edit @position, to)
@@ -206,13 +228,15 @@ fn leave(edit chain: Chain, spot: Spot) {
   }
 }
 
-// Gives a row the highlight, and opens its submenu. A row that can't have it takes it from the
-// others, except in the bar, where that would close the menus.
+// Lets a row take over: it has the highlight, and its submenu is the last panel that's open. A row
+// that can't have the highlight takes it from the others, except in the bar, where that would close
+// the menus.
 fn point_at(edit chain: Chain, spot: Spot) {
   require spot.depth < chain.levels.size and spot.row < chain.entries(spot.depth).size
 
-  if chain.is_open(spot) { return }
-  if chain.is_enabled(chain.entries(spot.depth)[spot.row]) {
+  if chain.is_open(spot) {
+    if chain.is_open_further(spot) { chain.clear(spot.depth + 1) }
+  } else if chain.is_enabled(chain.entries(spot.depth)[spot.row]) {
     chain.highlight(spot.depth, spot.row)
     chain.open_submenu()
   } else if spot.depth > 0 {

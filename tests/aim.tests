@@ -11,6 +11,14 @@ fn on_recent(x: Int = 20) -> User {
   user
 }
 
+// An ignored release puts the pointer back on Recent, where a move would close Older's submenu.
+fn on_recent_with_older_open() -> User {
+  var user = on_recent()
+  user.moves(150, 70)
+  expect user.releases(20, 50) == :ignored and user.sees() == "File > Recent > Older > _"
+  user
+}
+
 fn is_recent_open(user: User) -> Bool { user.sees().starts_with("File > Recent >") }
 
 // Moves along a straight line in equal steps, rounded to pixels, and checks after each.
@@ -63,9 +71,7 @@ test "slipping back to where that move began isn't turning away" {
 }
 
 test "a pointer can turn from one open submenu to another, and its course starts at the turn" {
-  var user = on_recent()
-  user.moves(150, 70)
-  user.moves(20, 50)
+  var user = on_recent_with_older_open()
   flipped = Rect { x: -100, y: 120, width: 100, height: 200 }
   user.menus.set_layout(user.menus.panels()[3].id, flipped, [flipped])
   for (x, y, ms) in [(80, 62, 1000), (60, 90, 1200), (60, 91, 1400)] {
@@ -160,11 +166,7 @@ test "a trembling hand is resting" {
 }
 
 test "it's resting with two submenus open too" {
-  var user = on_recent()
-  user.moves(150, 70)
-  user.moves(20, 50)
-  expect user.sees() == "File > Recent > Older > _"
-
+  var user = on_recent_with_older_open()
   low = Rect { x: 200, y: 120, width: 100, height: 200 }
   user.menus.set_layout(user.menus.panels()[3].id, low, [low])
   for step in 0..1000 {
