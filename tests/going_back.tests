@@ -1,5 +1,5 @@
 // Going back to a row whose submenu is open, while further panels are open beyond that.
-import menus { Item, Key, Panel, Point }
+import menus { Event, Item, Key, Panel, Point }
 import random { Rng }
 import ./helpers { Look, User }
 
@@ -55,6 +55,55 @@ test "a row that's crossed on the way to a submenu takes over after a rest" {
   expect user.sees() == "File > Recent > _" and user.menus.deadline() is none
 }
 
+test "or after a turn away, a press or the release of a drag" {
+  at = Point { x: 190, y: 66 }
+  event: Event = each(:move(Point { x: 170, y: 66 }), :press(at), :release(at))
+  var user = in_older_menu()
+  _ = user.presses(500, 84)
+  user.moves(100, 120)
+  user.moves(at.x, at.y)
+  expect user.sees() == "File > Recent > Older > _"
+  expect user.send(event) == :handled
+  expect user.sees() == "File > Recent > _" and user.menus.deadline() is none
+}
+
+test "or when the hand trembles on it" {
+  var user = crossing_recent()
+  for step in 1..=40 { user.moves(190 - step % 2, 66 + step % 3) }
+  expect user.sees() == "File > Recent > _"
+}
+
+test "a slow line to the deepest submenu keeps it open across each row of the chain" {
+  var user = in_older_menu()
+  user.moves(-10, 8)
+  for step in 1..=460 {
+    user.moves(step - 10, 8 + step / 5)
+    user.wait(280ms)
+    expect user.sees().starts_with("File > Recent > Older >")
+  }
+
+  expect user.sees() == "File > Recent > Older > c.txt"
+}
+
+test "the row's own submenu can be reached without being drawn again" {
+  var user = in_older_menu()
+  for at in [Point { x: 100, y: 60 }, Point { x: 300, y: 60 }] {
+    _ = user.menus.handle(:move(at), user.now)
+  }
+
+  expect user.sees() == "File > Recent > a.txt"
+}
+
+test "if only the row's own submenu is open, it keeps its highlight and there's no wait" {
+  var user = in_file_menu()
+  user.keys([:down, :down, :right])
+  user.moves(100, 120)
+  user.moves(190, 66)
+  expect user.sees() == "File > Recent > a.txt" and user.menus.deadline() is none
+  _ = user.clicks(190, 66)
+  expect user.sees() == "File > Recent > a.txt"
+}
+
 test "moving within a row leaves open what keys opened while the pointer was on it" {
   var user = in_file_menu()
   user.keys([:down, :down, :right])
@@ -62,6 +111,59 @@ test "moving within a row leaves open what keys opened while the pointer was on 
   expect user.menus.deadline() is none
   expect user.menus.handle(:tick, user.now + 1s) == :ignored
   expect user.sees() == "File > Recent > a.txt"
+}
+
+test "so it does if the pointer was there before the row was drawn" {
+  var user = in_file_menu()
+  user.keys([:menu])
+  user.moves(100, 60)
+  user.keys([:menu, :down, :down, :right, :down, :right])
+  for (x, y) in [(99, 60), (150, 70), (10, 50)] {
+    user.moves(x, y)
+    user.wait(1s)
+    expect user.sees() == "File > Recent > Older > b.txt"
+  }
+}
+
+test "or if keys closed the panels and opened them again during a wait" {
+  var user = crossing_recent()
+  user.keys([:left, :right])
+  user.moves(170, 66)
+  user.wait(1s)
+  expect user.sees() == "File > Recent > Older > b.txt"
+}
+
+test "but the row takes over once the pointer has left it and come back, or pressed it" {
+  var user = in_file_menu()
+  user.moves(100, 60)
+  user.keys([:right, :down, :right])
+  if each(true, false) {
+    user.moves(-50, 60)
+    user.moves(10, 60)
+    user.wait(300ms)
+  } else {
+    _ = user.presses(100, 60)
+  }
+
+  expect user.sees() == "File > Recent > _"
+}
+
+test "a key that opens nothing only holds a waiting row off until the pointer moves again" {
+  var user = crossing_recent()
+  user.keys([:enter])
+  user.wait(1s)
+  expect user.sees() == "File > Recent > Older > b.txt"
+  user.moves(170, 66)
+  expect user.sees() == "File > Recent > _"
+}
+
+test "so does one whose panel has closed again" {
+  var user = in_file_menu()
+  for (x, y) in [(100, 60), (-10, 0), (30, 15)] { user.moves(x, y) }
+  user.keys([:right, :down, :right, :left])
+  expect user.sees() == "File > Recent > Older"
+  user.moves(30, 2)
+  expect user.sees() == "File > _"
 }
 
 // A menu in which every panel has three rows, each of which is a submenu until the last.
