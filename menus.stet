@@ -204,6 +204,19 @@ pub fn Menus.handle(edit self, event: Event, now: Duration) -> Outcome {
     }
   }
 
+  // During a search, Space chooses nothing. If no label expects it, it ends the search and does no
+  // more. With no search, it chooses the deepest highlighted row, if that isn't a submenu.
+  claim if event == :key(:char(' ')) and (old self).is_active() and not (old self).is_due(now) {
+    if (old @keyboard).is_searching(old @chain, now, @options) {
+      result is :handled
+        and @keyboard.is_idle() != (old @keyboard).expects_space(old @chain)
+        and if @keyboard.is_idle() { identical(@chain, old @chain) }
+    } else {
+      entry = (old @chain).highlighted((old @chain).deepest())
+      result is :chosen(_) or entry is none or entry?.kind is some(:submenu(_))
+    }
+  }
+
   // A release chooses only the row under it.
   claim if event is :release(at) and result is :chosen(id) and not (old self).is_due(now) {
     (old @chain).hit(at) is :row(spot) and (old @chain).entries(spot.depth)[spot.row].id == id

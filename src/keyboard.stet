@@ -31,6 +31,18 @@ pub spec fn Keyboard.is_searching(self, chain: Chain, now: Duration, options: Op
   @live_search(chain, now, options) is not none
 }
 
+// Whether there's no search to go on with, however soon the next key comes.
+pub spec fn Keyboard.is_idle(self) -> Bool { @typing is none }
+
+// Whether an enabled label in the panel starts with the search so far, and then a space.
+pub spec fn Keyboard.expects_space(self, chain: Chain) -> Bool {
+  @typing is some(typing) and any entry in chain.entries(focus(chain)) {
+    chain.is_enabled(entry)
+      and entry.search_key.starts_with(typing.search.prefix)
+      and entry.search_key.get(typing.search.prefix.size) == ' '
+  }
+}
+
 pub spec fn is_match(chain: Chain, depth: Int, row: Int, letter: Str) -> Bool {
   chain.levels.get(depth) is some(level)
     and chain.tree.panels.get(level.panel) is some(entries)

@@ -1,5 +1,6 @@
 // What Space does during a search.
 import menus { Item, Outcome }
+import random { Rng }
 import ./helpers { User }
 
 fn in_view_menu() -> User {
@@ -47,4 +48,42 @@ test "typing a disabled label with a space in it chooses nothing" {
   user.menus.set_enabled("save_as", false)
   for typed in "save as".chars { expect tap(edit user, typed) == :handled }
   expect user.sees() == "View > Save"
+}
+
+// It starts and ends with a letter, and may have runs of spaces between.
+fn random_label(edit rng: Rng) -> Text {
+  var label: Text = ["a", "b"][rng.below(2)]
+  for _ in 0..rng.below(3) { label.add(["a", "b", " a", " b", "  a"][rng.below(5)]) }
+  label
+}
+
+test "Space goes on with a search while a label does, then ends it, and then chooses" (seed: u32) {
+  var rng = random.new(seed)
+  for _ in 0..20 {
+    labels = List.filled_by(1 + rng.below(5), _ => random_label(edit rng))
+    is_enabled = List.filled_by(labels.size, row => row == 0 or rng.below(3) > 0)
+    enabled = List.filled_by(labels.size, row => row).filter(row => is_enabled[row])
+    items = List.filled_by(labels.size, row => Item {
+      ..Item.command("{row}", labels[row]),
+      is_enabled: is_enabled[row],
+    })
+
+    var user = User.new([Item.submenu("m", "M", items)])
+    user.keys([:menu, :down])
+
+    // The search is for the start of an enabled label, or for a letter that none has.
+    label = labels[enabled[rng.below(enabled.size)]]
+    var typed: Text = if rng.below(6) == 0 { "z" } else { label[..1 + rng.below(label.size)] }
+    user.types(typed)
+    while enabled.any(row => labels[row].starts_with("{typed} ")) {
+      typed.add(" ")
+      expect tap(edit user, ' ') == :handled
+      expect user.sees().starts_with("M > {typed}")
+    }
+
+    panels = user.menus.panels()
+    expect tap(edit user, ' ') == :handled and user.menus.panels() == panels
+    row = panels[1].highlight else panic("the first row is enabled")
+    expect user.menus.handle(:key(:char(' ')), user.now) == :chosen("{row}")
+  }
 }
