@@ -15,9 +15,6 @@
 - **How crooked can an advance be?** We say that it stays within the `wobble` of a straight path from
   where it began. That point may be off too, so a hand that shakes by 2 pixels either way at every
   step often loses the submenu. A `wobble` of 5 keeps most of those, but makes a sweep switch later.
-- **Does a space that matches nothing end a search?** We say no, so that a doubled space in a label
-  can't fire a command. But after "r" has found Ruler, Space does nothing for as long as I keep
-  pressing it less than a second apart. The other choice is for the second space to choose.
 - **Should a panel keep its layout if one event closes and reopens it?** We say no, as with Right in a
   bar of one title. `panels` looks the same afterward, so a caller that only gives layouts when it
   changes is left with a panel that the pointer can't reach. README.md says to give them every time.
@@ -36,6 +33,7 @@
 5. A disabled command never fires, and nor does one inside a disabled submenu.
 6. A check mark changes only when I choose its item, or another in its radio group, or the program
    sets it. A radio group never shows two.
+7. The Space that ends a search never chooses anything.
 
 ## Other rules
 - A submenu opens as soon as its row takes the highlight from the pointer, but not from a key.
@@ -69,6 +67,9 @@
 - Keys act on the deepest panel. A nested submenu with no highlight leaves them with its parent.
 - The arrow keys and typeahead go around from the last row to the first.
 - A letter never chooses a row or opens a submenu, even if it has only one match.
+- During a search, Space is a letter if the search with that space added starts an enabled label in
+  the panel. Any other Space is handled, and only ends the search. The next, however soon it comes,
+  does what Space does with no search.
 - A letter that continues no label starts a new search. Any other key ends a search, and so does
   pointing at another row, even if the pointer comes back.
 - Disabling the highlighted row removes its highlight and closes its submenu. For a title, that closes

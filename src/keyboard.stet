@@ -105,7 +105,12 @@ pub fn Keyboard.press(
     }
     :escape => close_one(edit chain)
     :enter => return activate(edit chain, depth)
-    :char(' ') if search is none => {
+    :char(' ') => if search is some(so_far) {
+      // A space that continues no label only ends the search, so that typing can't fire a command.
+      if typeahead.takes_space(so_far, search_keys(chain, depth)) {
+        @typing = type_letter(edit chain, search, " ", now)
+      }
+    } else {
       is_on_checkable = chain.highlighted(depth) is some(entry) and marks.is_checkable(entry.kind)
       return if is_on_checkable { :choose_and_stay } else { activate(edit chain, depth) }
     }

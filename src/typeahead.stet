@@ -42,6 +42,11 @@ pub fn advance(search: Search?, letter: Str, highlight: Size?, keys: [Str?]) -> 
   (Search { prefix: letter, repeated: letter }, ring.next(matching(keys, letter), highlight))
 }
 
+// Whether the search would match a row with a space added. `keys` is as for `advance`.
+pub fn takes_space(search: Search, keys: [Str?]) -> Bool {
+  matching(keys, "{search.prefix} ").has(true)
+}
+
 fn matching(keys: [Str?], prefix: Str) -> List<Bool> {
   keys.map(key => key is some(text) and text.starts_with(prefix))
 }
