@@ -19,6 +19,10 @@ fn run_wide() {
   panel = bar.panels()[1]
   check("typing", panel.highlight == 99_998)
 
+  var spaced = copy bar
+  check("ending the search", spaced.handle(:key(:char(' ')), 0s) == :handled)
+  check("choosing by Space", spaced.handle(:key(:char(' ')), 0s) == :chosen("99998"))
+
   rects = List.filled_by(width, i => Rect { x: 0, y: 20 * i, width: 100, height: 20 })
   bar.set_layout(panel.id, Rect { x: 0, y: 0, width: 100, height: 20 * width }, rects)
   for i in width - 1000..width { _ = bar.handle(:move(Point { x: 5, y: 20 * i }), 1s) }
@@ -32,6 +36,13 @@ fn run_deep() {
   _ = bar.handle(:key(:menu), 0s)
   for _ in 0..depth { _ = bar.handle(:key(:enter), 0s) }
   check("opening", bar.panels().size == depth + 1)
+
+  var back = copy bar
+  title = Rect { x: 0, y: 0, width: 60, height: 20 }
+  back.set_layout(0, title, [title])
+  _ = back.handle(:move(Point { x: 5, y: 5 }), 0s)
+  check("going back", back.panels().size == 2)
+
   check("choosing", bar.handle(:key(:enter), 0s) == :chosen("bottom"))
 }
 
