@@ -1,26 +1,9 @@
 # Notes
 
 ## Open questions
-- **Does a press or a release count as advancing?** We say no. It acts on the row under the pointer,
-  even one that isn't highlighted because the pointer seemed to be on its way to a submenu.
-- **Is "aa" a repeated letter, or the start of "Aardvark"?** We say a repeated letter, since SPEC.md
-  promises that it cycles. "aar" does find Aardvark.
-- **May a sweep lag next to a tall submenu?** We say yes, since SPEC.md says that an advance never
-  switches, and a steep one begins like a sweep. A pixel from the submenu's edge, a sweep along all of
-  it switches nothing until it rests. The other choice is a limit on how steep an advance can be.
-- **Is winning back a few lost pixels an advance?** We say no, or a trembling hand would never be at
-  rest. A pointer that slips back has to pass its nearest point before the deadline, or get more than
-  twice the `wobble` from it. So after a slip of 4 pixels, creeping straight at the submenu at 13
-  pixels a second counts as resting.
-- **How crooked can an advance be?** We say that it stays within the `wobble` of a straight path from
-  where it began. That point may be off too, so a hand that shakes by 2 pixels either way at every
-  step often loses the submenu. A `wobble` of 5 keeps most of those, but makes a sweep switch later.
-- **Should a panel keep its layout if one event closes and reopens it?** We say no, as with Right in a
-  bar of one title. `panels` looks the same afterward, so a caller that only gives layouts when it
-  changes is left with a panel that the pointer can't reach. README.md says to give them every time.
-- **Does a key overrule a rest?** We say yes if it has an effect, so the row that the pointer has
-  stopped on then doesn't take over until the pointer moves again.
-- **Is the root always a bar?** We say yes. SPEC.md doesn't mention context menus, so there are none.
+- **Does a key that opens no panel shield the deeper ones from a nudge?** We say no. If the pointer is
+  waiting on Recent and Enter goes into Older's submenu, which was open already, that ends the wait.
+  But the next move within Recent lets it take over, as it would on any other row.
 
 ## Rules that must always hold
 1. The panels that I see form one unbroken chain: each hangs from the highlighted row of the one
@@ -36,6 +19,7 @@
 7. The Space that ends a search never chooses anything.
 
 ## Other rules
+- The root is a bar, for now. There are no context menus.
 - A submenu opens as soon as its row takes the highlight from the pointer, but not from a key.
 - A row or title of the chain takes over like any other when further panels are open beyond its
   submenu: at once, unless the move is on its way to an open submenu beyond that row. Its own submenu
@@ -45,11 +29,17 @@
 - A drop-down is protected like any submenu, so cutting across the next title doesn't switch menus.
 - Backing away from a submenu by more than twice the `wobble` switches at once. After a smaller slip,
   the pointer has to get closer again within the `drift`, however straight it goes.
+- Next to a tall submenu, a sweep along the rows may switch late, since it begins like a steep advance.
+- Creeping back over a slip counts as resting, since it looks like a tremble.
+- A path that's more crooked than the `wobble` may lose the submenu. README.md gives these three limits.
 - Resting on a disabled row or a separator closes the open submenu, and highlights nothing. A disabled
   title in the bar changes nothing.
 - The wait for a row that the pointer has stopped on is ended by a press, by a release that acts on
   what's under it, and by a key that chooses, moves a highlight or opens or closes a panel. Any other
   key or release leaves the deadline as it was.
+- So a key that has an effect overrules a rest, and the row doesn't take over until the pointer moves
+  again.
+- A press or a release acts on the row under the pointer, even one that it seemed to be only crossing.
 - A release that's `:ignored` highlights nothing and starts no wait. It does say where the pointer is,
   for a wait that's under way.
 - Moving over the bar does nothing until the menus have been entered by a press or the menu key.
@@ -64,9 +54,13 @@
 - Until the pointer has been dragged by more than the `wobble`, a release chooses only the row that
   was pressed. It chooses nothing if it slips onto the next row, or another panel has opened there.
 - The pointer can't reach a panel, or aim at it, until its layout has been given since it last opened.
+- A panel that closes and reopens forgets its layout, even if one event does both, as Right does in a
+  bar of one title.
 - Keys act on the deepest panel. A nested submenu with no highlight leaves them with its parent.
 - The arrow keys and typeahead go around from the last row to the first.
 - A letter never chooses a row or opens a submenu, even if it has only one match.
+- "aa" is a repeated letter, and cycles. "aar" does find Aardvark.
+- A few rare letters, such as ɫ, match only in their own case.
 - During a search, Space is a letter if the search with that space added starts an enabled label in
   the panel. Any other Space is handled, and only ends the search. The next, however soon it comes,
   does what Space does with no search.

@@ -82,6 +82,11 @@ test "case, accents and indentation don't count" {
   expect after(["Top", "  Правка"], "п") == "  Правка"
 }
 
+test "a few rare letters match only in their own case" {
+  expect after(["Top", "Ɫa", "ɫb"], "ɫ") == "ɫb"
+  expect after(["Top", "ɫb", "Ɫa"], "Ɫ") == "Ɫa"
+}
+
 test "a space is part of a search, and otherwise chooses" {
   var user = list_of(["Top", "Save", "Save As"])
   user.types("save a")
