@@ -181,8 +181,9 @@ fn point_on_chain(edit rng: Rng, panels: [Panel], depth: Int) -> Point {
 
 test "any row of the chain takes over after a rest, wherever the pointer came from" (seed: u32) {
   var rng = random.new(seed)
+  fresh = User.new([nested("m", 5)])
   for _ in 0..10 {
-    var user = User.new([nested("m", 5)])
+    var user = copy fresh
     user.keys([:menu, :down])
     for _ in 0..1 + rng.below(4) { user.keys(List.filled(rng.below(3), Key.down) + [Key.right]) }
     before = user.menus.panels()
