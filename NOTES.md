@@ -1,9 +1,11 @@
 # Notes
 
 ## Open questions
-- **Does a key that opens no panel shield the deeper ones from a nudge?** We say no. If the pointer is
-  waiting on Recent and Enter goes into Older's submenu, which was open already, that ends the wait.
-  But the next move within Recent lets it take over, as it would on any other row.
+- **Does giving a list again undo a `set_label` that came after it?** We say yes, since a kept item
+  takes its new label. It undoes a change to a submenu inside it too. So rule 9 is about a list that's
+  given again with no other change to its items or labels in between.
+- **What if a change leaves no item under a dragged pointer?** We treat that as we do another item: the
+  release leaves the menus open, though a drag that ends outside them would usually close them.
 
 ## Rules that must always hold
 1. The panels that I see form one unbroken chain: each hangs from the highlighted row of the one
@@ -15,8 +17,13 @@
 4. If I keep typing one letter, I visit every enabled row that starts with it, in turn.
 5. A disabled command never fires, and nor does one inside a disabled submenu.
 6. A check mark changes only when I choose its item, or another in its radio group, or the program
-   sets it. A radio group never shows two.
+   sets it or gives a new checked item in that group. A radio group never shows two.
 7. The Space that ends a search never chooses anything.
+8. A change to the items never makes my click or my Enter choose an item other than the one that I
+   pressed or had highlighted.
+9. A refused change leaves everything as it was. So does giving the same list again.
+
+They all hold whatever changes to the items come between my events.
 
 ## Other rules
 - The root is a bar, for now. There are no context menus.
@@ -26,6 +33,8 @@
   stays open, with its layout and no highlight. If no further panel is open, that keeps its highlight.
 - If a key has opened any of those further panels since the pointer came onto the row, moving within
   the row leaves them all open. A press there still closes them, and so does a release that acts.
+- A key that opens no panel doesn't shield them. It may end the wait, but the next move within the row
+  lets the row take over.
 - A drop-down is protected like any submenu, so cutting across the next title doesn't switch menus.
 - Backing away from a submenu by more than twice the `wobble` switches at once. After a smaller slip,
   the pointer has to get closer again within the `drift`, however straight it goes.
@@ -53,7 +62,8 @@
 - A release is `:ignored` exactly when the menus didn't take its press, or `close` has been called since.
 - Until the pointer has been dragged by more than the `wobble`, a release chooses only the row that
   was pressed. It chooses nothing if it slips onto the next row, or another panel has opened there.
-- The pointer can't reach a panel, or aim at it, until its layout has been given since it last opened.
+- The pointer can't reach a panel, or aim at it, until its layout has been given since it last opened
+  or its rows last changed.
 - A panel that closes and reopens forgets its layout, even if one event does both, as Right does in a
   bar of one title.
 - Keys act on the deepest panel. A nested submenu with no highlight leaves them with its parent.
@@ -69,3 +79,31 @@
 - Disabling the highlighted row removes its highlight and closes its submenu. For a title, that closes
   the menus.
 - A radio group may have nothing checked, but a tree that checks two in one group is refused.
+
+## Changing the items
+- The program may replace the items of the bar or of any submenu, or change a label, at any time. That
+  chooses nothing, opens no panel and highlights nothing under a still pointer.
+- An item in the new list, at any depth, is kept if the replaced part had one with the same id, kind
+  and radio group. It takes its new label and place, and keeps its mark whatever the list says.
+- A kept item stays enabled or disabled, unless this list disagrees about that with the last list that
+  gave it. Then the new list wins.
+- Any other item starts as it's given. A new radio item that's checked unchecks the rest of its group,
+  wherever they are.
+- A removed item is forgotten, and its id is unknown until it's given again.
+- A change is refused if its id is unknown, if it replaces the items of something that's no submenu, if
+  two items in the whole tree would share an id, or if the new list checks two in a radio group, even
+  two that are kept.
+- A highlight follows its item to any row of the same panel, and that item's submenu stays open.
+- If the highlighted item isn't kept, moves to another panel or becomes disabled, the highlight goes and
+  its submenu closes. For a title, the menus close. An emptied submenu stays open.
+- A kept submenu's panel keeps its id. A new one doesn't get the id of one that was removed.
+- A panel whose rows are no longer the same items in the same order forgets its layout. Every other
+  panel keeps its layout, even if labels changed. One separator counts as the same item as another.
+- A wait keeps its deadline, and the row that's then under the pointer takes over.
+- A search goes on among the new labels, unless the change takes its highlight away.
+- If a change puts another item under the pointer while the button is down, the release of a click or a
+  drag chooses nothing and leaves the menus open, unless the pointer has since moved by more than the
+  `wobble`. That's so even if a later change puts the first item back.
+- Whatever is under the pointer after a change counts as put there by it, as when a longer label moves
+  a panel, or a key then opens another.
+- Replacing a short list all day makes the menus no slower and no larger.
