@@ -123,7 +123,7 @@ pub fn Menus.panels(self) -> List<Panel> {
       and panel.rows.size == @chain.entries(depth).size
       and every index, row in panel.rows {
         row.id == @chain.entries(depth)[index].id
-          and (row.kind is :separator or @chain.tree.kinds.get(row.id) == row.kind)
+          and (row.kind is :separator or @chain.tree.kind_of(row.id) == row.kind)
           and row.is_enabled == (row.kind is not :separator and not @chain.disabled.has(row.id))
           and row.is_checked == @marks.has(row.id, row.kind)
       }
@@ -138,7 +138,7 @@ pub fn Menus.panels(self) -> List<Panel> {
 
   @chain.levels.map(level => Panel {
     id: level.panel,
-    rows: @chain.tree.panels[level.panel].map(entry => Row {
+    rows: @chain.tree.panels[level.panel].entries.map(entry => Row {
       id: entry.id,
       label: entry.label,
       kind: entry.kind,
@@ -233,7 +233,7 @@ pub fn Menus.handle(edit self, event: Event, now: Duration) -> Outcome {
           and end.distance(at) <= @options.wobble
           and result is :chosen(id) {
             row is some(pressed)
-              and @chain.tree.panels.get(pressed.panel)?.get(pressed.row)?.id == id
+              and @chain.tree.panels.get(pressed.panel)?.entries.get(pressed.row)?.id == id
           }
   }
 
@@ -243,7 +243,7 @@ pub fn Menus.handle(edit self, event: Event, now: Duration) -> Outcome {
 
   // A choice flips a checkbox or checks a radio item, and unchecks only the rest of that group.
   claim if result is :chosen(id) {
-    @chain.tree.kinds.get(id) is some(kind)
+    @chain.tree.kind_of(id) is some(kind)
       and @marks.has(id, kind)
         == (kind is :radio(_) or (kind is :checkbox and not (old @marks).has(id, kind)))
       and marks.others_follow(old @marks, @marks, id, kind)
@@ -413,7 +413,7 @@ pub fn Menus.close(edit self) {
 }
 
 pub fn Menus.is_enabled(self, id: Str) -> Bool fails BadId {
-  claim succeeds == @chain.tree.kinds.has(id)
+  claim succeeds == @chain.tree.places.has(id)
   claim if succeeds { result != @chain.disabled.has(id) }
 
   _ = @kind_of(id)
@@ -422,7 +422,7 @@ pub fn Menus.is_enabled(self, id: Str) -> Bool fails BadId {
 
 // This takes effect at once, even while the item is highlighted or its submenu is open.
 pub fn Menus.set_enabled(edit self, id: Str, is_enabled: Bool) fails BadId {
-  claim succeeds == @chain.tree.kinds.has(id)
+  claim succeeds == @chain.tree.places.has(id)
   claim if succeeds { @chain.disabled.has(id) != is_enabled }
   claim every other: Text {
     other == id or @chain.disabled.has(other) == (old @chain.disabled).has(other)
@@ -438,17 +438,17 @@ pub fn Menus.set_enabled(edit self, id: Str, is_enabled: Bool) fails BadId {
 }
 
 pub fn Menus.is_checked(self, id: Str) -> Bool fails BadId {
-  claim succeeds == (@chain.tree.kinds.get(id) is some(:checkbox | :radio(_)))
-  claim if succeeds and @chain.tree.kinds.get(id) is some(kind) { result == @marks.has(id, kind) }
+  claim succeeds == (@chain.tree.kind_of(id) is some(:checkbox | :radio(_)))
+  claim if succeeds and @chain.tree.kind_of(id) is some(kind) { result == @marks.has(id, kind) }
 
   @marks.has(id, @checkable_kind_of(id))
 }
 
 // Checking a radio item unchecks the rest of its group. Unchecking it leaves the group with none.
 pub fn Menus.set_checked(edit self, id: Str, is_checked: Bool) fails BadId {
-  claim succeeds == (@chain.tree.kinds.get(id) is some(:checkbox | :radio(_)))
+  claim succeeds == (@chain.tree.kind_of(id) is some(:checkbox | :radio(_)))
   claim if fails { identical(@marks, old @marks) }
-  claim if succeeds and @chain.tree.kinds.get(id) is some(kind) {
+  claim if succeeds and @chain.tree.kind_of(id) is some(kind) {
     @marks.has(id, kind) == is_checked and marks.others_follow(old @marks, @marks, id, kind)
   }
 
@@ -461,5 +461,5 @@ fn Menus.checkable_kind_of(self, id: Str) -> Kind fails BadId {
 }
 
 fn Menus.kind_of(self, id: Str) -> Kind fails BadId {
-  @chain.tree.kinds.get(id) else fail :unknown(id)
+  @chain.tree.kind_of(id) else fail :unknown(id)
 }

@@ -28,15 +28,17 @@ pub type Chain {
   // Only a row that's enabled is ever highlighted.
   claim every level in @levels { is_sound(@tree, @disabled, level) }
   claim every level in @levels {
-    if level.layout is some(layout) { @tree.panels.get(level.panel)?.size == layout.rows.size }
+    if level.layout is some(layout) {
+      @tree.panels.get(level.panel)?.entries.size == layout.rows.size
+    }
   }
   // Each panel is the submenu of the row that's highlighted in the one before.
   claim every depth in 1..@levels.size { leads_to(@tree, @levels[depth - 1], @levels[depth].panel) }
 
 pub spec fn is_sound(tree: Tree, disabled: Set<Text>, level: Level) -> Bool {
-  level.panel < tree.panels.size
+  tree.panels.has(level.panel)
     and if level.highlight is some(row) {
-      tree.panels[level.panel].get(row) is some(entry)
+      tree.panels[level.panel].entries.get(row) is some(entry)
         and entry.kind is not :separator
         and not disabled.has(entry.id)
     }
@@ -44,15 +46,15 @@ pub spec fn is_sound(tree: Tree, disabled: Set<Text>, level: Level) -> Bool {
 
 pub spec fn leads_to(tree: Tree, level: Level, panel: PanelId) -> Bool {
   level.highlight is some(row)
-    and tree.panels.get(level.panel) is some(entries)
-    and entries.get(row) is some(entry)
+    and tree.panels.get(level.panel) is some(sheet)
+    and sheet.entries.get(row) is some(entry)
     and entry.kind == :submenu(panel)
 }
 
 // Whether this id is that of an enabled row in an open panel, and of one that can be chosen.
 pub spec fn Chain.offers(self, id: Str) -> Bool {
   any level in @levels {
-    any entry in @tree.panels[level.panel] {
+    any entry in @tree.panels[level.panel].entries {
       entry.id == id and entry.kind is :command | :checkbox | :radio(_) and not @disabled.has(id)
     }
   }
@@ -60,8 +62,8 @@ pub spec fn Chain.offers(self, id: Str) -> Bool {
 
 // Whether a row with this id is inside a disabled submenu, anywhere in the tree and at any depth.
 pub spec fn Chain.is_shut_in(self, id: Str) -> Bool {
-  any panel, entries in @tree.panels {
-    entries.any(entry => entry.id == id and entry.kind is not :separator)
+  any panel, sheet in @tree.panels {
+    sheet.entries.any(entry => entry.id == id and entry.kind is not :separator)
       and @tree.is_shut_off(panel, @disabled)
   }
 }
@@ -105,7 +107,7 @@ pub fn Chain.tip(self) -> (PanelId, Size?) {
 pub fn Chain.entries(self, depth: Size) -> [Entry] {
   require depth < @levels.size
 
-  @tree.panels[@levels[depth].panel]
+  @tree.panels[@levels[depth].panel].entries
 }
 
 pub fn Chain.highlighted(self, depth: Size) -> read Entry? {

@@ -45,8 +45,8 @@ pub spec fn Keyboard.expects_space(self, chain: Chain) -> Bool {
 
 pub spec fn is_match(chain: Chain, depth: Int, row: Int, letter: Str) -> Bool {
   chain.levels.get(depth) is some(level)
-    and chain.tree.panels.get(level.panel) is some(entries)
-    and entries.get(row) is some(entry)
+    and chain.tree.panels.get(level.panel) is some(sheet)
+    and sheet.entries.get(row) is some(entry)
     and entry.search_key.starts_with(letter)
     and entry.kind is not :separator
     and not chain.disabled.has(entry.id)

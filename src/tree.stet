@@ -1,5 +1,4 @@
-// The caller's items, flattened into numbered panels so that nothing has to recurse. A Tree never
-// changes once it's built.
+// The caller's items, flattened into numbered panels so that nothing has to recurse.
 import ./items { Item }
 import ./marks { Marks }
 import ./typeahead
@@ -12,68 +11,56 @@ pub type Kind = command | checkbox | radio(Text) | submenu(PanelId) | separator
 
 pub data Entry { id: Text, label: Text, search_key: Text, kind: Kind }
 
+pub spec data Depth { value: Int }
+
+// A panel's rows. `opener` is the id of the submenu that opens it.
+pub data Sheet { entries: List<Entry> = [], opener: ProofOnly<Text>, depth: ProofOnly<Depth> }
+
+// Where an item is, and what it is.
+pub data Place { panel: PanelId, row: Size, kind: Kind }
+
 pub type Tree {
-  pub readonly panels: List<List<Entry>>,
-  pub readonly kinds: Map<Text, Kind>,
-  pub readonly disabled_at_first: Set<Text>,
-  pub readonly checked_at_first: Marks,
+  pub readonly panels: Map<PanelId, Sheet>,
+  pub readonly places: Map<Text, Place> = Map(),
+  pub readonly disabled_at_first: Set<Text> = Set(),
+  pub readonly checked_at_first: Marks = Marks.new(),
 }
-  claim @panels.size >= 1
-  claim every entries in @panels { links_are_below(entries, @panels.size) }
-  // A submenu's panel comes after its parent's, so no panel is inside itself.
-  claim every panel, entries in @panels { links_are_above(entries, panel) }
-  // An id is that of one row alone, and so is a submenu's panel.
-  claim every entries in @panels { are_listed(entries, @kinds) }
-  claim every entries in @panels { are_distinct(entries) }
-  claim every later in 0..@panels.size {
-    every earlier in 0..later { are_apart(@panels[earlier], @panels[later]) }
+  claim @panels.has(0)
+  claim every _, sheet in @panels { sheet.depth.value >= 0 }
+  // An id is that of one row alone, and no other id is known.
+  claim every panel, sheet in @panels {
+    every row, entry in sheet.entries {
+      entry.kind is :separator or @places.get(entry.id) == Place { panel, row, kind: entry.kind }
+    }
+  }
+  claim every id, place in @places {
+    @panels.get(place.panel) is some(sheet)
+      and sheet.entries.get(place.row) is some(entry)
+      and entry.id == id
+      and entry.kind is not :separator
+  }
+  // A submenu's panel is its own, and is deeper than its parent's, so no panel is inside itself.
+  claim every id, place in @places {
+    if place.kind is :submenu(child) {
+      @panels.get(child) is some(sheet)
+        and sheet.opener == id
+        and @depth_of(child) == @depth_of(place.panel) + 1
+    }
   }
 
-pub spec fn links_are_below(entries: [Entry], limit: Int) -> Bool {
-  every entry in entries {
-    if entry.kind is :submenu(panel) { panel < limit }
-  }
+pub spec fn Tree.depth_of(self, panel: Int) -> Int {
+  if @panels.get(panel) is some(sheet) { sheet.depth.value } else { 0 }
 }
 
-pub spec fn links_are_above(entries: [Entry], limit: Int) -> Bool {
-  every entry in entries {
-    if entry.kind is :submenu(panel) { panel > limit }
-  }
-}
-
-pub spec fn are_listed(entries: [Entry], kinds: Map<Text, Kind>) -> Bool {
-  every entry in entries {
-    entry.kind is :separator or kinds.get(entry.id) == entry.kind
-  }
-}
-
-// Whether two rows have the same id, or open the same panel.
-pub spec fn clash(a: Entry, b: Entry) -> Bool {
-  (a.id == b.id and a.kind is not :separator and b.kind is not :separator)
-    or (a.kind is :submenu(_) and a.kind == b.kind)
-}
-
-pub spec fn are_distinct(entries: [Entry]) -> Bool {
-  every later in 0..entries.size {
-    every earlier in 0..later { not clash(entries[earlier], entries[later]) }
-  }
-}
-
-pub spec fn are_apart(these: [Entry], those: [Entry]) -> Bool {
-  every a in these {
-    every b in those { not clash(a, b) }
-  }
-}
+pub fn Tree.kind_of(self, id: Str) -> Kind? { @places.get(id)?.kind }
 
 // Whether a disabled row leads to this panel, directly or through any number of other submenus.
-pub spec fn Tree.is_shut_off(self, panel: Int, disabled: Set<Text>) -> Bool {
-  decreases max(panel, 0)
+pub spec fn Tree.is_shut_off(self, panel: PanelId, disabled: Set<Text>) -> Bool {
+  decreases max(@depth_of(panel), 0)
 
-  any parent in 0..min(panel, @panels.size) {
-    any entry in @panels[parent] {
-      entry.kind is :submenu(child)
-        and child == panel
-        and (disabled.has(entry.id) or @is_shut_off(parent, disabled))
+  any parent, sheet in @panels {
+    0 <= @depth_of(parent) < @depth_of(panel) and any entry in sheet.entries {
+      entry.kind == :submenu(panel) and (disabled.has(entry.id) or @is_shut_off(parent, disabled))
     }
   }
 }
@@ -92,29 +79,11 @@ InvalidTree is Shown {
 }
 
 pub fn Tree.new(take bar: List<Item>) -> Tree fails InvalidTree {
-  var panels = List<List<Entry>>(), kinds = Map<Text, Kind>(), waiting = Deque<List<Item>>()
-  var disabled_at_first = Set<Text>(), checked_at_first = Marks.new()
-  waiting.push_back(bar)
-  while waiting.pop_front() is some(items) {
-    invariant panels.size + waiting.size >= 1
-    invariant every done in panels { links_are_below(done, panels.size + waiting.size) }
-    invariant every panel, done in panels { links_are_above(done, panel) }
-    invariant every done in panels { are_listed(done, kinds) }
-    invariant every done in panels { are_distinct(done) }
-    invariant every later in 0..panels.size {
-      every earlier in 0..later { are_apart(panels[earlier], panels[later]) }
-    }
-
-    var entries = List<Entry>()
+  top = Sheet { opener: proof_only(""), depth: proof_only(Depth { value: 0 }) }
+  var tree = Tree { panels: Map.of_pairs([(0, top)]) }, waiting = Deque<(PanelId, List<Item>)>()
+  waiting.push_back((0, bar))
+  while waiting.pop_front() is some((panel, items)) {
     for item in take items {
-      invariant links_are_below(entries, panels.size + waiting.size + 1)
-      invariant every done in panels { links_are_below(done, panels.size + waiting.size + 1) }
-      invariant links_are_above(entries, panels.size)
-      invariant are_listed(entries, kinds)
-      invariant every done in panels { are_listed(done, kinds) }
-      invariant are_distinct(entries)
-      invariant every done in panels { are_apart(done, entries) }
-
       Item { id, label, kind: item_kind, is_enabled } = take item
       is_checked = item_kind is :checkbox(true) | :radio(_, true)
       kind: Kind = match take item_kind {
@@ -123,30 +92,47 @@ pub fn Tree.new(take bar: List<Item>) -> Tree fails InvalidTree {
         :radio(group, _) => :radio(group)
         :separator => :separator
         :submenu(children) => {
-          waiting.push_back(children)
-          :submenu(panels.size + waiting.size)
+          waiting.push_back((tree.panels.size, children))
+          :submenu(tree.panels.size)
         }
       }
 
       if kind is not :separator {
-        if kinds.has(id) { fail :duplicate_id(id) }
-        kinds[id] = kind
-        if not is_enabled { disabled_at_first.add(id) }
+        if tree.places.has(id) { fail :duplicate_id(id) }
+        if not is_enabled { tree.disabled_at_first.add(id) }
       }
 
       if is_checked {
-        if kind is :radio(group) and checked_at_first.has_checked_radio(group) {
+        if kind is :radio(group) and tree.checked_at_first.has_checked_radio(group) {
           fail :two_checked(group)
         }
 
-        checked_at_first.set(id, kind, true)
+        tree.checked_at_first.set(id, kind, true)
       }
 
-      entries.push(Entry { id, search_key: typeahead.search_key(label), label, kind })
+      tree.add(panel, Entry { id, search_key: typeahead.search_key(label), label, kind })
     }
-
-    panels.push(entries)
   }
 
-  Tree { panels, kinds, disabled_at_first, checked_at_first }
+  tree
+}
+
+// Adds a row at the end of a panel. A submenu starts out empty.
+fn Tree.add(edit self, panel: PanelId, take entry: Entry) {
+  require @panels.has(panel)
+  proved require entry.kind is :separator or not @places.has(entry.id)
+  proved require if entry.kind is :submenu(child) { not @panels.has(child) }
+
+  if entry.kind is not :separator {
+    @places[entry.id] = Place { panel, row: @panels[panel].entries.size, kind: entry.kind }
+  }
+
+  if entry.kind is :submenu(child) {
+    @panels[child] = Sheet {
+      opener: proof_only(entry.id),
+      depth: proof_only(Depth { value: @panels[panel].depth.value + 1 }),
+    }
+  }
+
+  @panels[panel].entries.push(entry)
 }

@@ -1,5 +1,5 @@
 fn outline(tree: Tree, panel: PanelId) -> Text {
-  parts: List<Text> = tree.panels[panel].map(entry => match entry.kind {
+  parts: List<Text> = tree.panels[panel].entries.map(entry => match entry.kind {
     :submenu(child) => "{entry.label}({outline(tree, child)})"
     :separator => "-"
     else => entry.label
