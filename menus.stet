@@ -232,8 +232,7 @@ pub fn Menus.handle(edit self, event: Event, now: Duration) -> Outcome {
       and if event is :release(end)
           and end.distance(at) <= @options.wobble
           and result is :chosen(id) {
-            row is some(pressed)
-              and @chain.tree.panels.get(pressed.panel)?.entries.get(pressed.row)?.id == id
+            row is some(pressed) and pressed.id == id and @chain.tree.kind_of(id) == pressed.kind
           }
   }
 

@@ -1,7 +1,7 @@
 // Which panels are open, and which row of each is highlighted. Keys and the pointer can only change
 // that through the methods here, so neither can break the chain or highlight a disabled row.
 import ./geometry { Point, Rect }
-import ./tree { Entry, PanelId, Tree }
+import ./tree { Entry, Kind, PanelId, Tree }
 
 // One open panel. Its depth is its position in the chain, where the bar's is 0.
 pub data Level { panel: PanelId, highlight: Size? = none, layout: Layout? = none }
@@ -12,8 +12,8 @@ pub data Layout { bounds: Rect, rows: List<Rect> }
 pub data Spot { depth: Size, row: Size }
 
 // A row of the tree. A Spot can't stand for one for long, since another panel may open at its
-// depth.
-pub data RowId { panel: PanelId, row: Size }
+// depth, and a panel's items may change places.
+pub data RowId { panel: PanelId, id: Text, kind: Kind }
 
 // What's under a point. `margin` is the part of the panel at that depth that no row covers.
 pub type Hit = row(Spot) | margin(Size) | outside
@@ -178,7 +178,8 @@ pub fn Chain.hit(self, point: Point) -> Hit {
 
 pub fn Chain.row_at(self, point: Point) -> RowId? {
   :row(spot) = @hit(point) else return none
-  RowId { panel: @levels[spot.depth].panel, row: spot.row }
+  entry = @entries(spot.depth)[spot.row]
+  RowId { panel: @levels[spot.depth].panel, id: entry.id, kind: entry.kind }
 }
 
 // Where the panels beyond a depth were drawn, deepest first.
