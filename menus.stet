@@ -72,9 +72,8 @@ pub type Menus {
   options: Options,
 }
   // These hold for any method that's added later too.
-  claim every pub method {
-    identical(@chain.tree, old @chain.tree) and @options == old @options
-  }
+  claim every pub method { @options == old @options }
+  claim every pub method except [set_label] { identical(@chain.tree, old @chain.tree) }
   claim every pub method except [handle, set_checked] { identical(@marks, old @marks) }
   claim every pub method except [set_enabled] { identical(@chain.disabled, old @chain.disabled) }
   claim every pub method except [handle, close, set_layout, set_enabled] {
@@ -452,6 +451,12 @@ pub fn Menus.set_checked(edit self, id: Str, is_checked: Bool) fails BadId {
   }
 
   @marks.set(id, @checkable_kind_of(id), is_checked)
+}
+
+// Every panel keeps its layout, so draw them again if the new label needs more room.
+pub fn Menus.set_label(edit self, id: Str, label: Str) fails BadId {
+  _ = @kind_of(id)
+  @chain.set_label(id, label)
 }
 
 fn Menus.checkable_kind_of(self, id: Str) -> Kind fails BadId {

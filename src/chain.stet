@@ -245,3 +245,9 @@ pub fn Chain.set_enabled(edit self, id: Str, is_enabled: Bool) {
 
   @disabled.add(id)
 }
+
+pub fn Chain.set_label(edit self, id: Str, label: Str) {
+  require @tree.places.has(id)
+
+  @tree.set_label(id, label)
+}

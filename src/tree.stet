@@ -136,3 +136,19 @@ fn Tree.add(edit self, panel: PanelId, take entry: Entry) {
 
   @panels[panel].entries.push(entry)
 }
+
+pub fn Tree.entry(self, id: Str) -> read Entry {
+  require @places.has(id)
+
+  place = @places[id]
+  @panels[place.panel].entries[place.row]
+}
+
+pub fn Tree.set_label(edit self, id: Str, label: Str) {
+  require @places.has(id)
+
+  place = @places[id]
+  edit entry = @panels[place.panel].entries[place.row]
+  entry.label = label
+  entry.search_key = typeahead.search_key(label)
+}
