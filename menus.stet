@@ -8,6 +8,7 @@ part proofs/click, proofs/cycling, proofs/journey, proofs/resting
 // A panic would take its host down in the middle of a gesture.
 must not panic
 
+import ./src/change { Change }
 import ./src/chain { Chain, Layout, Spot }
 import ./src/geometry
 import ./src/items
@@ -16,11 +17,11 @@ import ./src/marks { Marks }
 import ./src/options as settings
 import ./src/pointer { Pointer }
 import ./src/request { Request }
-import ./src/tree { Tree }
+import ./src/tree
 
 pub type Item = items.Item
 pub type ItemKind = items.ItemKind
-pub type InvalidTree = tree.InvalidTree
+pub type InvalidTree = change.InvalidTree
 pub type Kind = tree.Kind
 pub type PanelId = tree.PanelId
 pub type Options = settings.Options
@@ -45,13 +46,14 @@ pub data Panel { id: PanelId, rows: List<Row>, highlight: Size? }
 pub data Row { id: Text, label: Text, kind: Kind, is_enabled: Bool, is_checked: Bool }
 
 // Each case has the id that you gave.
-pub type BadId = unknown(Text) | not_checkable(Text)
+pub type BadId = unknown(Text) | not_checkable(Text) | not_submenu(Text)
 
 BadId is Shown {
   fn text(self) -> Text {
     match self {
       :unknown(id) => "no menu item has the id \"{id}\""
       :not_checkable(id) => "the menu item \"{id}\" isn't a checkbox or a radio item"
+      :not_submenu(id) => "the menu item \"{id}\" isn't a submenu"
     }
   }
 }
@@ -73,10 +75,16 @@ pub type Menus {
 }
   // These hold for any method that's added later too.
   claim every pub method { @options == old @options }
-  claim every pub method except [set_label] { identical(@chain.tree, old @chain.tree) }
-  claim every pub method except [handle, set_checked] { identical(@marks, old @marks) }
-  claim every pub method except [set_enabled] { identical(@chain.disabled, old @chain.disabled) }
-  claim every pub method except [handle, close, set_layout, set_enabled] {
+  claim every pub method except [set_label, set_items, set_bar] {
+    identical(@chain.tree, old @chain.tree)
+  }
+  claim every pub method except [handle, set_checked, set_items, set_bar] {
+    identical(@marks, old @marks)
+  }
+  claim every pub method except [set_enabled, set_items, set_bar] {
+    identical(@chain.disabled, old @chain.disabled)
+  }
+  claim every pub method except [handle, close, set_layout, set_enabled, set_items, set_bar] {
     identical(@chain.levels, old @chain.levels)
   }
   claim every pub method except [handle, close] { identical(@pointer, old @pointer) }
@@ -88,14 +96,16 @@ pub fn Menus.new(take bar: List<Item>, options: Options = Options {}) -> Menus f
     not result.is_active() and result.deadline() is none and not result.pointer.is_held()
   }
 
-  chain = Chain.new(Tree.new(bar))
-  Menus {
-    marks: chain.tree.checked_at_first,
-    chain,
+  var menus = Menus {
+    chain: Chain.new(),
+    marks: Marks.new(),
     keyboard: Keyboard.new(),
     pointer: Pointer.new(),
     options,
   }
+
+  menus.set_bar(bar)
+  menus
 }
 
 // The bar, followed by each open submenu. Draw them in this order, so that later ones are on top.
@@ -451,6 +461,25 @@ pub fn Menus.set_checked(edit self, id: Str, is_checked: Bool) fails BadId {
   }
 
   @marks.set(id, @checkable_kind_of(id), is_checked)
+}
+
+// Replaces a submenu's items. One that has the id, kind and radio group of an item that was in that
+// submenu, at any depth, is kept. It keeps its mark, and stays enabled or disabled unless this list
+// disagrees about that with the last that gave it. Draw the panels again afterward.
+pub fn Menus.set_items(edit self, id: Str, take items: List<Item>) fails BadId | InvalidTree {
+  :submenu(panel) = @kind_of(id) else fail BadId.not_submenu(id)
+  @replace_items(panel, items)
+}
+
+// Replaces the titles and all that's in them, as `set_items` does a submenu's items.
+pub fn Menus.set_bar(edit self, take bar: List<Item>) fails InvalidTree { @replace_items(0, bar) }
+
+fn Menus.replace_items(edit self, panel: PanelId, take items: List<Item>) fails InvalidTree {
+  require @chain.tree.panels.has(panel)
+
+  planned = Change.new(@chain.tree, panel, items)
+  planned.update_marks(edit @marks)
+  @chain.apply(planned)
 }
 
 // Every panel keeps its layout, so draw them again if the new label needs more room.

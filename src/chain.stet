@@ -1,5 +1,6 @@
 // Which panels are open, and which row of each is highlighted. Keys and the pointer can only change
 // that through the methods here, so neither can break the chain or highlight a disabled row.
+import ./change { Change }
 import ./geometry { Point, Rect }
 import ./tree { Entry, Kind, PanelId, Tree }
 
@@ -24,7 +25,7 @@ pub type Chain {
   pub readonly levels: List<Level>,
 }
   // The chain starts at the bar.
-  claim @levels.size >= 1 and @levels[0].panel == 0
+  claim @levels.size >= 1 and @levels[0].panel == 0 and @tree.top == 0
   // Only a row that's enabled is ever highlighted.
   claim every level in @levels { is_sound(@tree, @disabled, level) }
   claim every level in @levels {
@@ -88,9 +89,9 @@ proof fn is_never_shut_off(chain: Chain, depth: Int) {
   if depth > 0 { is_never_shut_off(chain, depth - 1) }
 }
 
-pub fn Chain.new(take tree: Tree) -> Chain {
-  disabled = copy tree.disabled_at_first
-  Chain { tree, disabled, levels: [Level { panel: 0 }] }
+// An empty bar.
+pub fn Chain.new() -> Chain {
+  Chain { tree: Tree.new(), disabled: Set(), levels: [Level { panel: 0 }] }
 }
 
 pub fn Chain.is_active(self) -> Bool { @levels[0].highlight is not none }
@@ -250,4 +251,14 @@ pub fn Chain.set_label(edit self, id: Str, label: Str) {
   require @tree.places.has(id)
 
   @tree.set_label(id, label)
+}
+
+pub fn Chain.apply(edit self, take change: Change) {
+  if @levels.find_where(level => level.panel == change.branch.top) is some(depth) {
+    @clear(depth)
+    @levels[depth].layout = none
+  }
+
+  change.update_disabled(@tree, edit @disabled)
+  @tree.graft(change.old_panels, take change.branch)
 }

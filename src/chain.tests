@@ -3,7 +3,8 @@ import ./items { Item }
 // Has File, Recent and Older open, each with its first row highlighted.
 fn open_chain() -> Chain {
   older = Item.submenu("older", "Older", [Item.command("draft", "Draft")])
-  var chain = Chain.new(Tree.new([
+  var chain = Chain.new()
+  chain.apply(Change.new(chain.tree, 0, [
     Item.submenu("file", "File", [
       Item.submenu("recent", "Recent", [older]),
       Item.command("quit", "Quit"),

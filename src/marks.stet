@@ -16,8 +16,6 @@ pub fn Marks.has(self, id: Str, kind: Kind) -> Bool {
   }
 }
 
-pub fn Marks.has_checked_radio(self, group: Str) -> Bool { @radios.has(group) }
-
 pub fn Marks.set(edit self, id: Str, kind: Kind, is_checked: Bool) {
   require is_checkable(kind)
 
@@ -31,6 +29,12 @@ pub fn Marks.set(edit self, id: Str, kind: Kind, is_checked: Bool) {
   } else {
     _ = @boxes.swap_remove(id)
   }
+}
+
+// Checks all that's checked in `other`, which unchecks the rest of those radio groups.
+pub fn Marks.add_all(edit self, other: Marks) {
+  @boxes.add_all(other.boxes)
+  for group, id in other.radios { @radios[group] = id }
 }
 
 // What the user's choice of an item does: a checkbox flips, and a radio item is checked.

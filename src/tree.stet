@@ -1,6 +1,4 @@
 // The caller's items, flattened into numbered panels so that nothing has to recurse.
-import ./items { Item }
-import ./marks { Marks }
 import ./typeahead
 
 // The bar is panel 0, and each submenu has a number of its own.
@@ -9,7 +7,8 @@ pub type PanelId = Size
 // A radio item has the name of its group, and a submenu has the panel that it opens.
 pub type Kind = command | checkbox | radio(Text) | submenu(PanelId) | separator
 
-pub data Entry { id: Text, label: Text, search_key: Text, kind: Kind }
+// `is_given_enabled` is what the last list that gave the item said, whatever has happened since.
+pub data Entry { id: Text, label: Text, search_key: Text, kind: Kind, is_given_enabled: Bool }
 
 pub spec data Depth { value: Int }
 
@@ -19,13 +18,14 @@ pub data Sheet { entries: List<Entry> = [], opener: ProofOnly<Text>, depth: Proo
 // Where an item is, and what it is.
 pub data Place { panel: PanelId, row: Size, kind: Kind }
 
+// All that's under the panel `top`. That's the bar, except in a branch that has yet to be grafted.
 pub type Tree {
+  pub readonly top: PanelId,
   pub readonly panels: Map<PanelId, Sheet>,
   pub readonly places: Map<Text, Place> = Map(),
-  pub readonly disabled_at_first: Set<Text> = Set(),
-  pub readonly checked_at_first: Marks = Marks.new(),
+  newest_panel: PanelId,
 }
-  claim @panels.has(0)
+  claim @panels.has(@top)
   claim every _, sheet in @panels { sheet.depth.value >= 0 }
   // An id is that of one row alone, and no other id is known.
   claim every panel, sheet in @panels {
@@ -65,60 +65,33 @@ pub spec fn Tree.is_shut_off(self, panel: PanelId, disabled: Set<Text>) -> Bool 
   }
 }
 
-// With two items under one id, disabling or choosing "it" would have no single meaning.
-// `two_checked` names a radio group that has more than one item checked.
-pub type InvalidTree = duplicate_id(Text) | two_checked(Text)
-
-InvalidTree is Shown {
-  fn text(self) -> Text {
-    match self {
-      :duplicate_id(id) => "two menu items have the id \"{id}\""
-      :two_checked(group) => "two items are checked in the radio group \"{group}\""
-    }
-  }
+// An empty bar.
+pub fn Tree.new() -> Tree {
+  bar = Sheet { opener: proof_only(""), depth: proof_only(Depth { value: 0 }) }
+  Tree { top: 0, panels: Map.of_pairs([(0, bar)]), newest_panel: 0 }
 }
 
-pub fn Tree.new(take bar: List<Item>) -> Tree fails InvalidTree {
-  top = Sheet { opener: proof_only(""), depth: proof_only(Depth { value: 0 }) }
-  var tree = Tree { panels: Map.of_pairs([(0, top)]) }, waiting = Deque<(PanelId, List<Item>)>()
-  waiting.push_back((0, bar))
-  while waiting.pop_front() is some((panel, items)) {
-    for item in take items {
-      Item { id, label, kind: item_kind, is_enabled } = take item
-      is_checked = item_kind is :checkbox(true) | :radio(_, true)
-      kind: Kind = match take item_kind {
-        :command => :command
-        :checkbox(_) => :checkbox
-        :radio(group, _) => :radio(group)
-        :separator => :separator
-        :submenu(children) => {
-          waiting.push_back((tree.panels.size, children))
-          :submenu(tree.panels.size)
-        }
-      }
+// An empty tree, in which to build what will replace this panel's items.
+pub fn Tree.new_branch(self, top: PanelId) -> Tree {
+  require @panels.has(top)
 
-      if kind is not :separator {
-        if tree.places.has(id) { fail :duplicate_id(id) }
-        if not is_enabled { tree.disabled_at_first.add(id) }
-      }
+  sheet = Sheet { opener: @panels[top].opener, depth: @panels[top].depth }
+  Tree { top, panels: Map.of_pairs([(top, sheet)]), newest_panel: @newest_panel }
+}
 
-      if is_checked {
-        if kind is :radio(group) and tree.checked_at_first.has_checked_radio(group) {
-          fail :two_checked(group)
-        }
-
-        tree.checked_at_first.set(id, kind, true)
-      }
-
-      tree.add(panel, Entry { id, search_key: typeahead.search_key(label), label, kind })
+// A number for a new panel of a branch. They count up, and only start over after 2^56, so that a
+// late layout for a panel that was removed isn't taken for another's.
+pub fn Tree.number_panel(edit self, trunk: Tree) -> PanelId {
+  loop {
+    @newest_panel = (@newest_panel + 1) % (1 << 56)
+    if not @panels.has(@newest_panel) and not trunk.panels.has(@newest_panel) {
+      return @newest_panel
     }
   }
-
-  tree
 }
 
 // Adds a row at the end of a panel. A submenu starts out empty.
-fn Tree.add(edit self, panel: PanelId, take entry: Entry) {
+pub fn Tree.add(edit self, panel: PanelId, take entry: Entry) {
   require @panels.has(panel)
   proved require entry.kind is :separator or not @places.has(entry.id)
   proved require if entry.kind is :submenu(child) { not @panels.has(child) }
@@ -151,4 +124,43 @@ pub fn Tree.set_label(edit self, id: Str, label: Str) {
   edit entry = @panels[place.panel].entries[place.row]
   entry.label = label
   entry.search_key = typeahead.search_key(label)
+}
+
+// A panel, and those of the submenus in it at any depth.
+pub fn Tree.panels_from(self, top: PanelId) -> Set<PanelId> {
+  require @panels.has(top)
+
+  var found = Set<PanelId>(), waiting: List<PanelId> = [top]
+  found.add(top)
+  while waiting.pop() is some(panel) {
+    for entry in @panels[panel].entries {
+      if entry.kind is :submenu(child) {
+        found.add(child)
+        waiting.push(child)
+      }
+    }
+  }
+
+  found
+}
+
+// Puts a branch in place of the old panels, which are those from its top down.
+pub fn Tree.graft(edit self, old_panels: Set<PanelId>, take branch: Tree) {
+  if branch.top == @top {
+    self = branch
+    return
+  }
+
+  for panel in old_panels {
+    for entry in @panels[panel].entries {
+      if entry.kind is not :separator { @places.swap_remove(entry.id) }
+    }
+
+    @panels.swap_remove(panel)
+  }
+
+  Tree { panels, places, newest_panel, .. } = take branch
+  for (panel, sheet) in panels.into_list() { @panels.put(panel, sheet) }
+  for (id, place) in places.into_list() { @places.put(id, place) }
+  @newest_panel = newest_panel
 }

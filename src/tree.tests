@@ -1,3 +1,8 @@
+import ./change { Change }
+import ./items { Item }
+
+fn tree_of(take bar: List<Item>) -> Tree { Change.new(Tree.new(), 0, bar).branch }
+
 fn outline(tree: Tree, panel: PanelId) -> Text {
   parts: List<Text> = tree.panels[panel].entries.map(entry => match entry.kind {
     :submenu(child) => "{entry.label}({outline(tree, child)})"
@@ -9,7 +14,7 @@ fn outline(tree: Tree, panel: PanelId) -> Text {
 }
 
 test "each submenu leads to its own items, in order" {
-  tree = Tree.new([
+  tree = tree_of([
     Item.submenu("a", "A", [
       Item.submenu("b", "B", [Item.command("c", "C")]),
       Item.separator(),
@@ -24,5 +29,5 @@ test "each submenu leads to its own items, in order" {
 
 test "an id can't be used twice, even in different panels" {
   items: List<Item> = [Item.command("a", "One"), Item.submenu("b", "B", [Item.command("a", "Two")])]
-  expect Tree.new(items) fails :duplicate_id("a")
+  expect tree_of(items) fails :duplicate_id("a")
 }

@@ -33,6 +33,16 @@ pub fn keyed_to_b() -> User {
   user
 }
 
+pub fn replace_items(edit user: User, id: Str, take items: List<Item>) {
+  user.menus.set_items(id, items)
+  draw(edit user.menus, user.look)
+}
+
+pub fn replace_bar(edit user: User, take bar: List<Item>) {
+  user.menus.set_bar(bar)
+  draw(edit user.menus, user.look)
+}
+
 pub fn relabel(edit user: User, id: Str, label: Str) {
   user.menus.set_label(id, label)
   draw(edit user.menus, user.look)

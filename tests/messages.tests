@@ -3,6 +3,7 @@ import menus { BadId, InvalidTree, WrongRowCount }
 test "each failure says what was wrong, and with what" {
   expect "{BadId.unknown("x")}" == `no menu item has the id "x"`
   expect "{BadId.not_checkable("x")}" == `the menu item "x" isn't a checkbox or a radio item`
+  expect "{BadId.not_submenu("x")}" == `the menu item "x" isn't a submenu`
   expect "{InvalidTree.duplicate_id("x")}" == `two menu items have the id "x"`
   expect "{InvalidTree.two_checked("g")}" == `two items are checked in the radio group "g"`
 

@@ -1,0 +1,95 @@
+// Which items a new list keeps, what they keep, and which lists are refused.
+import menus { Item }
+import ./editing {
+  commands, file_items, keyed_to_b, radio, recent, replace_bar, replace_items, start, submenu,
+  titles, view_items,
+}
+import ./helpers { User }
+
+fn checked(user: User, ids: Str) -> Text {
+  ids.words().filter(id => user.menus.is_checked(id)).join(" ")
+}
+
+fn file_with(take quit: Item) -> List<Item> { commands("New") + [recent(), quit] }
+
+test "a kept item keeps its mark and stays disabled, and a removed one is forgotten" {
+  var user = start()
+  user.keys([:menu, :right, :down])
+  expect user.send(:key(:enter)) == :chosen("Ruler")
+  user.menus.set_enabled("Quit", false)
+  replace_bar(edit user, titles() + [submenu("Help", [])])
+  expect user.menus.is_checked("Ruler") and not user.menus.is_enabled("Quit")
+
+  replace_items(edit user, "File", file_with(Item.command("Quit", "Quit").disabled()))
+  expect not user.menus.is_enabled("Quit")
+  replace_items(edit user, "File", file_items())
+  expect user.menus.is_enabled("Quit")
+
+  replace_items(edit user, "View", [])
+  expect user.menus.is_checked("Ruler") fails :unknown("Ruler")
+  replace_items(edit user, "View", view_items())
+  expect not user.menus.is_checked("Ruler")
+}
+
+test "an item that the program enabled stays so while the lists go on calling it disabled" {
+  list = file_with(Item.command("Quit", "Quit").disabled())
+  var user = start()
+  replace_items(edit user, "File", list)
+  expect not user.menus.is_enabled("Quit")
+  user.menus.set_enabled("Quit", true)
+  replace_items(edit user, "File", list.reversed())
+  expect user.menus.is_enabled("Quit")
+}
+
+test "only a new radio item's mark is taken from the list" {
+  var user = start()
+  replace_items(edit user, "View", [radio("One"), radio("Two", true)])
+  expect checked(user, "One Two") == "One"
+  replace_items(edit user, "View", [radio("One"), radio("Two"), radio("Three", true)])
+  expect checked(user, "One Two Three") == "Three"
+  replace_items(edit user, "View", [radio("One", true), radio("Two")])
+  expect checked(user, "One Two") == ""
+}
+
+test "a new radio item that's checked unchecks its group in other menus" {
+  var user = start()
+  replace_items(edit user, "Recent", [radio("Three", true)])
+  expect checked(user, "One Two Three") == "Three"
+}
+
+test "an item is kept wherever it moves in the replaced part" {
+  var user = start()
+  user.menus.set_checked("Ruler", true)
+  user.menus.set_enabled("b", false)
+  replace_bar(edit user, [submenu("Recent", [submenu("File", view_items())])] + commands("b"))
+  expect checked(user, "Ruler One Two") == "Ruler One" and not user.menus.is_enabled("b")
+  expect user.menus.is_enabled("a") fails :unknown("a")
+}
+
+test "an item of another kind or group starts as it's given" {
+  var user = start()
+  user.menus.set_enabled("One", false)
+  replace_items(edit user, "View", [
+    each(Item.checkbox("One", "One"), Item.radio("One", "One", "other")),
+  ])
+  expect user.menus.is_enabled("One") and not user.menus.is_checked("One")
+  replace_items(edit user, "View", [radio("One"), Item.checkbox("Ruler", "Ruler", true)])
+  expect checked(user, "Ruler One") == "Ruler"
+}
+
+test "a refused change gives its reason, and leaves the highlights and layouts alone" {
+  var user = keyed_to_b()
+  before = user.menus.panels()
+  expect user.menus.set_items("Recent", commands("a Quit")) fails :duplicate_id("Quit")
+  expect user.menus.set_items("New", commands("d")) fails :not_submenu("New")
+  expect user.menus.set_label("nope", "Nope") fails :unknown("nope")
+  expect user.menus.set_items("nope", []) fails :unknown("nope")
+  expect user.menus.set_items("Recent", commands("Recent")) fails :duplicate_id("Recent")
+  expect user.menus.set_bar([recent()] + commands("b")) fails :duplicate_id("b")
+  expect user.menus.set_items("View", [radio("One", true), radio("Two", true)]) fails :two_checked(
+    "group"
+  )
+
+  expect user.menus.panels() == before and user.sees() == "File > Recent > b"
+  expect user.clicks(300, 84) == :chosen("b")
+}
