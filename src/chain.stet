@@ -254,11 +254,36 @@ pub fn Chain.set_label(edit self, id: Str, label: Str) {
 }
 
 pub fn Chain.apply(edit self, take change: Change) {
-  if @levels.find_where(level => level.panel == change.branch.top) is some(depth) {
-    @clear(depth)
-    @levels[depth].layout = none
-  }
-
   change.update_disabled(@tree, edit @disabled)
+  follow(edit @levels, @tree, change.branch, @disabled)
   @tree.graft(change.old_panels, take change.branch)
+}
+
+// Carries the open panels over to a branch. The chain ends at the first highlight that can't follow
+// its item.
+fn follow(edit levels: List<Level>, tree: Tree, branch: Tree, disabled: Set<Text>) {
+  for depth in 0..levels.size {
+    edit level = levels[depth]
+    sheet = branch.panels.get(level.panel) else continue
+    before = tree.panels[level.panel].entries
+    if not has_same_items(before, sheet.entries) { level.layout = none }
+
+    entry = before[level.highlight else return]
+    if branch.places.get(entry.id) is some(place)
+        and place.panel == level.panel
+        and place.kind == entry.kind
+        and not disabled.has(entry.id) {
+      level.highlight = place.row
+    } else {
+      level.highlight = none
+      levels.truncate(depth + 1)
+      return
+    }
+  }
+}
+
+fn has_same_items(before: [Entry], after: [Entry]) -> Bool {
+  before.size == after.size and every row, entry in before {
+    after[row].kind == entry.kind and (entry.kind is :separator or after[row].id == entry.id)
+  }
 }

@@ -1,0 +1,119 @@
+// What a change does to the panels that are open, and to a wait.
+import menus { Item, Rect }
+import ./editing {
+  commands, file_items, keyed_to_b, recent, replace_bar, replace_items, start, submenu,
+}
+import ./helpers { User }
+
+// The pointer is on Quit, and points at Recent's submenu.
+fn crossing_quit() -> User {
+  var user = start()
+  _ = user.clicks(30, 10)
+  user.moves(100, 60)
+  user.moves(150, 75)
+  expect user.sees() == "File > Recent > _" and user.menus.deadline() == user.now + 300ms
+  user
+}
+
+test "a highlight follows its item" {
+  var user = keyed_to_b()
+  replace_items(edit user, "Recent", commands("d a b"))
+  expect user.menus.panels()[2].highlight == 2
+  expect user.send(:key(:enter)) == :chosen("b")
+}
+
+test "a highlight goes with its item, and its panel stays open" {
+  var user = keyed_to_b()
+  replace_items(edit user, "Recent", commands("a c"))
+  expect user.sees() == "File > Recent > _"
+  expect user.send(:key(:enter)) == :handled and user.sees() == "File > Recent > a"
+}
+
+test "so it does if the item changes its kind, moves to another panel or is disabled" {
+  var user = keyed_to_b()
+  b = each(
+    Item.checkbox("b", "b"),
+    submenu("More", commands("b")),
+    Item.command("b", "b").disabled(),
+  )
+  replace_items(edit user, "Recent", commands("a") + [b])
+  expect user.sees() == "File > Recent > _"
+}
+
+test "every submenu of the chain stays open under its id, wherever its row goes" {
+  var user = keyed_to_b()
+  ids = user.menus.panels().map(panel => panel.id)
+  replace_bar(edit user, [submenu("Edit", []), submenu("File", [recent()])])
+  expect user.sees() == "File > Recent > b" and user.menus.panels().map(panel => panel.id) == ids
+}
+
+test "a submenu closes when its row loses the highlight, and the menus do when a title does" {
+  var user = keyed_to_b()
+  replace_items(edit user, "File", [each(submenu("More", [recent()]), recent().disabled())])
+  expect user.sees() == "File > _"
+  replace_bar(edit user, [each(submenu("Other", file_items()), submenu("File", []).disabled())])
+  expect user.sees() == "_" and not user.menus.is_active()
+}
+
+test "an emptied submenu stays open" {
+  var user = keyed_to_b()
+  replace_items(edit user, "Recent", [])
+  expect user.sees() == "File > Recent > _" and user.menus.panels()[2].rows.is_empty()
+}
+
+test "a panel whose items change forgets its layout, and the others keep theirs" {
+  var user = keyed_to_b()
+  user.menus.set_items("File", commands("Quit") + [recent()] + commands("New"))
+  var other = copy user
+  expect user.clicks(300, 84) == :chosen("b")
+  expect other.clicks(100, 84) == :handled and other.sees() == "_"
+}
+
+test "a panel keeps its layout if only its labels change" {
+  var user = keyed_to_b()
+  replace_items(edit user, "Recent", commands("a") + [Item.separator()] + commands("c"))
+  user.menus.set_items("Recent", [Item.command("a", "A"), Item.separator(), Item.command("c", "C")])
+  expect user.clicks(300, 108) == :chosen("c")
+}
+
+test "a late layout for a removed panel isn't taken for a new one's" {
+  var user = keyed_to_b()
+  removed = user.menus.panels()[2].id
+  for id in ["Old", "Older"] {
+    replace_items(edit user, "File", [submenu(id, commands("a"))])
+    user.keys([:home, :right])
+    user.menus.set_layout(removed, Rect { x: 900, y: 0, width: 9, height: 9 }, [])
+    expect user.menus.panels()[2].id != removed
+  }
+}
+
+test "a change highlights nothing under a still pointer" {
+  var user = start()
+  _ = user.clicks(30, 10)
+  user.moves(100, 36)
+  replace_items(edit user, "File", [recent()])
+  user.moves(100, 36)
+  user.wait(1s)
+  expect user.sees() == "File > _"
+}
+
+test "a change on the way to a submenu leaves it open, and leaves the deadline" {
+  var user = crossing_quit()
+  id = user.menus.panels()[2].id
+  replace_items(edit user, "Recent", commands("a b c d"))
+  expect user.sees() == "File > Recent > _" and user.menus.panels()[2].id == id
+  expect user.menus.deadline() == user.now + 300ms
+  user.moves(190, 87)
+  user.moves(300, 130)
+  expect user.sees() == "File > Recent > d"
+}
+
+test "the row that's under the pointer at the deadline takes over" {
+  var user = crossing_quit()
+  user.wait(200ms)
+  replace_items(edit user, "File", commands("New") + [recent()] + commands("Close Quit"))
+  user.wait(99ms)
+  expect user.sees() == "File > Recent > _"
+  user.wait(1ms)
+  expect user.sees() == "File > Close"
+}
