@@ -478,8 +478,10 @@ fn Menus.replace_items(edit self, panel: PanelId, take items: List<Item>) fails 
   require @chain.tree.panels.has(panel)
 
   planned = Change.new(@chain.tree, panel, items)
+  focused = keyboard.focused_row(@chain)
   planned.update_marks(edit @marks)
   @chain.apply(planned)
+  @keyboard.follow_change(focused, @chain)
 }
 
 // Every panel keeps its layout, so draw them again if the new label needs more room.

@@ -131,6 +131,24 @@ pub fn Keyboard.forget_ended_search(edit self, chain: Chain, now: Duration, opti
   if @live_search(chain, now, options) is none { @typing = none }
 }
 
+// The panel that keys act on, and its highlight.
+pub fn focused_row(chain: Chain) -> (PanelId, Size?) {
+  level = chain.levels[focus(chain)]
+  (level.panel, level.highlight)
+}
+
+// Lets a search follow its highlight through a change to the items. `before` is what `focused_row`
+// was. A search that had ended is forgotten, or a row that moved could bring it back to life.
+pub fn Keyboard.follow_change(edit self, before: (PanelId, Size?), chain: Chain) {
+  (panel, highlight) = focused_row(chain)
+  has_followed = panel == before.0 and (highlight is none) == (before.1 is none)
+  if has_followed and edit @typing is some(typing) and (typing.panel, typing.highlight) == before {
+    typing.highlight = highlight
+  } else {
+    @typing = none
+  }
+}
+
 // A search ends after a pause, or when something else has moved the highlight.
 fn Keyboard.live_search(self, chain: Chain, now: Duration, options: Options) -> Search? {
   typing = try @typing
