@@ -87,7 +87,14 @@ pub type Menus {
   claim every pub method except [handle, close, set_layout, set_enabled, set_items, set_bar] {
     identical(@chain.levels, old @chain.levels)
   }
-  claim every pub method except [handle, close] { identical(@pointer, old @pointer) }
+  claim every pub method except [handle, close, set_label, set_items, set_bar] {
+    identical(@pointer, old @pointer)
+  }
+  claim every pub method except [handle, close] {
+    @deadline() == (old self).deadline()
+      and @pointer.is_held() == (old @pointer).is_held()
+      and @pointer.click() == (old @pointer).click()
+  }
   claim every pub method except [handle] { @pointer.position == old @pointer.position }
 
 // `bar` has the titles, which are usually submenus.
@@ -478,6 +485,9 @@ fn Menus.replace_items(edit self, panel: PanelId, take items: List<Item>) fails 
   require @chain.tree.panels.has(panel)
 
   planned = Change.new(@chain.tree, panel, items)
+  if planned.is_idle(@chain.tree) { return }
+
+  @pointer.note_change(@chain)
   focused = keyboard.focused_row(@chain)
   planned.update_marks(edit @marks)
   @chain.apply(planned)
@@ -487,6 +497,9 @@ fn Menus.replace_items(edit self, panel: PanelId, take items: List<Item>) fails 
 // Every panel keeps its layout, so draw them again if the new label needs more room.
 pub fn Menus.set_label(edit self, id: Str, label: Str) fails BadId {
   _ = @kind_of(id)
+  if @chain.tree.entry(id).label == label { return }
+
+  @pointer.note_change(@chain)
   @chain.set_label(id, label)
 }
 

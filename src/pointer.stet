@@ -7,7 +7,20 @@ import ./options { Options }
 import ./request { Request }
 
 // A press that the menus took, and that hasn't been released yet.
-type Press { at: Point, row: RowId?, was_on_open_title: Bool, has_dragged: Bool = false }
+type Press {
+  at: Point,
+  row: RowId?,
+  was_on_open_title: Bool,
+  has_dragged: Bool = false,
+  // One for each point at which a change came, until the pointer is beyond the wobble from it.
+  sightings: List<Sighting> = [],
+}
+
+// The row that was under the pointer when the items changed. What the change put there isn't known
+// until the panels are drawn again, so that's judged at the release, or at the next change.
+type Sighting { at: Point, row: RowId?, was_displaced: Bool = false }
+
+fn Sighting.is_displaced(self, chain: Chain) -> Bool { @was_displaced or chain.row_at(@at) != @row }
 
 pub type Pointer {
   pub readonly position: Point? = none,
@@ -155,6 +168,27 @@ pub fn Pointer.note_opened_by_key(edit self, depth: Size) {
   @keyed_depth = min(depth, @keyed_depth else depth)
 }
 
+// Call this just before the items or a label change.
+pub fn Pointer.note_change(edit self, chain: Chain) {
+  edit press = @held else return
+  at = @position else return
+
+  // Judge the earlier changes now, since this one might put the same row back.
+  is_drawn = chain.levels.all(level => level.layout is not none)
+  if is_drawn {
+    press.sightings.retain(sighting => sighting.is_displaced(chain))
+  }
+
+  for edit sighting in press.sightings {
+    is_removed = sighting.row is some(row) and chain.tree.kind_of(row.id) != row.kind
+    if is_drawn or is_removed { sighting.was_displaced = true }
+  }
+
+  if not press.sightings.any(sighting => sighting.at == at) {
+    press.sightings.push(Sighting { at, row: chain.row_at(at) })
+  }
+}
+
 // Forgets a press and a wait, but not where the pointer is.
 pub fn Pointer.cancel(edit self) {
   @held = none
@@ -184,6 +218,9 @@ pub fn Pointer.release(edit self, edit chain: Chain, at: Point, options: Options
   is_covered = is_click and chain.row_at(press.at) != press.row
   if is_covered or not chain.is_active() { return :handle }
 
+  // Nor was any release meant for a row that a change has slid under the pointer.
+  if press.sightings.any(sighting => sighting.is_displaced(chain)) { return :handle }
+
   // The releases above do nothing, so they leave the deadline of a row that is waiting.
   @end_trip()
   hit = chain.hit(at)
@@ -204,8 +241,9 @@ pub fn Pointer.release(edit self, edit chain: Chain, at: Point, options: Options
 
 // Returns where the pointer was before.
 fn Pointer.go_to(edit self, chain: Chain, to: Point, options: Options) -> Point? {
-  if edit @held is some(press) and to.distance(press.at) > options.wobble {
-    press.has_dragged = true
+  if edit @held is some(press) {
+    if to.distance(press.at) > options.wobble { press.has_dragged = true }
+    press.sightings.retain(sighting => to.distance(sighting.at) <= options.wobble)
   }
 
   if @keyed_depth is not none

@@ -1,0 +1,155 @@
+// A change that comes while the button is down.
+import menus { Item, Rect }
+import ./editing { commands, relabel, replace_bar, replace_items, start, submenu, titles }
+import ./helpers { User }
+
+fn pressing_b() -> User {
+  var user = start()
+  _ = user.clicks(30, 10)
+  user.moves(100, 60)
+  user.moves(300, 84)
+  _ = user.presses(300, 84)
+  user
+}
+
+fn dragging_to_b() -> User {
+  var user = start()
+  _ = user.presses(30, 10)
+  user.moves(100, 60)
+  user.moves(300, 84)
+  user
+}
+
+fn holding_b() -> User {
+  if each(true, false) { pressing_b() } else { dragging_to_b() }
+}
+
+fn expect_idle_release(edit user: User, x: Int, y: Int) {
+  before = user.menus.panels()
+  expect user.releases(x, y) == :handled
+  expect user.menus.panels() == before and user.menus.is_active()
+}
+
+test "a release doesn't choose an item that a change has put under the pointer" {
+  var user = holding_b()
+  replace_items(edit user, "Recent", commands("d a b"))
+  expect_idle_release(edit user, each(298..=302), 84)
+  expect user.clicks(300, 84) == :chosen("a")
+}
+
+test "it still chooses an item that has stayed there" {
+  var user = holding_b()
+  replace_items(edit user, "Recent", commands("a b d"))
+  expect user.releases(300, 84) == :chosen("b")
+}
+
+test "a move of more than the wobble lets it choose again" {
+  var user = holding_b()
+  replace_items(edit user, "Recent", commands("d a b"))
+  x = each(303, 310)
+  user.moves(x, 84)
+  expect user.sees() == "File > Recent > a"
+  expect user.releases(each(x, 300), 84) == :chosen("a")
+}
+
+test "a smaller move doesn't" {
+  var user = holding_b()
+  replace_items(edit user, "Recent", commands("d a b"))
+  for x in [302, 298, 301] { user.moves(x, 84) }
+  expect_idle_release(edit user, 301, 84)
+}
+
+test "the wobble is measured from where the pointer was at the change" {
+  var user = pressing_b()
+  user.moves(302, 84)
+  replace_items(edit user, "Recent", commands("d a b"))
+
+  // The first is no longer a click, and the second still is.
+  expect_idle_release(edit user, each(304, 298), 84)
+}
+
+test "each change is measured on its own, and only if it moved the item" {
+  var user = dragging_to_b()
+  replace_items(edit user, "Recent", commands("d a b"))
+  user.moves(302, 84)
+  var again = copy user
+  replace_items(edit user, "Recent", commands("d a b e"))
+  expect user.releases(304, 84) == :chosen("a")
+  replace_items(edit again, "Recent", commands("e d a b"))
+  expect_idle_release(edit again, 304, 84)
+}
+
+test "changes with no redraw between them are judged together" {
+  var user = holding_b()
+  user.menus.set_items("Recent", commands("d a b"))
+  var back = copy user
+  relabel(edit user, "a", "A")
+  expect_idle_release(edit user, 300, 84)
+  replace_items(edit back, "Recent", commands("a b"))
+  expect back.releases(300, 84) == :chosen("b")
+}
+
+test "a change that puts the first item back doesn't undo one that was seen" {
+  var user = holding_b()
+  replace_items(edit user, "Recent", commands("d a b"))
+  replace_items(edit user, "Recent", commands("a b c"))
+  expect_idle_release(edit user, 300, 84)
+}
+
+test "an item that's removed and given again is another item, and so is one of another kind" {
+  var user = holding_b()
+  var other = copy user
+  user.menus.set_items("Recent", [])
+  replace_items(edit user, "Recent", commands("a b c"))
+  expect_idle_release(edit user, 300, 84)
+  replace_items(edit other, "Recent", commands("a") + [Item.checkbox("b", "b")])
+  expect_idle_release(edit other, 300, 84)
+}
+
+test "an item that has changed rows is chosen if it's drawn where it was" {
+  var user = holding_b()
+  user.menus.set_items("Recent", commands("d a b"))
+  rows = List.filled_by(3, i => Rect { x: 200, y: 24 + 24 * i, width: 200, height: 24 })
+  user.menus.set_layout(user.menus.panels()[2].id, Rect { ..rows[0], height: 72 }, rows)
+  expect user.releases(300, 84) == :chosen("b")
+}
+
+test "a change elsewhere can slide a panel under the pointer, and so can a label" {
+  var user = holding_b()
+  if each(true, false) {
+    replace_items(edit user, "File", commands("Open New") + [submenu("Recent", commands("a b c"))])
+  } else {
+    user.look.width = 301
+    relabel(edit user, "Quit", "Quit and close all windows")
+  }
+
+  expect_idle_release(edit user, 300, 84)
+}
+
+test "the menus stay open if a panel shrinks from under the pointer, or grows under it" {
+  var user = holding_b()
+  replace_items(edit user, "Recent", commands("a"))
+  var grown = copy user
+  expect_idle_release(edit user, 300, 84)
+  grown.moves(310, 84)
+  replace_items(edit grown, "Recent", commands("a d"))
+  expect_idle_release(edit grown, 310, 84)
+}
+
+test "a title that slides under a second click doesn't close the menus" {
+  var user = start()
+  _ = user.clicks(30, 10)
+  _ = user.presses(30, 10)
+  replace_bar(edit user, commands("Help") + titles())
+  expect_idle_release(edit user, 30, 10)
+}
+
+test "the same list or label is no change, so a drag still chooses from what a key opens" {
+  var user = start()
+  _ = user.presses(30, 10)
+  user.moves(100, 36)
+  replace_bar(edit user, titles())
+  relabel(edit user, "New", "New")
+  user.keys([:right])
+  expect user.releases(100, 36) == :chosen("Ruler")
+}
