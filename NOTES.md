@@ -99,7 +99,8 @@ They all hold whatever changes to the items come between my events.
 - A kept submenu's panel keeps its id. A new one doesn't get the id of one that was removed.
 - A panel whose rows are no longer the same items in the same order forgets its layout. Every other
   panel keeps its layout, even if labels changed. One separator counts as the same item as another.
-- A wait keeps its deadline, and the row that's then under the pointer takes over.
+- A wait keeps its deadline, and the row that's then under the pointer takes over. A submenu that
+  changes size doesn't make a trembling hand count as advancing.
 - A search goes on among the new labels, unless the change takes its highlight away.
 - If a change puts another item under the pointer while the button is down, the release of a click or a
   drag chooses nothing and leaves the menus open, unless the pointer has since moved by more than the

@@ -14,13 +14,19 @@ type Verdict = advanced(Course) | lingered | turned_away
 
 // A run of moves over rows that haven't been given the highlight. `deadline` is when the pointer
 // will count as resting, unless it advances first.
-pub type Trip { courses: List<Course>, pub readonly deadline: Duration }
+pub type Trip { courses: List<Course>, pub readonly deadline: Duration, has_changed: Bool = false }
+
+// A change to the items may move or resize the targets. The next move has to carry its progress
+// over to them, or a run of changes would make each tremble look like a new advance.
+pub fn Trip.note_change(edit self) { @has_changed = true }
 
 // Whether the trip, if there is one, hasn't yet come nearer to the target than this.
 pub spec fn has_kept_back(trip: Trip?, target: Rect, distance: Int) -> Bool {
   if trip is some(so_far) {
     every course in so_far.courses {
-      if course.target == target { target.distance(course.nearest) >= distance }
+      if course.target == target or so_far.has_changed {
+        target.distance(course.nearest) >= distance
+      }
     }
   }
 }
@@ -69,8 +75,8 @@ pub fn follow(
 
     course = if trip is some(so_far)
         and so_far.courses.get(index) is some(known)
-        and known.target == target {
-      known
+        and (known.target == target or so_far.has_changed) {
+      if known.target == target { known } else { Course { ..known, target, origin: from } }
     } else {
       Course { target, origin: from, nearest: from }
     }

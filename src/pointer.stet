@@ -170,6 +170,7 @@ pub fn Pointer.note_opened_by_key(edit self, depth: Size) {
 
 // Call this just before the items or a label change.
 pub fn Pointer.note_change(edit self, chain: Chain) {
+  if edit @trip is some(trip) { trip.note_change() }
   edit press = @held else return
   at = @position else return
 

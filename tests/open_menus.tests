@@ -117,3 +117,26 @@ test "the row that's under the pointer at the deadline takes over" {
   user.wait(1ms)
   expect user.sees() == "File > Close"
 }
+
+test "a trembling hand comes to rest, though the submenu that it faces keeps changing size" {
+  var user = crossing_quit()
+  for step in 0..60 {
+    replace_items(edit user, "Recent", commands(if step % 3 == 0 { "a b c d" } else { "a b c" }))
+    user.moves(150 + step % 2, 75)
+  }
+
+  expect user.sees() == "File > Quit"
+}
+
+test "and a slow line keeps that submenu open all the way" {
+  var user = start()
+  _ = user.clicks(30, 10)
+  user.moves(100, 70)
+  rise = each(5, 20, 45)
+  for step in 1..=100 {
+    user.moves(100 + step, 70 + step * rise / 100)
+    replace_items(edit user, "Recent", commands(if step % 3 == 0 { "a b c d" } else { "a b c" }))
+    user.wait(280ms)
+    expect user.sees().starts_with("File > Recent >")
+  }
+}
