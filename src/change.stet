@@ -84,10 +84,7 @@ fn dropped_items(tree: Tree, old_panels: Set<PanelId>, branch: Tree) -> Map<Text
 
 // Whether the list is the one that's there already.
 pub fn Change.is_idle(self, tree: Tree) -> Bool {
-  @branch.panels.all(
-    (panel, sheet) => tree.panels.get(panel) is some(old_sheet)
-      and old_sheet.entries == sheet.entries
-  )
+  @branch.panels.all((panel, sheet) => tree.panels.get(panel) == sheet)
 }
 
 pub fn Change.update_marks(self, edit current: Marks) {

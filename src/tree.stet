@@ -13,7 +13,15 @@ pub data Entry { id: Text, label: Text, search_key: Text, kind: Kind, is_given_e
 pub spec data Depth { value: Int }
 
 // A panel's rows. `opener` is the id of the submenu that opens it.
-pub data Sheet { entries: List<Entry> = [], opener: ProofOnly<Text>, depth: ProofOnly<Depth> }
+pub type Sheet {
+  pub readonly entries: List<Entry> = [],
+  opener: ProofOnly<Text>,
+  depth: ProofOnly<Depth>,
+}
+
+Sheet is Equal {
+  fn equals(self, other: Sheet) -> Bool { @entries == other.entries }
+}
 
 // Where an item is, and what it is.
 pub data Place { panel: PanelId, row: Size, kind: Kind }
