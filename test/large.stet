@@ -3,6 +3,7 @@ import menus { Item, Menus, Point, Rect }
 
 const width = 100_000
 const depth = 100_000
+const replacements = 100_000
 
 data Wrong { step: Text }
 
@@ -22,6 +23,14 @@ fn run_wide() {
   var spaced = copy bar
   check("ending the search", spaced.handle(:key(:char(' ')), 0s) == :handled)
   check("choosing by Space", spaced.handle(:key(:char(' ')), 0s) == :chosen("99998"))
+
+  var turned = copy bar
+  turned.set_items("fonts", rows.reversed())
+  turned.set_label("99998", "Serif")
+  check(
+    "replacing",
+    turned.panels()[1].highlight == 1 and turned.panels()[1].rows[1].label == "Serif",
+  )
 
   rects = List.filled_by(width, i => Rect { x: 0, y: 20 * i, width: 100, height: 20 })
   bar.set_layout(panel.id, Rect { x: 0, y: 0, width: 100, height: 20 * width }, rects)
@@ -43,10 +52,38 @@ fn run_deep() {
   _ = back.handle(:move(Point { x: 5, y: 5 }), 0s)
   check("going back", back.panels().size == 2)
 
+  var changed = copy bar
+  changed.set_bar([Item.command("first", "First")] + items)
+  check("replacing the bar", changed.panels().size == depth + 1)
+  changed.set_items("{depth - 1}", [Item.command("bottom", "Bottom")])
+  check("cutting the chain", changed.panels().size == 2)
+
   check("choosing", bar.handle(:key(:enter), 0s) == :chosen("bottom"))
+}
+
+// This would take hours if a replacement had to go through the wide menu beside it.
+fn run_all_day() {
+  fonts =
+    Item.submenu("fonts", "Fonts", List.filled_by(width, i => Item.checkbox("{i}", "Font", true)))
+  var bar = Menus.new([Item.submenu("recent", "Recent", []), fonts])
+  title = Rect { x: 0, y: 0, width: 60, height: 20 }
+  bar.set_layout(0, title, [title, title])
+  _ = bar.handle(:press(Point { x: 5, y: 5 }), 0s)
+  for i in 0..replacements {
+    bar.set_items("recent", [
+      Item.checkbox("box {i}", "Box", true),
+      Item.radio("radio {i}", "Radio", "group {i}", true).disabled(),
+      Item.submenu("more {i}", "More", [Item.command("file {i}", "File")]),
+    ])
+    bar.set_label("box {i}", "Box {i}")
+  }
+
+  _ = bar.handle(:key(:down), 0s)
+  check("the last list", bar.handle(:key(:enter), 0s) == :chosen("box {replacements - 1}"))
 }
 
 fn main() {
   run_wide()
   run_deep()
+  run_all_day()
 }

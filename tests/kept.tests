@@ -1,5 +1,6 @@
 // Which items a new list keeps, what they keep, and which lists are refused.
-import menus { Item }
+import menus { Item, Menus }
+import sim
 import ./editing {
   commands, file_items, keyed_to_b, radio, recent, replace_bar, replace_items, start, submenu,
   titles, view_items,
@@ -92,4 +93,27 @@ test "a refused change gives its reason, and leaves the highlights and layouts a
 
   expect user.menus.panels() == before and user.sees() == "File > Recent > b"
   expect user.clicks(300, 84) == :chosen("b")
+}
+
+// A copy allocates as much as the menus hold.
+fn size_of(user: User) -> Int {
+  var copies = List<Menus>()
+  sim.bytes_allocated(() => copies.push(user.menus))
+}
+
+test "a list that's replaced over and over, with new ids, leaves nothing behind" {
+  var user = start(), sizes = List<Int>()
+  _ = user.presses(30, 10)
+  user.moves(100, 60)
+  user.moves(300, 60)
+  for round in 1000..3000 {
+    replace_items(edit user, "Recent", [
+      Item.checkbox("box {round}", "Box", true).disabled(),
+      Item.radio("radio {round}", "Radio", "group {round}", true),
+      submenu("more {round}", commands("file{round}")),
+    ])
+    if round % 1000 == 100 { sizes.push(size_of(user)) }
+  }
+
+  expect sizes[0] > 0 and sizes[1] == sizes[0]
 }
