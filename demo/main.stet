@@ -3,15 +3,13 @@
 import menus { Event, Item, Menus, Point }
 import ./screen { Screen }
 
+fn recent_files(names: [Str]) -> List<Item> { names.map(name => Item.command(name, "{name}.txt")) }
+
 fn menu_bar() -> List<Item> {
   [
     Item.submenu("file", "File", [
       Item.command("new", "New"),
-      Item.submenu("recent", "Open Recent", [
-        Item.command("notes", "notes.txt"),
-        Item.command("plan", "plan.txt"),
-        Item.command("taxes", "taxes.txt"),
-      ]),
+      Item.submenu("recent", "Open Recent", recent_files(["notes", "plan", "taxes"])),
       Item.command("save", "Save"),
       Item.command("revert", "Revert").disabled(),
       Item.separator(),
@@ -37,8 +35,11 @@ fn App.feed(edit self, event: Event) {
     :ignored => {}  // The rest of your program would get the event here.
   }
 
-  @screen = screen.draw(edit @menus)
+  @redraw()
 }
+
+// Call this after each event, and after each change to the items.
+fn App.redraw(edit self) { @screen = screen.draw(edit @menus) }
 
 // A real program would wait for its next event or the deadline, whichever came first.
 fn App.wait(edit self, time: Duration) {
@@ -63,7 +64,7 @@ fn App.show(self) {
 
 fn main() {
   var app = App { menus: Menus.new(menu_bar()) }
-  app.screen = screen.draw(edit app.menus)
+  app.redraw()
 
   to_recent: List<Event> = [:press(Point { x: 20, y: 8 }), :move(Point { x: 60, y: 40 })]
   app.play("Press File, and drag down to Open Recent:", to_recent)
@@ -81,4 +82,16 @@ fn main() {
   app.play("Press Right, and type D twice:", [:key(:right), :key(:char('d')), :key(:char('d'))])
   app.wait(1s)
   app.play("Press Space:", [:key(:char(' '))])
+
+  app.play("Press Left, type O, and press Right:", [:key(:left), :key(:char('o')), :key(:right)])
+  Console.print("The program adds a recent file. The highlight follows notes.txt:")
+  app.menus.set_items("recent", recent_files(["budget", "notes", "plan", "taxes"]))
+  app.redraw()
+  app.show()
+
+  Console.print("It changes the label of Save:")
+  app.menus.set_label("save", "Save budget.txt")
+  app.redraw()
+  app.show()
+  app.play("Press Enter:", [:key(:enter)])
 }
