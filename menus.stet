@@ -188,6 +188,7 @@ pub fn Menus.set_layout(edit self, panel: PanelId, bounds: Rect, take rows: List
       }
   }
 
+  proof chain.panels_differ(@chain)
   depth = @chain.levels.find_where(level => level.panel == panel) else return
   expected = @chain.entries(depth).size
   if rows.size != expected { fail WrongRowCount { expected, given: rows.size } }

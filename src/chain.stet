@@ -89,6 +89,23 @@ proof fn is_never_shut_off(chain: Chain, depth: Int) {
   if depth > 0 { is_never_shut_off(chain, depth - 1) }
 }
 
+// Each open panel is deeper than the last, so none is open twice.
+pub proof fn panels_differ(chain: Chain) {
+  claim every depth, level in chain.levels {
+    chain.tree.depth_of(level.panel) == chain.tree.depth_of(0) + depth
+  } by {
+    is_at_its_depth(chain, depth)
+  }
+}
+
+proof fn is_at_its_depth(chain: Chain, depth: Int) {
+  require 0 <= depth < chain.levels.size
+
+  claim chain.tree.depth_of(chain.levels[depth].panel) == chain.tree.depth_of(0) + depth
+
+  if depth > 0 { is_at_its_depth(chain, depth - 1) }
+}
+
 // An empty bar.
 pub fn Chain.new() -> Chain {
   Chain { tree: Tree.new(), disabled: Set(), levels: [Level { panel: 0 }] }
@@ -253,16 +270,149 @@ pub fn Chain.set_label(edit self, id: Str, label: Str) {
   @tree.set_label(id, label)
 }
 
+// Whether a kept item is as enabled as it was, unless its list has changed its mind. Any other is
+// as it's given, and one that was removed is forgotten.
+pub spec fn keeps_enabled(before: Chain, after: Chain) -> Bool {
+  every id: Text {
+    if change.is_decided(before.tree, after.tree, id) {
+      after.disabled.has(id) != after.tree.entry(id).is_given_enabled
+    } else if after.tree.places.has(id) {
+      after.disabled.has(id) == before.disabled.has(id)
+    } else {
+      not (before.tree.places.has(id) and after.disabled.has(id))
+    }
+  }
+}
+
+// Whether no panel has opened, and the chain goes on for as long as its highlights can follow their
+// items.
+pub spec fn has_followed(before: Chain, after: Chain) -> Bool {
+  after.levels.size <= before.levels.size
+    and (after.levels.size == before.levels.size or after.levels[after.deepest()].highlight is none)
+    and every depth, level in after.levels {
+      is_carried_over(before.levels[depth], before.tree, level, after.tree, after.disabled)
+    }
+}
+
+// Whether the highlight is on the same item if that's still an enabled row of the panel, and
+// nowhere otherwise, and the layout is kept exactly if the rows are the same items in the same
+// order.
+pub spec fn is_carried_over(
+  was: Level,
+  before: Tree,
+  level: Level,
+  after: Tree,
+  disabled: Set<Text>,
+) -> Bool {
+  level.panel == was.panel
+    and before.panels.get(was.panel) is some(old_sheet)
+    and after.panels.get(was.panel) is some(sheet)
+    and level.layout
+      == if is_same_list(old_sheet.entries, sheet.entries) { was.layout } else { none }
+    and if was.highlight is some(row) {
+      old_sheet.entries.get(row) is some(entry)
+        and level.highlight == row_of(entry, was.panel, after, disabled)
+    } else {
+      level.highlight is none
+    }
+}
+
+// Which row of the panel has this item, if it's there and is enabled.
+spec fn row_of(entry: Entry, panel: PanelId, tree: Tree, disabled: Set<Text>) -> Size? {
+  place = try tree.places.get(entry.id)
+  is_there = place.panel == panel and place.kind == entry.kind
+  if is_there and not disabled.has(entry.id) { place.row } else { none }
+}
+
+spec fn is_same_list(these: [Entry], those: [Entry]) -> Bool {
+  these.size == those.size and every row in 0..these.size {
+    (these[row].kind is :separator and those[row].kind is :separator)
+      or (these[row].id == those[row].id and these[row].kind == those[row].kind)
+  }
+}
+
 pub fn Chain.apply(edit self, take change: Change) {
+  proved require change.fits(@tree)
+
+  claim @tree.is_grafted(old @tree, (old change).old_panels, (old change).branch)
+  claim keeps_enabled(old self, self)
+  claim has_followed(old self, self)
+
   change.update_disabled(@tree, edit @disabled)
   follow(edit @levels, @tree, change.branch, @disabled)
+  prove every depth, level in @levels {
+    change.branch.panels.has(level.panel) or not change.old_panels.has(level.panel)
+  } by {
+    is_not_removed(old self, change, @levels, @disabled, depth)
+  }
+
   @tree.graft(change.old_panels, take change.branch)
+  prove every depth, level in @levels {
+    is_carried_over((old @levels)[depth], old @tree, level, @tree, @disabled)
+  }
+}
+
+// Whether the panels that are in the branch have been carried over to it, and the rest left alone.
+spec fn are_followed(
+  were: [Level],
+  levels: [Level],
+  tree: Tree,
+  branch: Tree,
+  disabled: Set<Text>,
+) -> Bool {
+  1 <= levels.size <= were.size
+    and (levels.size == were.size or levels[levels.size - 1].highlight is none)
+    and every depth in 1..levels.size { levels[depth - 1].highlight is not none }
+    and every depth, level in levels {
+      if branch.panels.has(were[depth].panel) {
+        is_carried_over(were[depth], tree, level, branch, disabled)
+      } else {
+        identical(level, were[depth])
+      }
+    }
+}
+
+// A panel that's still open is in the branch, or is outside the part that's replaced.
+proof fn is_not_removed(
+  before: Chain,
+  planned: Change,
+  levels: [Level],
+  disabled: Set<Text>,
+  depth: Int,
+) {
+  require planned.fits(before.tree) and 0 <= depth < levels.size
+  require are_followed(before.levels, levels, before.tree, planned.branch, disabled)
+
+  claim planned.branch.panels.has(levels[depth].panel)
+    or not planned.old_panels.has(levels[depth].panel)
+
+  if depth > 0 { is_not_removed(before, planned, levels, disabled, depth - 1) }
 }
 
 // Carries the open panels over to a branch. The chain ends at the first highlight that can't follow
 // its item.
 fn follow(edit levels: List<Level>, tree: Tree, branch: Tree, disabled: Set<Text>) {
+  proved require every level in levels {
+    tree.panels.get(level.panel) is some(sheet)
+      and if level.highlight is some(row) { row < sheet.entries.size }
+  }
+
+  proved require levels.size >= 1
+  proved require every depth in 1..levels.size { levels[depth - 1].highlight is not none }
+
+  claim are_followed(old levels, levels, tree, branch, disabled)
+
   for depth in 0..levels.size {
+    invariant levels.size == (old levels).size
+    invariant every deeper in 1..levels.size { levels[deeper - 1].highlight is not none }
+    invariant every other, level in levels {
+      if other < depth and branch.panels.has((old levels)[other].panel) {
+        is_carried_over((old levels)[other], tree, level, branch, disabled)
+      } else {
+        identical(level, (old levels)[other])
+      }
+    }
+
     edit level = levels[depth]
     sheet = branch.panels.get(level.panel) else continue
     before = tree.panels[level.panel].entries
@@ -283,6 +433,8 @@ fn follow(edit levels: List<Level>, tree: Tree, branch: Tree, disabled: Set<Text
 }
 
 fn has_same_items(before: [Entry], after: [Entry]) -> Bool {
+  claim result == is_same_list(before, after)
+
   before.size == after.size and every row, entry in before {
     after[row].kind == entry.kind and (entry.kind is :separator or after[row].id == entry.id)
   }

@@ -31,10 +31,29 @@ pub fn Marks.set(edit self, id: Str, kind: Kind, is_checked: Bool) {
   }
 }
 
+// Whether this kind is a radio item's, and one of its group is checked.
+pub spec fn Marks.takes_group_of(self, kind: Kind) -> Bool {
+  kind is :radio(group) and @radios.has(group)
+}
+
 // Checks all that's checked in `other`, which unchecks the rest of those radio groups.
 pub fn Marks.add_all(edit self, other: Marks) {
+  claim every id: Text, kind: Kind {
+    @has(id, kind)
+      == (other.has(id, kind) or ((old self).has(id, kind) and not other.takes_group_of(kind)))
+  }
+
   @boxes.add_all(other.boxes)
-  for group, id in other.radios { @radios[group] = id }
+  spec boxes = @boxes
+  for group, id in other.radios {
+    invariant identical(@boxes, boxes)
+    invariant every name: Text {
+      is_done = other.radios.has(name) and not _rest.has(name)
+      @radios.get(name) == if is_done { other.radios.get(name) } else { (old @radios).get(name) }
+    }
+
+    @radios[group] = id
+  }
 }
 
 // What the user's choice of an item does: a checkbox flips, and a radio item is checked.

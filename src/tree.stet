@@ -13,14 +13,10 @@ pub data Entry { id: Text, label: Text, search_key: Text, kind: Kind, is_given_e
 pub spec data Depth { value: Int }
 
 // A panel's rows. `opener` is the id of the submenu that opens it.
-pub type Sheet {
-  pub readonly entries: List<Entry> = [],
-  opener: ProofOnly<Text>,
-  depth: ProofOnly<Depth>,
-}
+pub type Sheet { pub readonly entries: List<Entry> = [], opener: Text, depth: ProofOnly<Depth> }
 
 Sheet is Equal {
-  fn equals(self, other: Sheet) -> Bool { @entries == other.entries }
+  fn equals(self, other: Sheet) -> Bool { @entries == other.entries and @opener == other.opener }
 }
 
 // Where an item is, and what it is.
@@ -33,8 +29,12 @@ pub type Tree {
   pub readonly places: Map<Text, Place> = Map(),
   newest_panel: PanelId,
 }
-  claim @panels.has(@top)
-  claim every _, sheet in @panels { sheet.depth.value >= 0 }
+  claim @panels.has(@top) and @depth_of(@top) >= 0
+  // Every other panel is the submenu of some item, so none outlives its item.
+  claim every panel, sheet in @panels {
+    panel == @top
+      or (@kind_of(sheet.opener) == :submenu(panel) and sheet.depth.value > @depth_of(@top))
+  }
   // An id is that of one row alone, and no other id is known.
   claim every panel, sheet in @panels {
     every row, entry in sheet.entries {
@@ -73,9 +73,71 @@ pub spec fn Tree.is_shut_off(self, panel: PanelId, disabled: Set<Text>) -> Bool 
   }
 }
 
+// Whether these are the panel `top` and those inside it, at any depth.
+pub spec fn Tree.is_part(self, top: PanelId, part: Set<PanelId>) -> Bool {
+  @hangs_from(top, part) and every _, place in @places {
+    if place.kind is :submenu(child) and part.has(place.panel) { part.has(child) }
+  }
+}
+
+// Whether these are `top` and some of the panels inside it, each along with its parent.
+spec fn Tree.hangs_from(self, top: PanelId, part: Set<PanelId>) -> Bool {
+  part.has(top)
+    and every panel in part {
+      @panels.has(panel) and (panel == top or @depth_of(panel) > @depth_of(top))
+    }
+    and every _, place in @places {
+      if place.kind is :submenu(child) and child != top and part.has(child) {
+        part.has(place.panel)
+      }
+    }
+}
+
+// Whether the branch hangs where the old panels do, and shares no id or panel with the rest.
+pub spec fn Tree.can_graft(self, old_panels: Set<PanelId>, branch: Tree) -> Bool {
+  @is_part(branch.top, old_panels)
+    and branch.panels[branch.top].opener == @panels[branch.top].opener
+    and branch.depth_of(branch.top) == @depth_of(branch.top)
+    and every panel, _ in branch.panels { old_panels.has(panel) or not @panels.has(panel) }
+    and every id, _ in branch.places {
+      if @places.get(id) is some(place) { old_panels.has(place.panel) }
+    }
+}
+
+// Whether this tree has the branch in place of the old panels, and is otherwise as it was.
+pub spec fn Tree.is_grafted(self, before: Tree, old_panels: Set<PanelId>, branch: Tree) -> Bool {
+  @top == before.top
+    and every panel: PanelId {
+      if branch.panels.has(panel) or old_panels.has(panel) {
+        identical(@panels.get(panel), branch.panels.get(panel))
+      } else {
+        identical(@panels.get(panel), before.panels.get(panel))
+      }
+    }
+    and every id: Text {
+      if before.places.get(id) is some(place) and not old_panels.has(place.panel) {
+        @places.get(id) == place
+      } else {
+        @places.get(id) == branch.places.get(id)
+      }
+    }
+}
+
+// The part that starts at the top is the whole tree.
+proof fn is_under_top(tree: Tree, part: Set<PanelId>, panel: PanelId) {
+  require tree.is_part(tree.top, part) and tree.panels.has(panel)
+  decreases tree.depth_of(panel)
+
+  claim part.has(panel)
+
+  if panel != tree.top {
+    is_under_top(tree, part, tree.places[tree.panels[panel].opener].panel)
+  }
+}
+
 // An empty bar.
 pub fn Tree.new() -> Tree {
-  bar = Sheet { opener: proof_only(""), depth: proof_only(Depth { value: 0 }) }
+  bar = Sheet { opener: "", depth: proof_only(Depth { value: 0 }) }
   Tree { top: 0, panels: Map.of_pairs([(0, bar)]), newest_panel: 0 }
 }
 
@@ -90,6 +152,9 @@ pub fn Tree.new_branch(self, top: PanelId) -> Tree {
 // A number for a new panel of a branch. They count up, and only start over after 2^56, so that a
 // late layout for a panel that was removed isn't taken for another's.
 pub fn Tree.number_panel(edit self, trunk: Tree) -> PanelId {
+  claim not @panels.has(result) and not trunk.panels.has(result)
+  claim identical(self, Tree { ..old self, newest_panel: result })
+
   loop {
     @newest_panel = (@newest_panel + 1) % (1 << 56)
     if not @panels.has(@newest_panel) and not trunk.panels.has(@newest_panel) {
@@ -104,13 +169,32 @@ pub fn Tree.add(edit self, panel: PanelId, take entry: Entry) {
   proved require entry.kind is :separator or not @places.has(entry.id)
   proved require if entry.kind is :submenu(child) { not @panels.has(child) }
 
+  claim @top == old @top
+  claim every id: Text {
+    if id == (old entry).id and (old entry).kind is not :separator {
+      @kind_of(id) == (old entry).kind
+    } else {
+      @places.get(id) == (old @places).get(id)
+    }
+  }
+
+  claim every other: PanelId {
+    if (old @panels).has(other) {
+      @panels.has(other)
+        and @panels[other].opener == (old @panels)[other].opener
+        and @depth_of(other) == (old self).depth_of(other)
+    } else {
+      @panels.has(other) == ((old entry).kind == :submenu(other))
+    }
+  }
+
   if entry.kind is not :separator {
     @places[entry.id] = Place { panel, row: @panels[panel].entries.size, kind: entry.kind }
   }
 
   if entry.kind is :submenu(child) {
     @panels[child] = Sheet {
-      opener: proof_only(entry.id),
+      opener: entry.id,
       depth: proof_only(Depth { value: @panels[panel].depth.value + 1 }),
     }
   }
@@ -138,10 +222,30 @@ pub fn Tree.set_label(edit self, id: Str, label: Str) {
 pub fn Tree.panels_from(self, top: PanelId) -> Set<PanelId> {
   require @panels.has(top)
 
+  claim @is_part(top, result)
+
   var found = Set<PanelId>(), waiting: List<PanelId> = [top]
   found.add(top)
   while waiting.pop() is some(panel) {
-    for entry in @panels[panel].entries {
+    invariant @hangs_from(top, found)
+    invariant every pending in waiting { found.has(pending) }
+    invariant every _, place in @places {
+      if place.kind is :submenu(child) and found.has(place.panel) {
+        found.has(child) or waiting.has(place.panel)
+      }
+    }
+
+    for row, entry in @panels[panel].entries {
+      invariant @hangs_from(top, found) and found.has(panel)
+      invariant every pending in waiting { found.has(pending) }
+      invariant every _, place in @places {
+        if place.kind is :submenu(child) and found.has(place.panel) {
+          found.has(child)
+            or waiting.has(place.panel)
+            or (place.panel == panel and place.row >= row)
+        }
+      }
+
       if entry.kind is :submenu(child) {
         found.add(child)
         waiting.push(child)
@@ -154,21 +258,67 @@ pub fn Tree.panels_from(self, top: PanelId) -> Set<PanelId> {
 
 // Puts a branch in place of the old panels, which are those from its top down.
 pub fn Tree.graft(edit self, old_panels: Set<PanelId>, take branch: Tree) {
+  proved require @can_graft(old_panels, branch)
+
+  claim @is_grafted(old self, old_panels, old branch)
+
   if branch.top == @top {
+    prove every panel, _ in @panels { old_panels.has(panel) } by {
+      is_under_top(self, old_panels, panel)
+    }
+
     self = branch
     return
   }
 
-  for panel in old_panels {
-    for entry in @panels[panel].entries {
-      if entry.kind is not :separator { @places.swap_remove(entry.id) }
-    }
+  old_ids = @ids_in(old_panels)
+  patch(edit @places, old_ids, branch.places)
+  patch(edit @panels, old_panels, branch.panels)
+  @newest_panel = branch.newest_panel
+}
 
-    @panels.swap_remove(panel)
+// Removes some keys, and then adds all of another map's entries.
+fn patch<K: Key + Copy, V: Copy>(edit map: Map<K, V>, removed: Set<K>, added: Map<K, V>) {
+  from added
+
+  claim every key: K {
+    if added.has(key) or removed.has(key) {
+      identical(map.get(key), added.get(key))
+    } else {
+      identical(map.get(key), (old map).get(key))
+    }
   }
 
-  Tree { panels, places, newest_panel, .. } = take branch
-  for (panel, sheet) in panels.into_list() { @panels.put(panel, sheet) }
-  for (id, place) in places.into_list() { @places.put(id, place) }
-  @newest_panel = newest_panel
+  for key in removed { map.swap_remove(key) }
+  for key, value in added { map[key] = value }
+}
+
+// The ids of the items in these panels.
+pub fn Tree.ids_in(self, part: Set<PanelId>) -> Set<Text> {
+  proved require every panel in part { @panels.has(panel) }
+
+  claim every id: Text {
+    result.has(id) == (@places.get(id) is some(place) and part.has(place.panel))
+  }
+
+  var ids = Set<Text>()
+  for panel in part {
+    invariant every id: Text {
+      ids.has(id)
+        == (@places.get(id) is some(place) and part.has(place.panel) and not _rest.has(place.panel))
+    }
+
+    spec before = ids
+    for row, entry in @panels[panel].entries {
+      invariant every id: Text {
+        ids.has(id)
+          == (before.has(id)
+            or (@places.get(id) is some(place) and place.panel == panel and place.row < row))
+      }
+
+      if entry.kind is not :separator { ids.add(entry.id) }
+    }
+  }
+
+  ids
 }
