@@ -3,7 +3,7 @@
 
 pub module
 
-part proofs/click, proofs/cycling, proofs/journey, proofs/resting
+part proofs/changes, proofs/click, proofs/cycling, proofs/journey, proofs/resting
 
 // A panic would take its host down in the middle of a gesture.
 must not panic
@@ -475,28 +475,100 @@ pub fn Menus.set_checked(edit self, id: Str, is_checked: Bool) fails BadId {
 // submenu, at any depth, is kept. It keeps its mark, and stays enabled or disabled unless this list
 // disagrees about that with the last that gave it. Draw the panels again afterward.
 pub fn Menus.set_items(edit self, id: Str, take items: List<Item>) fails BadId | InvalidTree {
+  claim (fails BadId) == ((old @chain).tree.kind_of(id) is not some(:submenu(_)))
+  claim if fails { identical(self, old self) } else { carries_over(old self, self) }
+
   :submenu(panel) = @kind_of(id) else fail BadId.not_submenu(id)
   @replace_items(panel, items)
 }
 
 // Replaces the titles and all that's in them, as `set_items` does a submenu's items.
-pub fn Menus.set_bar(edit self, take bar: List<Item>) fails InvalidTree { @replace_items(0, bar) }
+pub fn Menus.set_bar(edit self, take bar: List<Item>) fails InvalidTree {
+  claim if fails { identical(self, old self) } else { carries_over(old self, self) }
+
+  @replace_items(0, bar)
+}
 
 fn Menus.replace_items(edit self, panel: PanelId, take items: List<Item>) fails InvalidTree {
   require @chain.tree.panels.has(panel)
+
+  claim if fails { identical(self, old self) } else { carries_over(old self, self) }
 
   planned = Change.new(@chain.tree, panel, items)
   if planned.is_idle(@chain.tree) { return }
 
   @pointer.note_change(@chain)
   focused = keyboard.focused_row(@chain)
+  spec checked = planned.checked
   planned.update_marks(edit @marks)
   @chain.apply(planned)
   @keyboard.follow_change(focused, @chain)
+  prove change.keeps_panel_ids(old @chain.tree, @chain.tree)
+  prove every kind: Kind {
+    if checked.checked_radio(kind) is some(id) {
+      @marks.has(id, kind) and (old @chain).tree.kind_of(id) != kind
+    }
+  } by {
+    if checked.checked_radio(kind) is some(id) { prove checked.has(id, kind) }
+  }
+
+  prove keeps_marks(old self, self)
+  proof chain.panels_differ(old @chain)
+  spec depth = keyboard.focus(old @chain)
+  prove every other, level in @chain.levels { level.panel == (old @chain.levels)[other].panel }
+  prove (keyboard.focused_row(@chain).0 == focused.0) == (keyboard.focus(@chain) == depth)
+  prove if @chain.levels.get(depth) is some(level)
+      and (level.highlight is none) == (focused.1 is none) {
+    keyboard.focus(@chain) == depth
+  }
+
+  prove keeps_searching(old self, self)
+}
+
+// What a new list has to leave of the menus as they were.
+spec fn carries_over(before: Menus, after: Menus) -> Bool {
+  chain.has_followed(before.chain, after.chain)
+    and chain.keeps_enabled(before.chain, after.chain)
+    and change.keeps_panel_ids(before.chain.tree, after.chain.tree)
+    and keeps_marks(before, after)
+    and keeps_searching(before, after)
+}
+
+// A kept item keeps its mark, unless a new radio item takes it. Any other loses it.
+spec fn keeps_marks(before: Menus, after: Menus) -> Bool {
+  every id: Text, kind: Kind {
+    if before.chain.tree.kind_of(id) == kind {
+      is_kept = after.chain.tree.kind_of(id) == kind
+      is_taken =
+        after.marks.checked_radio(kind) is some(other) and before.chain.tree.kind_of(other) != kind
+      after.marks.has(id, kind) == (is_kept and before.marks.has(id, kind))
+        or (is_taken and not after.marks.has(id, kind))
+    }
+  }
+}
+
+// A search goes on exactly if its panel is still open, and hasn't lost its highlight.
+spec fn keeps_searching(before: Menus, after: Menus) -> Bool {
+  depth = keyboard.focus(before.chain)
+  is_in_place = after.chain.levels.get(depth) is some(level)
+    and (level.highlight is none) == (before.chain.levels[depth].highlight is none)
+
+  every now: Duration {
+    after.keyboard.is_searching(after.chain, now, after.options)
+      == (is_in_place and before.keyboard.is_searching(before.chain, now, before.options))
+  }
 }
 
 // Every panel keeps its layout, so draw them again if the new label needs more room.
 pub fn Menus.set_label(edit self, id: Str, label: Str) fails BadId {
+  claim succeeds == (old @chain).tree.places.has(id)
+  claim if fails { identical(self, old self) }
+  claim identical(@chain.tree.places, old @chain.tree.places)
+  claim every other, _ in @chain.tree.places {
+    @chain.tree.entry(other).label
+      == if other == id { label } else { (old @chain).tree.entry(other).label }
+  }
+
   _ = @kind_of(id)
   if @chain.tree.entry(id).label == label { return }
 

@@ -11,23 +11,29 @@ spec fn keeps_clicking(event: Event, at: Point, options: Options) -> Bool {
   }
 }
 
-// Presses at `at`, sends some other events, and returns what comes of a release at `end`.
+type Step = event(Timed) | action(Edit)
+
+// Presses at `at`, sends some other events and makes some changes, and returns what comes of a
+// release at `end`.
 fn click(
   edit menus: Menus,
   at: Point,
   now: Duration,
-  others: [Timed],
+  others: [Step],
   end: Point,
   later: Duration,
 ) -> Outcome {
   spec is_click = not (old menus).is_due(now)
     and end.distance(at) <= (old menus).options.wobble
-    and every other in others { keeps_clicking(other.event, at, (old menus).options) }
+    and every other in others {
+      if other is :event(timed) { keeps_clicking(timed.event, at, (old menus).options) }
+    }
 
   // It chooses the row that was pressed, or nothing.
   claim if is_click and result is :chosen(id) {
     (old menus.chain).hit(at) is :row(spot)
       and (old menus.chain).entries(spot.depth)[spot.row].id == id
+      and (old menus.chain).entries(spot.depth)[spot.row].kind == menus.chain.tree.kind_of(id)
   }
 
   _ = menus.handle(:press(at), now)
@@ -36,7 +42,10 @@ fn click(
       menus.pointer.click() == (at, (old menus.chain).row_at(at))
     }
 
-    _ = menus.handle(other.event, other.at)
+    match other {
+      :event(timed) => _ = menus.handle(timed.event, timed.at)
+      :action(action) => perform(edit menus, action)
+    }
   }
 
   menus.handle(:release(end), later)

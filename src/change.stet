@@ -160,7 +160,7 @@ pub fn Change.update_marks(self, edit current: Marks) {
       == (@checked.has(id, kind)
         or ((old current).has(id, kind)
           and @dropped.get(id) != kind
-          and not @checked.takes_group_of(kind)))
+          and @checked.checked_radio(kind) is none))
   }
 
   for id, kind in @dropped {

@@ -31,16 +31,16 @@ pub fn Marks.set(edit self, id: Str, kind: Kind, is_checked: Bool) {
   }
 }
 
-// Whether this kind is a radio item's, and one of its group is checked.
-pub spec fn Marks.takes_group_of(self, kind: Kind) -> Bool {
-  kind is :radio(group) and @radios.has(group)
+// The id that's checked in the group, if this kind is a radio item's.
+pub spec fn Marks.checked_radio(self, kind: Kind) -> Text? {
+  if kind is :radio(group) { @radios.get(group) } else { none }
 }
 
 // Checks all that's checked in `other`, which unchecks the rest of those radio groups.
 pub fn Marks.add_all(edit self, other: Marks) {
   claim every id: Text, kind: Kind {
     @has(id, kind)
-      == (other.has(id, kind) or ((old self).has(id, kind) and not other.takes_group_of(kind)))
+      == (other.has(id, kind) or ((old self).has(id, kind) and other.checked_radio(kind) is none))
   }
 
   @boxes.add_all(other.boxes)
