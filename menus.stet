@@ -9,7 +9,7 @@ part proofs/changes, proofs/click, proofs/cycling, proofs/journey, proofs/restin
 must not panic
 
 import ./src/change { Change }
-import ./src/chain { Chain, Layout, Spot }
+import ./src/chain { Chain, Layout, RowId, Spot }
 import ./src/geometry
 import ./src/items
 import ./src/keyboard { Keyboard }
@@ -167,8 +167,8 @@ pub fn Menus.panels(self) -> List<Panel> {
 
 // Says where you drew a panel, with a rectangle for each of its rows, separators included. The
 // pointer can't reach a panel until you have, so call it each time that one opens or moves. One
-// event can close a panel and open it again, so it's safest to call this after each. If the
-// panel has closed since you drew it, there's nothing to record.
+// event can close a panel and open it again, so it's safest to call this after each, and after
+// each change to the items. If the panel has closed since you drew it, there's nothing to record.
 pub fn Menus.set_layout(edit self, panel: PanelId, bounds: Rect, take rows: List<Rect>)
     fails WrongRowCount {
   // Drawing opens, closes and highlights nothing.
@@ -251,6 +251,21 @@ pub fn Menus.handle(edit self, event: Event, now: Duration) -> Outcome {
           and result is :chosen(id) {
             row is some(pressed) and pressed.id == id and @chain.tree.kind_of(id) == pressed.kind
           }
+  }
+
+  // After a change under the held pointer, a release within the wobble does nothing if another row
+  // is there. That lasts until the pointer has moved further.
+  claim every at: Point, row: RowId? {
+    if (old @pointer).is_watching(at, row) {
+      is_displaced = event is :release(end)
+        and end.distance(at) <= @options.wobble
+        and not (old self).is_due(now)
+        and (old @chain).row_at(at) != row
+
+      if keeps_clicking(event, at, @options) { @pointer.is_watching(at, row) }
+        and if is_displaced { result is :handled and identical(@chain, old @chain) }
+        and if event == :release(at) and result is :chosen(id) { row?.id == id }
+    }
   }
 
   // Moving the pointer or waiting never chooses anything, and only a choice changes a check mark.
@@ -499,29 +514,14 @@ fn Menus.replace_items(edit self, panel: PanelId, take items: List<Item>) fails 
 
   @pointer.note_change(@chain)
   focused = keyboard.focused_row(@chain)
-  spec checked = planned.checked
   planned.update_marks(edit @marks)
   @chain.apply(planned)
   @keyboard.follow_change(focused, @chain)
+
+  proof focus_follows(old @chain, @chain)
+  prove watches_pointer(old self, self)
   prove change.keeps_panel_ids(old @chain.tree, @chain.tree)
-  prove every kind: Kind {
-    if checked.checked_radio(kind) is some(id) {
-      @marks.has(id, kind) and (old @chain).tree.kind_of(id) != kind
-    }
-  } by {
-    if checked.checked_radio(kind) is some(id) { prove checked.has(id, kind) }
-  }
-
   prove keeps_marks(old self, self)
-  proof chain.panels_differ(old @chain)
-  spec depth = keyboard.focus(old @chain)
-  prove every other, level in @chain.levels { level.panel == (old @chain.levels)[other].panel }
-  prove (keyboard.focused_row(@chain).0 == focused.0) == (keyboard.focus(@chain) == depth)
-  prove if @chain.levels.get(depth) is some(level)
-      and (level.highlight is none) == (focused.1 is none) {
-    keyboard.focus(@chain) == depth
-  }
-
   prove keeps_searching(old self, self)
 }
 
@@ -532,6 +532,17 @@ spec fn carries_over(before: Menus, after: Menus) -> Bool {
     and change.keeps_panel_ids(before.chain.tree, after.chain.tree)
     and keeps_marks(before, after)
     and keeps_searching(before, after)
+    and watches_pointer(before, after)
+}
+
+// A change that does anything records the row that was drawn under a held pointer.
+spec fn watches_pointer(before: Menus, after: Menus) -> Bool {
+  identical(before, after)
+    or if before.pointer.is_held()
+        and before.chain.is_drawn()
+        and before.pointer.position is some(at) {
+          after.pointer.is_watching(at, before.chain.row_at(at))
+        }
 }
 
 // A kept item keeps its mark, unless a new radio item takes it. Any other loses it.
@@ -547,22 +558,26 @@ spec fn keeps_marks(before: Menus, after: Menus) -> Bool {
   }
 }
 
-// A search goes on exactly if its panel is still open, and hasn't lost its highlight.
+// A search goes on exactly if it keeps its place, and is never started or put off.
 spec fn keeps_searching(before: Menus, after: Menus) -> Bool {
-  depth = keyboard.focus(before.chain)
-  is_in_place = after.chain.levels.get(depth) is some(level)
-    and (level.highlight is none) == (before.chain.levels[depth].highlight is none)
-
   every now: Duration {
     after.keyboard.is_searching(after.chain, now, after.options)
-      == (is_in_place and before.keyboard.is_searching(before.chain, now, before.options))
+      == (keeps_focus(before.chain, after.chain)
+        and before.keyboard.is_searching(before.chain, now, before.options))
   }
+}
+
+// Whether the panel that keys acted on is still open, and hasn't lost its highlight.
+spec fn keeps_focus(before: Chain, after: Chain) -> Bool {
+  depth = keyboard.focus(before)
+  after.levels.get(depth) is some(level)
+    and (level.highlight is none) == (before.levels[depth].highlight is none)
 }
 
 // Every panel keeps its layout, so draw them again if the new label needs more room.
 pub fn Menus.set_label(edit self, id: Str, label: Str) fails BadId {
   claim succeeds == (old @chain).tree.places.has(id)
-  claim if fails { identical(self, old self) }
+  claim if fails { identical(self, old self) } else { watches_pointer(old self, self) }
   claim identical(@chain.tree.places, old @chain.tree.places)
   claim every other, _ in @chain.tree.places {
     @chain.tree.entry(other).label

@@ -18,6 +18,30 @@ fn perform(edit menus: Menus, take action: Edit) {
   }
 }
 
+type Step = event(Timed) | action(Edit)
+
+fn take_step(edit menus: Menus, step: Step) {
+  match step {
+    :event(timed) => _ = menus.handle(timed.event, timed.at)
+    :action(action) => perform(edit menus, action)
+  }
+}
+
+// A change leaves the keys with the same panel, unless it takes that panel's highlight away.
+proof fn focus_follows(before: Chain, after: Chain) {
+  require chain.has_followed(before, after)
+
+  spec was = keyboard.focused_row(before)
+  spec now = keyboard.focused_row(after)
+
+  claim keeps_focus(before, after) == (now.0 == was.0 and (now.1 is none) == (was.1 is none))
+
+  chain.panels_differ(before)
+  prove every depth, level in after.levels { level.panel == before.levels[depth].panel }
+  prove (now.0 == was.0) == (keyboard.focus(after) == keyboard.focus(before))
+  prove if keeps_focus(before, after) { keyboard.focus(after) == keyboard.focus(before) }
+}
+
 // The id and kind of the item that's highlighted in the deepest panel.
 spec fn highlighted_item(menus: Menus) -> (Text, Kind)? {
   entry = try menus.chain.highlighted(menus.chain.deepest())
@@ -42,4 +66,44 @@ fn enter_after(edit menus: Menus, actions: [Edit], now: Duration) -> Outcome {
   }
 
   menus.handle(:key(:enter), now)
+}
+
+// Makes one change while the button is down at `at`, then redraws and sends some events, and
+// returns what comes of a release there.
+fn release_after(
+  edit menus: Menus,
+  at: Point,
+  action: Edit,
+  others: [Step],
+  now: Duration,
+) -> Outcome {
+  spec is_steady = (old menus).pointer.is_held()
+    and (old menus).pointer.position == at
+    and (old menus).chain.is_drawn()
+    and action is not :layout(_, _, _)
+    and every other in others {
+      match other {
+        :event(timed) => keeps_clicking(timed.event, at, (old menus).options)
+        :action(later) => later is :layout(_, _, _)
+      }
+    }
+
+  // Even if it ends a drag, it chooses the item that was there before the change, or nothing.
+  claim if is_steady
+      and not identical(menus.chain.tree, (old menus).chain.tree)
+      and result is :chosen(id) {
+    (old menus).chain.row_at(at)?.id == id
+  }
+
+  perform(edit menus, action)
+  for other in others {
+    invariant menus.options == (old menus).options
+    invariant if is_steady and not identical(menus.chain.tree, (old menus).chain.tree) {
+      menus.pointer.is_watching(at, (old menus).chain.row_at(at))
+    }
+
+    take_step(edit menus, other)
+  }
+
+  menus.handle(:release(at), now)
 }

@@ -11,8 +11,6 @@ spec fn keeps_clicking(event: Event, at: Point, options: Options) -> Bool {
   }
 }
 
-type Step = event(Timed) | action(Edit)
-
 // Presses at `at`, sends some other events and makes some changes, and returns what comes of a
 // release at `end`.
 fn click(
@@ -42,10 +40,7 @@ fn click(
       menus.pointer.click() == (at, (old menus.chain).row_at(at))
     }
 
-    match other {
-      :event(timed) => _ = menus.handle(timed.event, timed.at)
-      :action(action) => perform(edit menus, action)
-    }
+    take_step(edit menus, other)
   }
 
   menus.handle(:release(end), later)

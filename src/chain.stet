@@ -142,6 +142,8 @@ pub spec fn Chain.is_highlighted(self, id: Str) -> Bool {
   any depth in 0..@levels.size { @highlighted(depth) is some(entry) and entry.id == id }
 }
 
+pub fn Chain.is_drawn(self) -> Bool { @levels.all(level => level.layout is not none) }
+
 // Whether a row's submenu is open.
 pub fn Chain.is_open(self, spot: Spot) -> Bool {
   spot.depth < @deepest() and @levels[spot.depth].highlight == spot.row

@@ -33,6 +33,8 @@ pub fn Marks.set(edit self, id: Str, kind: Kind, is_checked: Bool) {
 
 // The id that's checked in the group, if this kind is a radio item's.
 pub spec fn Marks.checked_radio(self, kind: Kind) -> Text? {
+  claim if result is some(id) { @has(id, kind) }
+
   if kind is :radio(group) { @radios.get(group) } else { none }
 }
 

@@ -40,6 +40,14 @@ pub spec fn Pointer.click(self) -> (Point, RowId?)? {
   if @held is some(press) and not press.has_dragged { (press.at, press.row) } else { none }
 }
 
+// Whether a change came while the pointer was held at this point, so that a release near there may
+// only act if this row is still at it.
+pub spec fn Pointer.is_watching(self, at: Point, row: RowId?) -> Bool {
+  @held is some(press) and any sighting in press.sightings {
+    sighting.at == at and (sighting.was_displaced or sighting.row == row)
+  }
+}
+
 // Whether a move heads straight for the panel at this depth, and hasn't yet reached a row of that
 // panel or a deeper one.
 pub spec fn Pointer.is_advancing(self, chain: Chain, to: Point, depth: Int) -> Bool {
@@ -170,12 +178,18 @@ pub fn Pointer.note_opened_by_key(edit self, depth: Size) {
 
 // Call this just before the items or a label change.
 pub fn Pointer.note_change(edit self, chain: Chain) {
+  claim @position == old @position and @deadline() == (old self).deadline()
+  claim @is_held() == (old self).is_held() and @click() == (old self).click()
+  claim if @is_held() and chain.is_drawn() and @position is some(at) {
+    @is_watching(at, chain.row_at(at))
+  }
+
   if edit @trip is some(trip) { trip.note_change() }
   edit press = @held else return
   at = @position else return
 
   // Judge the earlier changes now, since this one might put the same row back.
-  is_drawn = chain.levels.all(level => level.layout is not none)
+  is_drawn = chain.is_drawn()
   if is_drawn {
     press.sightings.retain(sighting => sighting.is_displaced(chain))
   }
@@ -242,6 +256,12 @@ pub fn Pointer.release(edit self, edit chain: Chain, at: Point, options: Options
 
 // Returns where the pointer was before.
 fn Pointer.go_to(edit self, chain: Chain, to: Point, options: Options) -> Point? {
+  claim every at: Point, row: RowId? {
+    if (old self).is_watching(at, row) and to.distance(at) <= options.wobble {
+      @is_watching(at, row)
+    }
+  }
+
   if edit @held is some(press) {
     if to.distance(press.at) > options.wobble { press.has_dragged = true }
     press.sightings.retain(sighting => to.distance(sighting.at) <= options.wobble)

@@ -278,9 +278,11 @@ pub fn Tree.graft(edit self, old_panels: Set<PanelId>, take branch: Tree) {
 }
 
 // Removes some keys, and then adds all of another map's entries.
-fn patch<K: Key + Copy, V: Copy>(edit map: Map<K, V>, removed: Set<K>, added: Map<K, V>) {
-  from added
-
+fn patch<K: Key + Copy + Owned, V: Copy + Owned>(
+  edit map: Map<K, V>,
+  removed: Set<K>,
+  added: Map<K, V>,
+) {
   claim every key: K {
     if added.has(key) or removed.has(key) {
       identical(map.get(key), added.get(key))
