@@ -6,6 +6,9 @@
   given again with no other change to its items or labels in between.
 - **What if a change leaves no item under a dragged pointer?** We treat that as we do another item: the
   release leaves the menus open, though a drag that ends outside them would usually close them.
+- **Can the pointer aim at a submenu between a change to its rows and the redraw?** We say no, since it
+  has forgotten its layout, like one that has just opened. So rules 2 and 3 rely on a redraw after each
+  change, as they do on one after each event.
 
 ## Rules that must always hold
 1. The panels that I see form one unbroken chain: each hangs from the highlighted row of the one
