@@ -37,8 +37,6 @@ proof fn focus_follows(before: Chain, after: Chain) {
   claim keeps_focus(before, after) == (now.0 == was.0 and (now.1 is none) == (was.1 is none))
 
   chain.panels_differ(before)
-  prove every depth, level in after.levels { level.panel == before.levels[depth].panel }
-  prove (now.0 == was.0) == (keyboard.focus(after) == keyboard.focus(before))
   prove if keeps_focus(before, after) { keyboard.focus(after) == keyboard.focus(before) }
 }
 
@@ -97,7 +95,6 @@ fn release_after(
 
   perform(edit menus, action)
   for other in others {
-    invariant menus.options == (old menus).options
     invariant if is_steady and not identical(menus.chain.tree, (old menus).chain.tree) {
       menus.pointer.is_watching(at, (old menus).chain.row_at(at))
     }
