@@ -1,14 +1,12 @@
 # Notes
 
 ## Open questions
-- **Does giving a list again undo a `set_label` that came after it?** We say yes, since a kept item
-  takes its new label. It undoes a change to a submenu inside it too. So rule 9 is about a list that's
-  given again with no other change to its items or labels in between.
-- **What if a change leaves no item under a dragged pointer?** We treat that as we do another item: the
-  release leaves the menus open, though a drag that ends outside them would usually close them.
-- **Can the pointer aim at a submenu between a change to its rows and the redraw?** We say no, since it
-  has forgotten its layout, like one that has just opened. So rules 2 and 3 rely on a redraw after each
-  change, as they do on one after each event.
+- **Does a shortcut reach an item that's disabled, or inside a disabled submenu?** The ticket says
+  "wherever it is in the tree", but rule 5 outranks that, so we say no. It then counts as a shortcut
+  that chooses nothing, and so the rest of the program gets it while the menus are closed.
+- **What if a shortcut comes after the deadline, and no tick was sent?** We let the rest take effect
+  first, as for any key. So the row under the pointer may open its submenu during that call, and we
+  count that as the rest's doing (rule 3), and not the shortcut's (rule 11).
 
 ## Rules that must always hold
 1. The panels that I see form one unbroken chain: each hangs from the highlighted row of the one
@@ -18,13 +16,16 @@
 3. If I come to an enabled row and rest there, it takes over, and no panel stays open beyond its own
    submenu.
 4. If I keep typing one letter, I visit every enabled row that starts with it, in turn.
-5. A disabled command never fires, and nor does one inside a disabled submenu.
+5. A disabled command never fires, and nor does one inside a disabled submenu, even by its shortcut.
 6. A check mark changes only when I choose its item, or another in its radio group, or the program
    sets it or gives a new checked item in that group. A radio group never shows two.
 7. The Space that ends a search never chooses anything.
 8. A change to the items never makes my click or my Enter choose an item other than the one that I
    pressed or had highlighted.
-9. A refused change leaves everything as it was. So does giving the same list again.
+9. A refused change leaves everything as it was. So does giving the same list again, with no other
+   change to its items or labels in between.
+10. A shortcut never chooses an item other than the one that has it now.
+11. A shortcut never opens a panel, and chooses one item at most.
 
 They all hold whatever changes to the items come between my events.
 
@@ -47,8 +48,8 @@ They all hold whatever changes to the items come between my events.
 - Resting on a disabled row or a separator closes the open submenu, and highlights nothing. A disabled
   title in the bar changes nothing.
 - The wait for a row that the pointer has stopped on is ended by a press, by a release that acts on
-  what's under it, and by a key that chooses, moves a highlight or opens or closes a panel. Any other
-  key or release leaves the deadline as it was.
+  what's under it, by a key that chooses, moves a highlight or opens or closes a panel, and by a
+  shortcut that chooses. Any other key, shortcut or release leaves the deadline as it was.
 - So a key that has an effect overrules a rest, and the row doesn't take over until the pointer moves
   again.
 - A press or a release acts on the row under the pointer, even one that it seemed to be only crossing.
@@ -66,7 +67,7 @@ They all hold whatever changes to the items come between my events.
 - Until the pointer has been dragged by more than the `wobble`, a release chooses only the row that
   was pressed. It chooses nothing if it slips onto the next row, or another panel has opened there.
 - The pointer can't reach a panel, or aim at it, until its layout has been given since it last opened
-  or its rows last changed.
+  or its rows last changed. So rules 2 and 3 rely on a redraw after each event and each change.
 - A panel that closes and reopens forgets its layout, even if one event does both, as Right does in a
   bar of one title.
 - Keys act on the deepest panel. A nested submenu with no highlight leaves them with its parent.
@@ -88,6 +89,7 @@ They all hold whatever changes to the items come between my events.
   chooses nothing, opens no panel and highlights nothing under a still pointer.
 - An item in the new list, at any depth, is kept if the replaced part had one with the same id, kind
   and radio group. It takes its new label and place, and keeps its mark whatever the list says.
+- So giving a list again undoes a `set_label` that came after it, and a change to a submenu inside it.
 - A kept item stays enabled or disabled, unless this list disagrees about that with the last list that
   gave it. Then the new list wins.
 - Any other item starts as it's given. A new radio item that's checked unchecks the rest of its group,
@@ -101,13 +103,29 @@ They all hold whatever changes to the items come between my events.
   its submenu closes. For a title, the menus close. An emptied submenu stays open.
 - A kept submenu's panel keeps its id. A new one doesn't get the id of one that was removed.
 - A panel whose rows are no longer the same items in the same order forgets its layout. Every other
-  panel keeps its layout, even if labels changed. One separator counts as the same item as another.
+  panel keeps its layout, even if labels or shortcuts changed. One separator counts as the same item as
+  another.
 - A wait keeps its deadline, and the row that's then under the pointer takes over. A submenu that
   changes size doesn't make a trembling hand count as advancing.
 - A search goes on among the new labels, unless the change takes its highlight away.
 - If a change puts another item under the pointer while the button is down, the release of a click or a
   drag chooses nothing and leaves the menus open, unless the pointer has since moved by more than the
   `wobble`. That's so even if a later change puts the first item back.
+- The same goes for a change that leaves no item under the pointer, though a drag that ends outside the
+  menus would usually close them.
 - Whatever is under the pointer after a change counts as put there by it, as when a longer label moves
   a panel, or a key then opens another.
 - Replacing a short list all day makes the menus no slower and no larger.
+
+## Shortcuts
+- A command, a checkbox or a radio item may have one shortcut, even if it's in the bar. It's a text
+  that's compared exactly, and an empty one means none. Each row gives its own.
+- A shortcut chooses the item that has it, wherever that is, and whether the menus are open or closed.
+  Marks change as they do for Enter, and the menus close.
+- If the button was down, its release is still handled, and chooses nothing while the menus are closed.
+- A shortcut that chooses nothing is ignored while the menus are closed. Otherwise it's handled, ends a
+  search, and leaves the panels, the highlights and the deadline as they were.
+- A kept item takes the shortcut that its new list gives it, or loses it if that gives none. A removed
+  item's shortcut is free again, even for the list that removes it. A disabled item's isn't.
+- New menus or a new list are refused if two items in the whole tree would share a shortcut, or if a
+  submenu or a separator has one. The reason names the shortcut.
