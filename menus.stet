@@ -43,7 +43,15 @@ pub type Outcome = ignored | handled | chosen(Text)
 // An open panel, as you should draw it.
 pub data Panel { id: PanelId, rows: List<Row>, highlight: Size? }
 
-pub data Row { id: Text, label: Text, kind: Kind, is_enabled: Bool, is_checked: Bool }
+// `shortcut` is empty if the item has none.
+pub data Row {
+  id: Text,
+  label: Text,
+  shortcut: Text,
+  kind: Kind,
+  is_enabled: Bool,
+  is_checked: Bool,
+}
 
 // Each case has the id that you gave.
 pub type BadId = unknown(Text) | not_checkable(Text) | not_submenu(Text)
@@ -157,6 +165,7 @@ pub fn Menus.panels(self) -> List<Panel> {
     rows: @chain.tree.panels[level.panel].entries.map(entry => Row {
       id: entry.id,
       label: entry.label,
+      shortcut: entry.shortcut,
       kind: entry.kind,
       is_enabled: @chain.is_enabled(entry),
       is_checked: @marks.has(entry.id, entry.kind),

@@ -93,7 +93,7 @@ pub fn Change.new(tree: Tree, top: PanelId, take list: List<Item>) -> Change fai
       invariant every pending in waiting { branch.panels.has(pending.0) }
       invariant branch.panels.has(panel)
 
-      Item { id, label, kind: item_kind, is_enabled } = take item
+      Item { id, label, kind: item_kind, is_enabled, shortcut } = take item
       is_taken = branch.places.has(id)
         or (tree.places.get(id) is some(place) and not old_panels.has(place.panel))
       if is_taken and item_kind is not :separator { fail :duplicate_id(id) }
@@ -117,7 +117,14 @@ pub fn Change.new(tree: Tree, top: PanelId, take list: List<Item>) -> Change fai
 
       if is_checked and old_kind != kind { checked.set(id, kind, true) }
       search_key = typeahead.search_key(label)
-      branch.add(panel, Entry { id, label, search_key, kind, is_given_enabled: is_enabled })
+      branch.add(panel, Entry {
+        id,
+        label,
+        search_key,
+        shortcut,
+        kind,
+        is_given_enabled: is_enabled,
+      })
     }
   }
 

@@ -4,7 +4,14 @@
 pub type ItemKind = command | checkbox(Bool) | radio(Text, Bool) | submenu(List<Item>) | separator
 
 // An id names one item in the whole tree. It's what you get back when the item is chosen.
-pub data Item { id: Text, label: Text, kind: ItemKind, is_enabled: Bool = true }
+// An empty shortcut means none.
+pub data Item {
+  id: Text,
+  label: Text,
+  kind: ItemKind,
+  is_enabled: Bool = true,
+  shortcut: Text = "",
+}
 
 pub fn Item.command(id: Str, label: Str) -> Item { Item { id, label, kind: :command } }
 
@@ -26,3 +33,7 @@ pub fn Item.separator() -> Item { Item { id: "", label: "", kind: :separator } }
 
 // Returns the same item, grayed out at first.
 pub fn Item.disabled(take self) -> Item { Item { ..self, is_enabled: false } }
+
+// Returns the same command, checkbox or radio item with a shortcut. That's any text of yours, such
+// as "Ctrl+S", and is compared exactly.
+pub fn Item.with_shortcut(take self, shortcut: Str) -> Item { Item { ..self, shortcut } }

@@ -8,7 +8,14 @@ pub type PanelId = Size
 pub type Kind = command | checkbox | radio(Text) | submenu(PanelId) | separator
 
 // `is_given_enabled` is what the last list that gave the item said, whatever has happened since.
-pub data Entry { id: Text, label: Text, search_key: Text, kind: Kind, is_given_enabled: Bool }
+pub data Entry {
+  id: Text,
+  label: Text,
+  search_key: Text,
+  shortcut: Text,
+  kind: Kind,
+  is_given_enabled: Bool,
+}
 
 pub spec data Depth { value: Int }
 
