@@ -6,14 +6,21 @@ import ./tree { Entry, Kind, PanelId, Tree }
 import ./typeahead
 
 // With two items under one id, disabling or choosing "it" would have no single meaning.
-// `two_checked` names a radio group that has more than one item checked.
-pub type InvalidTree = duplicate_id(Text) | two_checked(Text)
+// `two_checked` names a radio group that has more than one item checked. The last two name a
+// shortcut, which two items have, or which is on a submenu or a separator.
+pub type InvalidTree =
+  | duplicate_id(Text)
+  | two_checked(Text)
+  | duplicate_shortcut(Text)
+  | misplaced_shortcut(Text)
 
 InvalidTree is Shown {
   fn text(self) -> Text {
     match self {
       :duplicate_id(id) => "two menu items have the id \"{id}\""
       :two_checked(group) => "two items are checked in the radio group \"{group}\""
+      :duplicate_shortcut(shortcut) => "two menu items have the shortcut \"{shortcut}\""
+      :misplaced_shortcut(shortcut) => "a submenu or a separator has the shortcut \"{shortcut}\""
     }
   }
 }
@@ -99,6 +106,14 @@ pub fn Change.new(tree: Tree, top: PanelId, take list: List<Item>) -> Change fai
       if is_taken and item_kind is not :separator { fail :duplicate_id(id) }
       if item_kind is :radio(group, true) and not checked_groups.add(group) {
         fail :two_checked(group)
+      }
+
+      if not shortcut.is_empty() {
+        if item_kind is :submenu(_) | :separator { fail :misplaced_shortcut(shortcut) }
+        is_used = branch.shortcuts.has(shortcut)
+          or (tree.shortcuts.get(shortcut) is some(owner)
+            and not old_panels.has(tree.places[owner].panel))
+        if is_used { fail :duplicate_shortcut(shortcut) }
       }
 
       old_kind = tree.kind_of(id)

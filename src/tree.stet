@@ -34,6 +34,8 @@ pub type Tree {
   pub readonly top: PanelId,
   pub readonly panels: Map<PanelId, Sheet>,
   pub readonly places: Map<Text, Place> = Map(),
+  // The id of the item that has each shortcut.
+  pub readonly shortcuts: Map<Text, Text> = Map(),
   newest_panel: PanelId,
 }
   claim @panels.has(@top) and @depth_of(@top) >= 0
@@ -199,6 +201,7 @@ pub fn Tree.add(edit self, panel: PanelId, take entry: Entry) {
     @places[entry.id] = Place { panel, row: @panels[panel].entries.size, kind: entry.kind }
   }
 
+  if not entry.shortcut.is_empty() { @shortcuts[entry.shortcut] = entry.id }
   if entry.kind is :submenu(child) {
     @panels[child] = Sheet {
       opener: entry.id,
@@ -279,6 +282,8 @@ pub fn Tree.graft(edit self, old_panels: Set<PanelId>, take branch: Tree) {
   }
 
   old_ids = @ids_in(old_panels)
+  old_shortcuts = @shortcuts_of(old_ids)
+  patch(edit @shortcuts, old_shortcuts, branch.shortcuts)
   patch(edit @places, old_ids, branch.places)
   patch(edit @panels, old_panels, branch.panels)
   @newest_panel = branch.newest_panel
@@ -330,4 +335,14 @@ pub fn Tree.ids_in(self, part: Set<PanelId>) -> Set<Text> {
   }
 
   ids
+}
+
+fn Tree.shortcuts_of(self, ids: Set<Text>) -> Set<Text> {
+  var found = Set<Text>()
+  for id in ids {
+    shortcut = @entry(id).shortcut
+    if not shortcut.is_empty() { found.add(shortcut) }
+  }
+
+  found
 }

@@ -108,7 +108,7 @@ test "a list that's replaced over and over, with new ids, leaves nothing behind"
   user.moves(300, 60)
   for round in 1000..3000 {
     replace_items(edit user, "Recent", [
-      Item.checkbox("box {round}", "Box", true).disabled(),
+      Item.checkbox("box {round}", "Box", true).disabled().with_shortcut("Alt+{round}"),
       Item.radio("radio {round}", "Radio", "group {round}", true),
       submenu("more {round}", commands("file{round}")),
     ])
