@@ -33,8 +33,9 @@ pub type Point = geometry.Point
 pub type Rect = geometry.Rect
 
 // `press` and `release` are of the main button. A drag is a `move` between them. `tick` only says
-// what time it is: send one when `deadline` arrives.
-pub type Event = key(Key) | move(Point) | press(Point) | release(Point) | tick
+// what time it is: send one when `deadline` arrives. A `shortcut` has the text that you gave its
+// item.
+pub type Event = key(Key) | shortcut(Text) | move(Point) | press(Point) | release(Point) | tick
 
 // An event that's `ignored` wasn't meant for the menus, so the rest of your program should get it.
 // `chosen` has the item's id. If that item is checkable, its mark has already changed.
@@ -214,8 +215,9 @@ pub fn Menus.handle(edit self, event: Event, now: Duration) -> Outcome {
   claim if result is :chosen(id) { not (old @chain.disabled).has(id) }
   claim identical(@chain.disabled, old @chain.disabled)
 
-  // What's chosen is a row of a panel that was open, and isn't inside any disabled submenu.
-  claim if result is :chosen(id) { (old @chain).offers(id) }
+  // What's chosen isn't inside any disabled submenu. Unless a shortcut chose it, it's a row of a
+  // panel that was open.
+  claim if result is :chosen(id) and event is not :shortcut(_) { (old @chain).offers(id) }
   claim if result is :chosen(id) { not (old @chain).is_shut_in(id) } by {
     chain.offers_nothing_shut_in(old @chain)
   }
@@ -353,7 +355,8 @@ pub fn Menus.handle(edit self, event: Event, now: Duration) -> Outcome {
   claim if not (old self).is_due(now)
       and result is not :chosen(_)
       and pointer.has_same_highlights(old @chain, @chain)
-      and (event is :key(_) | :tick or (event is :move(to) and old @pointer.position == to)) {
+      and (event is :key(_) | :shortcut(_) | :tick
+        or (event is :move(to) and old @pointer.position == to)) {
     @deadline() == (old self).deadline()
   }
 
@@ -386,7 +389,7 @@ pub fn Menus.handle(edit self, event: Event, now: Duration) -> Outcome {
   claim @pointer.is_held() == match event {
     :press(_) => result is :handled
     :release(_) => false
-    :key(_) | :move(_) | :tick => (old @pointer).is_held()
+    :key(_) | :shortcut(_) | :move(_) | :tick => (old @pointer).is_held()
   }
 
   claim if @deadline() is some(due) {
@@ -402,6 +405,7 @@ pub fn Menus.handle(edit self, event: Event, now: Duration) -> Outcome {
   request: Request = match event {
     :tick => if has_settled { :handle } else { :ignore }
     :key(key) => @keyboard.press(edit @chain, key, now, @options)
+    :shortcut(shortcut) => @keyboard.press_shortcut(@chain, shortcut)
     :move(to) => @pointer.move(edit @chain, to, now, @options)
     :press(at) => @pointer.press(edit @chain, at)
     :release(at) => @pointer.release(edit @chain, at, @options)
@@ -417,10 +421,10 @@ pub fn Menus.handle(edit self, event: Event, now: Duration) -> Outcome {
   match request {
     :ignore => :ignored
     :handle => :handled
-    :choose | :choose_and_stay => {
-      id = @choose() else return :handled
+    :choose | :choose_and_stay | :choose_item(_) => {
+      id = @choose(request) else return :handled
       @pointer.end_trip()
-      if request is :choose { @chain.clear(0) }
+      if request is not :choose_and_stay { @chain.clear(0) }
       :chosen(id)
     }
   }
@@ -437,8 +441,13 @@ spec fn Menus.has_rested_short_of(self, depth: Int, now: Duration) -> Bool {
 }
 
 // Every command fires here.
-fn Menus.choose(edit self) -> Text? {
-  entry = try @chain.highlighted(@chain.deepest())
+fn Menus.choose(edit self, request: Request) -> Text? {
+  entry = if request is :choose_item(id) {
+    @chain.tree.entry(id)
+  } else {
+    try @chain.highlighted(@chain.deepest())
+  }
+
   if entry.kind is :submenu(_) { return none }
   @marks.choose(entry.id, entry.kind)
   entry.id

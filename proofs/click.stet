@@ -5,7 +5,7 @@ part of menus
 // pressed.
 spec fn keeps_clicking(event: Event, at: Point, options: Options) -> Bool {
   match event {
-    :key(_) | :tick => true
+    :key(_) | :shortcut(_) | :tick => true
     :move(to) => to.distance(at) <= options.wobble
     :press(_) | :release(_) => false
   }

@@ -120,6 +120,16 @@ pub fn Keyboard.press(
   :handle
 }
 
+// A shortcut ends a search, as other keys do, but leaves the chain alone.
+pub fn Keyboard.press_shortcut(edit self, chain: Chain, shortcut: Str) -> Request {
+  @typing = none
+  if chain.tree.shortcuts.get(shortcut) is some(id) and chain.tree.can_reach(id, chain.disabled) {
+    return :choose_item(id)
+  }
+
+  if chain.is_active() { :handle } else { :ignore }
+}
+
 fn enter_bar(edit chain: Chain, key: Key) -> Request {
   if key is :menu { go_to_end(edit chain, 0, :forward) }
   if chain.is_active() { :handle } else { :ignore }

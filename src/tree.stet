@@ -219,6 +219,20 @@ pub fn Tree.entry(self, id: Str) -> read Entry {
   @panels[place.panel].entries[place.row]
 }
 
+// Whether an item is enabled, along with every submenu that it's inside.
+pub fn Tree.can_reach(self, id: Str, disabled: Set<Text>) -> Bool {
+  require @places.has(id)
+
+  var panel = @places[id].panel
+  while panel != @top {
+    opener = @panels[panel].opener
+    if disabled.has(opener) { return false }
+    panel = @places[opener].panel
+  }
+
+  not disabled.has(id)
+}
+
 pub fn Tree.set_label(edit self, id: Str, label: Str) {
   require @places.has(id)
 

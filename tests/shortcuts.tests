@@ -1,6 +1,6 @@
 // Items that have shortcuts.
 import menus { Item, Menus }
-import ./editing { commands, radio, submenu }
+import ./editing { commands, radio, relabel, replace_bar, replace_items, submenu }
 import ./helpers { Look, User }
 
 fn command(id: Str, shortcut: Str) -> Item { Item.command(id, id).with_shortcut(shortcut) }
@@ -27,6 +27,16 @@ fn titles() -> List<Item> {
 // File's panel is at (0, 24), and Recent's is at (200, 48).
 fn start() -> User {
   User.new(titles(), Look { width: 200, height: 24, margin: 0 })
+}
+
+// Recent's submenu is open, and the pointer has stopped on Quit on its way there.
+fn stopped_on_quit() -> User {
+  var user = start()
+  _ = user.clicks(30, 10)
+  user.moves(100, 60)
+  user.moves(150, 75)
+  expect user.sees() == "File > Recent > _" and user.menus.deadline() == user.now + 300ms
+  user
 }
 
 // The shortcuts of the deepest panel.
@@ -88,6 +98,9 @@ test "a list is refused if it takes a shortcut from elsewhere in the tree, or pu
   misplaced = file_with(recent().with_shortcut("Ctrl+O"))
   expect user.menus.set_items("File", misplaced) fails :misplaced_shortcut("Ctrl+O")
   expect user.menus == before
+  expect user.send(:shortcut("Ctrl+N")) == :chosen("New")
+  expect user.send(:shortcut("Ctrl+1")) == :chosen("a")
+  expect user.send(:shortcut("Ctrl+O")) == :ignored
 }
 
 test "a list may take any shortcut of the part that it replaces, and frees those that it doesn't" {
@@ -95,4 +108,115 @@ test "a list may take any shortcut of the part that it replaces, and frees those
   user.menus.set_items("File", [command("d", "Ctrl+1")])
   user.menus.set_items("View", [command("e", "Ctrl+N"), command("f", "Ctrl+2")])
   expect user.menus.set_items("View", [command("e", "Ctrl+1")]) fails :duplicate_shortcut("Ctrl+1")
+}
+
+test "a shortcut chooses its item at any depth, and the menus stay closed" {
+  var user = start()
+  expect user.send(:shortcut("Ctrl+N")) == :chosen("New") and user.sees() == "_"
+  expect user.send(:shortcut("Ctrl+2")) == :chosen("b") and user.sees() == "_"
+  expect user.send(:shortcut(each("Ctrl+Q", "ctrl+n", "", "New"))) == :ignored
+}
+
+test "it changes marks as Enter does" {
+  var user = start()
+  expect user.send(:shortcut("Ctrl+R")) == :chosen("Ruler") and user.menus.is_checked("Ruler")
+  expect user.send(:shortcut("Ctrl+R")) == :chosen("Ruler") and not user.menus.is_checked("Ruler")
+  for _ in 0..2 {
+    expect user.send(:shortcut("F2")) == :chosen("Two")
+    expect user.menus.is_checked("Two") and not user.menus.is_checked("One")
+  }
+}
+
+test "in the menus, one that chooses nothing is handled, and one that chooses closes them" {
+  var user = start()
+  user.keys([:menu])
+  expect user.send(:shortcut("")) == :handled and user.sees() == "File"
+  user.keys([:down])
+  expect user.send(:shortcut("Ctrl+Q")) == :handled and user.sees() == "File > New"
+  expect user.send(:shortcut("Ctrl+R")) == :chosen("Ruler") and user.sees() == "_"
+}
+
+test "only one that chooses ends the wait" {
+  var user = stopped_on_quit()
+  deadline = user.menus.deadline()
+  expect user.send(:shortcut("Ctrl+Q")) == :handled
+  expect user.sees() == "File > Recent > _" and user.menus.deadline() == deadline
+
+  var resting = copy user
+  resting.wait(290ms)
+  expect resting.sees() == "File > Quit"
+
+  expect user.send(:shortcut("Ctrl+1")) == :chosen("a")
+  expect user.sees() == "_" and user.menus.deadline() is none
+}
+
+test "a rest that no tick reported takes effect before the shortcut does" {
+  var user = stopped_on_quit()
+  user.now += 300ms
+  expect user.send(:shortcut("Ctrl+Q")) == :handled and user.sees() == "File > Quit"
+}
+
+test "one that chooses nothing ends a search" {
+  var user = start()
+  user.keys([:menu, :down])
+  user.types("q")
+  expect user.send(:shortcut("Ctrl+Q")) == :handled
+  expect user.send(:key(:char(' '))) == :chosen("Quit")
+}
+
+test "the release of a drag chooses nothing once a shortcut has chosen" {
+  var user = start()
+  _ = user.presses(30, 10)
+  user.moves(100, 36)
+  expect user.sees() == "File > New"
+
+  var unmoved = copy user
+  expect unmoved.send(:shortcut("Ctrl+Q")) == :handled
+  expect unmoved.releases(100, 36) == :chosen("New")
+
+  expect user.send(:shortcut("Ctrl+R")) == :chosen("Ruler")
+  expect user.releases(100, 36) == :handled and user.sees() == "_"
+}
+
+test "it doesn't choose a disabled item, or one inside a disabled submenu or title" {
+  id = each("a", "Recent", "File")
+  var user = start()
+  user.menus.set_enabled(id, false)
+  expect user.send(:shortcut("Ctrl+1")) == :ignored
+  user.keys([:menu])
+  expect user.send(:shortcut("Ctrl+1")) == :handled and user.menus.is_active()
+  user.menus.set_enabled(id, true)
+  expect user.send(:shortcut("Ctrl+1")) == :chosen("a")
+}
+
+test "nor does it change the mark of one" {
+  var user = start()
+  user.menus.set_enabled("View", false)
+  expect user.send(:shortcut(each("Ctrl+R", "F2"))) == :ignored
+  expect user.menus.is_checked("One") and not user.menus.is_checked("Ruler")
+}
+
+test "it follows the item that has it through new lists and labels" {
+  var user = start()
+  replace_items(
+    edit user,
+    "Recent",
+    [command("a", "Ctrl+2"), command("b", "Ctrl+1")] + commands("c"),
+  )
+  expect user.send(:shortcut("Ctrl+1")) == :chosen("b")
+  relabel(edit user, "b", "Budget")
+  expect user.send(:shortcut("Ctrl+1")) == :chosen("b")
+
+  replace_items(edit user, "Recent", commands("a"))
+  expect user.send(:shortcut("Ctrl+1")) == :ignored and user.send(:shortcut("Ctrl+2")) == :ignored
+  replace_items(edit user, "View", [command("Zoom", "Ctrl+1")])
+  expect user.send(:shortcut("Ctrl+1")) == :chosen("Zoom")
+}
+
+test "a new bar may move one to a title, and an item into a disabled submenu" {
+  var user = start()
+  old_menu = submenu("Old", [command("New", "Ctrl+N")]).disabled()
+  replace_bar(edit user, [old_menu, command("Help", "F1")])
+  expect user.send(:shortcut("F1")) == :chosen("Help")
+  expect user.send(:shortcut(each("Ctrl+N", "F2"))) == :ignored
 }
