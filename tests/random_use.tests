@@ -1,5 +1,6 @@
 // Works random menus with random input, and holds what's reported against the items themselves and
-// a plain record of which are enabled and checked. Some runs change the items as they go.
+// a plain record of which are enabled and checked. Some runs change the items as they go, and
+// some give them shortcuts.
 import menus { Event, InvalidTree, Item, Key, Menus, Outcome, Panel, Point }
 import random { Rng }
 import ./helpers { User, draw }
@@ -9,6 +10,7 @@ data Known {
   parent: Text?,
   row: Size,
   label: Text,
+  shortcut: Text,
   group: Text?,
   is_checkbox: Bool,
   is_submenu: Bool,
@@ -24,6 +26,7 @@ fn Known.new(item: Item, parent: Text?, row: Size) -> Known {
     parent,
     row,
     label: item.label,
+    shortcut: item.shortcut,
     group: if item.kind is :radio(group, _) { group } else { none },
     is_checkbox: item.kind is :checkbox(_),
     is_submenu: item.kind is :submenu(_),
@@ -38,10 +41,23 @@ fn Known.is_like(self, other: Known) -> Bool {
 }
 
 // How often a run has met each thing that it's meant to try.
-data Tally { choices: Int = 0, rests: Int = 0, refusals: Int = 0, moved_highlights: Int = 0 }
+data Tally {
+  choices: Int = 0,
+  rests: Int = 0,
+  refusals: Int = 0,
+  moved_highlights: Int = 0,
+  shortcut_choices: Int = 0,
+  shut_in_shortcuts: Int = 0,
+  shortcut_refusals: Int = 0,
+}
 
 // `is_held` says that the menus took the last press, and haven't had its release.
-type World { known: Map<Text, Known> = Map(), is_held: Bool = false, tally: Tally = Tally {} }
+type World {
+  has_shortcuts: Bool,
+  known: Map<Text, Known> = Map(),
+  is_held: Bool = false,
+  tally: Tally = Tally {},
+}
 
 fn World.grow(edit self, edit rng: Rng, parent: Text?, depth: Int) -> List<Item> {
   var items = List<Item>()
@@ -59,6 +75,10 @@ fn World.grow(edit self, edit rng: Rng, parent: Text?, depth: Int) -> List<Item>
     }
 
     item.is_enabled = rng.below(6) > 0
+    if @has_shortcuts and item.kind is not :submenu(_) | :separator and rng.below(3) > 0 {
+      item.shortcut = "F{@known.size}"
+    }
+
     if item.kind is not :separator { @known[id] = Known.new(item, parent, row) }
     items.push(item)
   }
@@ -104,7 +124,7 @@ fn World.send(edit self, edit user: User, event: Event) -> Outcome {
   if deadline is some(due) and due <= user.now { return outcome }
 
   is_idle = outcome is not :chosen(_) and user.menus.panels() == panels
-  if event is :key(_) {
+  if event is :key(_) | :shortcut(_) {
     expect user.menus.deadline() == if is_idle { deadline } else { none }
   }
 
@@ -113,6 +133,37 @@ fn World.send(edit self, edit user: User, event: Event) -> Outcome {
   }
 
   outcome
+}
+
+// Presses a shortcut, which is usually some item's, and looks for that item among them all.
+fn World.press_shortcut(edit self, edit rng: Rng, edit user: User) {
+  shortcut = @any_shortcut(edit rng)
+  owners = @known.keys().filter(id => shortcut != "" and @item(id).shortcut == shortcut)
+  expect owners.size <= 1
+
+  check_without_tick(user.menus, :shortcut(shortcut))
+  var settled = copy user.menus
+  _ = settled.handle(:tick, user.now + 10ms)
+  outcome = @send(edit user, :shortcut(shortcut))
+  if owners is [id] and @can_reach(id) {
+    expect outcome == :chosen(id) and user.sees() == "_" and user.menus.deadline() is none
+    @note_choice(id)
+    @tally.shortcut_choices += 1
+  } else {
+    expect outcome == if settled.is_active() { :handled } else { :ignored }
+    expect user.menus.panels() == settled.panels() and user.menus.deadline() == settled.deadline()
+    if owners is [id] and @item(id).is_enabled { @tally.shut_in_shortcuts += 1 }
+  }
+
+  for id in @known.keys() { @check_item(user.menus, id) }
+}
+
+fn World.any_shortcut(self, edit rng: Rng) -> Text {
+  if rng.below(3) > 0 and rng.choice(@known.keys()) is some(id) {
+    @item(id).shortcut
+  } else {
+    "F{rng.below(60)}"
+  }
 }
 
 // An event after the deadline has to do the same whether or not the tick was sent.
@@ -133,6 +184,7 @@ fn World.check(self, panels: [Panel]) {
     for row in rows {
       known = @item(row.id)
       expect known.parent == parent and panel.rows[known.row] == row and known.label == row.label
+      expect row.shortcut == known.shortcut
       expect row.is_enabled == known.is_enabled and row.is_checked == known.is_checked
     }
 
@@ -177,6 +229,14 @@ fn World.vary(self, edit rng: Rng, parent: Text?, depth: Int) -> List<Item> {
     }
 
     item.is_enabled = rng.below(8) > 0
+    if @has_shortcuts and (shape != 0 or rng.below(40) == 0) {
+      item.shortcut = if rng.below(5) == 0 {
+        @any_shortcut(edit rng)
+      } else {
+        known?.shortcut else ""
+      }
+    }
+
     items.push(item)
   }
 
@@ -208,6 +268,15 @@ fn World.objections(self, top: Text?, given: [(Text, Known)]) -> List<InvalidTre
     if known.group is some(group)
         and given.count(other => other.1.group == group and other.1.is_checked) > 1 {
       found.push(:two_checked(group))
+    }
+
+    if known.shortcut == "" { continue }
+    if known.is_submenu { found.push(:misplaced_shortcut(known.shortcut)) }
+    if given.count(other => other.1.shortcut == known.shortcut) > 1
+        or @known.any(
+          (other, was) => was.shortcut == known.shortcut and not @is_inside(other, top)
+        ) {
+      found.push(:duplicate_shortcut(known.shortcut))
     }
   }
 
@@ -260,6 +329,7 @@ fn World.change(edit self, edit rng: Rng, edit user: User) {
   if give(edit user.menus, top, items) is some(reason) {
     expect objections.has(reason) and user.menus == menus
     @tally.refusals += 1
+    if reason is :duplicate_shortcut(_) { @tally.shortcut_refusals += 1 }
     return
   }
 
@@ -335,9 +405,9 @@ fn random_event(edit rng: Rng, edit pointer: Point) -> Event {
   }
 }
 
-fn run(seed: u32, has_changes: Bool = false) -> Tally {
+fn run(seed: u32, has_changes: Bool = false, has_shortcuts: Bool = false) -> Tally {
   var rng = random.new(seed)
-  var world = World {}
+  var world = World { has_shortcuts }
   var pointer = Point { x: 0, y: 0 }
   var user = User.new(world.grow(edit rng, none, 0))
   var ids = world.known.keys()
@@ -373,6 +443,11 @@ fn run(seed: u32, has_changes: Bool = false) -> Tally {
       expect user.menus.deadline() is none
     }
 
+    if has_shortcuts and rng.below(4) == 0 {
+      world.press_shortcut(edit rng, edit user)
+      world.check(user.menus.panels())
+    }
+
     // Most input would be ignored otherwise.
     if not user.menus.is_active() and rng.below(4) > 0 {
       pointer = Point { x: rng.below(240), y: 10 }
@@ -400,6 +475,10 @@ test "they still do, whatever changes come between the events" (seed: u32) {
   _ = run(seed, has_changes: true)
 }
 
+test "a shortcut chooses just the item that has it now, if that can be reached" (seed: u32) {
+  _ = run(seed, has_changes: true, has_shortcuts: true)
+}
+
 test "those runs do choose items and come to rest" {
   counts = List.filled_by(100, seed => run(u32(seed)))
   expect counts.sum(count => count.choices) > 200 and counts.sum(count => count.rests) > 20
@@ -409,4 +488,11 @@ test "and those with changes do refuse some, and move highlights" {
   counts = List.filled_by(50, seed => run(u32(seed), has_changes: true))
   expect counts.sum(count => count.choices) > 100 and counts.sum(count => count.refusals) > 50
   expect counts.sum(count => count.moved_highlights) > 50
+}
+
+test "and those with shortcuts do choose by them, meet disabled submenus and refuse shared ones" {
+  counts = List.filled_by(50, seed => run(u32(seed), has_changes: true, has_shortcuts: true))
+  expect counts.sum(count => count.shortcut_choices) > 100
+  expect counts.sum(count => count.shut_in_shortcuts) > 30
+  expect counts.sum(count => count.shortcut_refusals) > 30
 }
