@@ -12,7 +12,7 @@ fn check(step: Str, is_right: Bool) {
 }
 
 fn run_wide() {
-  rows = List.filled_by(width, i => Item.command("{i}", "Font {i}"))
+  rows = List.filled_by(width, i => Item.command("{i}", "Font {i}").with_shortcut("Alt+{i}"))
   var bar = Menus.new([Item.submenu("fonts", "Fonts", rows)])
   _ = bar.handle(:key(:menu), 0s)
   _ = bar.handle(:key(:down), 0s)
@@ -32,6 +32,10 @@ fn run_wide() {
     turned.panels()[1].highlight == 1 and turned.panels()[1].rows[1].label == "Serif",
   )
 
+  for i in 0..width {
+    check("a shortcut", turned.handle(:shortcut("Alt+{i}"), 0s) == :chosen("{i}"))
+  }
+
   rects = List.filled_by(width, i => Rect { x: 0, y: 20 * i, width: 100, height: 20 })
   bar.set_layout(panel.id, Rect { x: 0, y: 0, width: 100, height: 20 * width }, rects)
   for i in width - 1000..width { _ = bar.handle(:move(Point { x: 5, y: 20 * i }), 1s) }
@@ -39,12 +43,17 @@ fn run_wide() {
 }
 
 fn run_deep() {
-  var items: List<Item> = [Item.command("bottom", "Bottom")]
+  var items: List<Item> = [Item.command("bottom", "Bottom").with_shortcut("F1")]
   for i in 0..depth { items = [Item.submenu("{i}", "Deeper", items)] }
   var bar = Menus.new(items)
   _ = bar.handle(:key(:menu), 0s)
   for _ in 0..depth { _ = bar.handle(:key(:enter), 0s) }
   check("opening", bar.panels().size == depth + 1)
+
+  var keyed = copy bar
+  check("a deep shortcut", keyed.handle(:shortcut("F1"), 0s) == :chosen("bottom"))
+  keyed.set_enabled("{depth - 1}", false)
+  check("a disabled title", keyed.handle(:shortcut("F1"), 0s) == :ignored)
 
   var back = copy bar
   title = Rect { x: 0, y: 0, width: 60, height: 20 }
@@ -63,8 +72,11 @@ fn run_deep() {
 
 // This would take hours if a replacement had to go through the wide menu beside it.
 fn run_all_day() {
-  fonts =
-    Item.submenu("fonts", "Fonts", List.filled_by(width, i => Item.checkbox("{i}", "Font", true)))
+  fonts = Item.submenu(
+    "fonts",
+    "Fonts",
+    List.filled_by(width, i => Item.checkbox("{i}", "Font", true).with_shortcut("Alt+{i}")),
+  )
   var bar = Menus.new([Item.submenu("recent", "Recent", []), fonts])
   title = Rect { x: 0, y: 0, width: 60, height: 20 }
   bar.set_layout(0, title, [title, title])
@@ -73,13 +85,16 @@ fn run_all_day() {
     bar.set_items("recent", [
       Item.checkbox("box {i}", "Box", true),
       Item.radio("radio {i}", "Radio", "group {i}", true).disabled(),
-      Item.submenu("more {i}", "More", [Item.command("file {i}", "File")]),
+      Item.submenu("more {i}", "More", [
+        Item.command("file {i}", "File").with_shortcut("Ctrl+{i}"),
+      ]),
     ])
     bar.set_label("box {i}", "Box {i}")
   }
 
   _ = bar.handle(:key(:down), 0s)
   check("the last list", bar.handle(:key(:enter), 0s) == :chosen("box {replacements - 1}"))
+  check("a freed shortcut", bar.handle(:shortcut("Ctrl+0"), 0s) == :ignored)
 }
 
 fn main() {
