@@ -8,7 +8,7 @@ fn recent_files(names: [Str]) -> List<Item> { names.map(name => Item.command(nam
 fn menu_bar() -> List<Item> {
   [
     Item.submenu("file", "File", [
-      Item.command("new", "New"),
+      Item.command("new", "New").with_shortcut("Ctrl+N"),
       Item.submenu("recent", "Open Recent", recent_files(["notes", "plan", "taxes"])),
       Item.command("save", "Save"),
       Item.command("revert", "Revert").disabled(),
@@ -94,4 +94,5 @@ fn main() {
   app.redraw()
   app.show()
   app.play("Press Enter:", [:key(:enter)])
+  app.play("With the menus closed, press Ctrl+N:", [:shortcut("Ctrl+N")])
 }

@@ -15,4 +15,6 @@ test "the recording shows what its captions say" {
   changed = rest else panic("no such caption")
   expect changed.count("[  notes.txt") == 2 and changed.count("|   budget.txt") == 2
   expect changed.count("|   Save budget.txt") == 1 and changed.count("Chose \"notes\"") == 1
+  expect changed.count("|   New    Ctrl+N  |") == 1 and changed.count("New        Ctrl+N  |") == 1
+  expect changed.contains("press Ctrl+N:\nChose \"new\"")
 }

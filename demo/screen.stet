@@ -40,7 +40,8 @@ fn title_texts(bar: Panel) -> List<Text> {
 }
 
 fn row_texts(panel: Panel) -> List<Text> {
-  width = 3 + (panel.rows.map(row => row.label.char_count()).max() else 0)
+  width =
+    3 + (panel.rows.map(row => "{row.label} {row.shortcut}".trim_end().char_count()).max() else 0)
   List.filled_by(
     panel.rows.size,
     i => "|{bracketed(row_text(panel.rows[i], width), panel.highlight == i)}|",
@@ -52,7 +53,7 @@ fn row_text(row: Row, width: Int) -> Text {
   label: Text = if row.is_enabled { row.label } else { "({row.label})" }
   mark = if row.is_checked { "x" } else { " " }
   arrow = if row.kind is :submenu(_) { ">" } else { " " }
-  "{mark} {label.pad_end(width - 1)}{arrow}"
+  "{mark} {label.pad_end(width - 1 - row.shortcut.char_count())}{row.shortcut}{arrow}"
 }
 
 fn bracketed(text: Str, is_highlighted: Bool) -> Text {
