@@ -148,6 +148,7 @@ pub fn Menus.panels(self) -> List<Panel> {
       and panel.rows.size == @chain.entries(depth).size
       and every index, row in panel.rows {
         row.id == @chain.entries(depth)[index].id
+          and row.shortcut == @chain.entries(depth)[index].shortcut
           and (row.kind is :separator or @chain.tree.kind_of(row.id) == row.kind)
           and row.is_enabled == (row.kind is not :separator and not @chain.disabled.has(row.id))
           and row.is_checked == @marks.has(row.id, row.kind)
@@ -220,6 +221,34 @@ pub fn Menus.handle(edit self, event: Event, now: Duration) -> Outcome {
   claim if result is :chosen(id) and event is not :shortcut(_) { (old @chain).offers(id) }
   claim if result is :chosen(id) { not (old @chain).is_shut_in(id) } by {
     chain.offers_nothing_shut_in(old @chain)
+  }
+
+  // A shortcut chooses only the item that has it now, and closes the menus. It always does, unless
+  // that item is disabled or inside a disabled submenu.
+  claim if event is :shortcut(shortcut) and result is :chosen(id) {
+    (old @chain).tree.has_shortcut(id, shortcut)
+      and @chain.tree.kind_of(id) is some(:command | :checkbox | :radio(_))
+      and not @is_active()
+      and @chain.levels.size == 1
+  }
+
+  claim if event is :shortcut(shortcut) {
+    every id: Text {
+      if (old @chain).tree.has_shortcut(id, shortcut)
+          and not (old @chain.disabled).has(id)
+          and not (old @chain).is_shut_in(id) {
+        result == :chosen(id)
+      }
+    }
+  }
+
+  // One that chooses nothing ends a search and does no more. It's handled only in the menus.
+  claim if event is :shortcut(_) and result is not :chosen(_) {
+    @keyboard.is_idle()
+      and (result is :handled) == (old self).is_active()
+      and if not (old self).is_due(now) {
+        identical(@chain, old @chain) and identical(@pointer, old @pointer)
+      }
   }
 
   // A key chooses only the deepest highlighted row, and Enter always does if it isn't a submenu.
@@ -442,6 +471,15 @@ spec fn Menus.has_rested_short_of(self, depth: Int, now: Duration) -> Bool {
 
 // Every command fires here.
 fn Menus.choose(edit self, request: Request) -> Text? {
+  proved require if request is :choose_item(id) { @chain.tree.places.has(id) }
+
+  claim if result is some(id) {
+    @chain.tree.kind_of(id) is some(kind)
+      and @marks.has(id, kind)
+        == (kind is :radio(_) or (kind is :checkbox and not (old @marks).has(id, kind)))
+      and marks.others_follow(old @marks, @marks, id, kind)
+  }
+
   entry = if request is :choose_item(id) {
     @chain.tree.entry(id)
   } else {
@@ -597,6 +635,7 @@ pub fn Menus.set_label(edit self, id: Str, label: Str) fails BadId {
   claim succeeds == (old @chain).tree.places.has(id)
   claim if fails { identical(self, old self) } else { watches_pointer(old self, self) }
   claim identical(@chain.tree.places, old @chain.tree.places)
+  claim identical(@chain.tree.shortcuts, old @chain.tree.shortcuts)
   claim every other, _ in @chain.tree.places {
     @chain.tree.entry(other).label
       == if other == id { label } else { (old @chain).tree.entry(other).label }

@@ -64,6 +64,24 @@ pub type Tree {
         and @depth_of(child) == @depth_of(place.panel) + 1
     }
   }
+  // A shortcut is that of one row alone, which can be chosen, and no other shortcut is known.
+  claim every _, sheet in @panels {
+    every entry in sheet.entries {
+      entry.shortcut.is_empty()
+        or (@shortcuts.get(entry.shortcut) == entry.id
+          and entry.kind is :command | :checkbox | :radio(_))
+    }
+  }
+  claim every shortcut, id in @shortcuts { @has_shortcut(id, shortcut) }
+
+// Whether the item's own row has this shortcut.
+pub spec fn Tree.has_shortcut(self, id: Str, shortcut: Str) -> Bool {
+  not shortcut.is_empty()
+    and @places.get(id) is some(place)
+    and @panels.get(place.panel) is some(sheet)
+    and sheet.entries.get(place.row) is some(entry)
+    and entry.shortcut == shortcut
+}
 
 pub spec fn Tree.depth_of(self, panel: Int) -> Int {
   if @panels.get(panel) is some(sheet) { sheet.depth.value } else { 0 }
@@ -102,7 +120,8 @@ spec fn Tree.hangs_from(self, top: PanelId, part: Set<PanelId>) -> Bool {
     }
 }
 
-// Whether the branch hangs where the old panels do, and shares no id or panel with the rest.
+// Whether the branch hangs where the old panels do, and shares no id, panel or shortcut with the
+// rest.
 pub spec fn Tree.can_graft(self, old_panels: Set<PanelId>, branch: Tree) -> Bool {
   @is_part(branch.top, old_panels)
     and branch.panels[branch.top].opener == @panels[branch.top].opener
@@ -110,6 +129,9 @@ pub spec fn Tree.can_graft(self, old_panels: Set<PanelId>, branch: Tree) -> Bool
     and every panel, _ in branch.panels { old_panels.has(panel) or not @panels.has(panel) }
     and every id, _ in branch.places {
       if @places.get(id) is some(place) { old_panels.has(place.panel) }
+    }
+    and every shortcut, _ in branch.shortcuts {
+      if @shortcuts.get(shortcut) is some(id) { old_panels.has(@places[id].panel) }
     }
 }
 
@@ -177,8 +199,14 @@ pub fn Tree.add(edit self, panel: PanelId, take entry: Entry) {
   require @panels.has(panel)
   proved require entry.kind is :separator or not @places.has(entry.id)
   proved require if entry.kind is :submenu(child) { not @panels.has(child) }
+  proved require entry.shortcut.is_empty()
+    or (not @shortcuts.has(entry.shortcut) and entry.kind is :command | :checkbox | :radio(_))
 
   claim @top == old @top
+  claim every shortcut, _ in @shortcuts {
+    shortcut == (old entry).shortcut or (old @shortcuts).has(shortcut)
+  }
+
   claim every id: Text {
     if id == (old entry).id and (old entry).kind is not :separator {
       @kind_of(id) == (old entry).kind
@@ -223,8 +251,14 @@ pub fn Tree.entry(self, id: Str) -> read Entry {
 pub fn Tree.can_reach(self, id: Str, disabled: Set<Text>) -> Bool {
   require @places.has(id)
 
+  claim result == not (disabled.has(id) or @is_shut_off(@places[id].panel, disabled))
+
   var panel = @places[id].panel
   while panel != @top {
+    invariant @panels.has(panel)
+    invariant @is_shut_off(panel, disabled) == @is_shut_off(@places[id].panel, disabled)
+    decreases @depth_of(panel)
+
     opener = @panels[panel].opener
     if disabled.has(opener) { return false }
     panel = @places[opener].panel
@@ -352,8 +386,19 @@ pub fn Tree.ids_in(self, part: Set<PanelId>) -> Set<Text> {
 }
 
 fn Tree.shortcuts_of(self, ids: Set<Text>) -> Set<Text> {
+  proved require every id in ids { @places.has(id) }
+
+  claim every shortcut: Text {
+    result.has(shortcut) == (@shortcuts.get(shortcut) is some(id) and ids.has(id))
+  }
+
   var found = Set<Text>()
   for id in ids {
+    invariant every other: Text {
+      found.has(other)
+        == (@shortcuts.get(other) is some(owner) and ids.has(owner) and not _rest.has(owner))
+    }
+
     shortcut = @entry(id).shortcut
     if not shortcut.is_empty() { found.add(shortcut) }
   }
