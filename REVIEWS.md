@@ -28,7 +28,7 @@ often are.
 - It gave: ガム all four times. Likewise 파 (U+D30C) never reaches a label that starts with U+1111 U+1161.
 
 ### For the owner to decide
-Each of these follows the rules as they're written, but could hurt a user.
+README.md or NOTES.md allows each of these, or names it as a gap, but it could hurt a user.
 1. **Enter after a missed tick can fire an item that a change has just added.** Click at (30, 10), and
    move to (100, 60) and (150, 75), which waits on Quit. Replace File's items with New, Recent, Delete and
    Quit. Press Enter at the deadline, with no tick. Recent was drawn highlighted, and Delete is chosen.
