@@ -64,3 +64,62 @@ All through a caller that added the package with `stet add`. Nothing else went w
 - Five slips in a scratch copy, with which `stet prove` still passed: no letter starts a search, a new
   label isn't searched, `.disabled()` is dropped, Escape acts as Enter, and the pointer opens only a first
   row's submenu. README.md now says that those jobs are only tested.
+
+## 2027-01-06, at c881a81
+A second look at the same code, where the first didn't go. One narrow bug, which fires no command. The
+two bugs above haven't been fixed. The cases use the same menus and options as above.
+
+### Bug
+**3. A trembling hand doesn't come to rest while the open submenu is being resized,** as by an animation.
+- Input: click at (30, 10), and move to (100, 60) and (150, 75), which waits on Quit. Then move every
+  16 ms, to (151, 75) and (150, 75) in turn. After each move, draw Recent's panel in the same place, 201
+  and 200 wide in turn. Change no item or label, and send each tick that's due.
+- Right answer: Quit takes over after about 300 ms, by rule 3. The submenu's near edge never moves, and
+  NOTES.md says that "a submenu that changes size doesn't make a trembling hand count as advancing". It
+  says so of changes to the items, but the user can't tell why a panel was resized. Quit takes over after
+  320 ms if the width stays the same, or if a `set_label` comes before each new width.
+- It gave: Recent was still open after 60 s, and Quit was never highlighted. With a random tremble between
+  those two points, eight runs took from 0.4 s to 10 s. A panel that grew for one second took 1.3 s.
+
+### For the owner to decide
+README.md or NOTES.md allows each of these, but it could hurt a user. The numbers go on from those above.
+
+8. **Letting go on a submenu's row can fire a command inside it.** Draw Recent's panel at (150, 48), over
+   its parent. Press at (30, 10), and drag to (175, 60), on Recent. Its panel opens under the pointer, with
+   no highlight. A release at that same point chooses a. The same goes for a panel that a rest opens. A
+   click is guarded against this, and so is a row that a change puts there.
+9. **A drag that stops a pixel short of the submenu fires the row that it was crossing.** Press at
+   (30, 10), and drag to (100, 60) and (199, 84). Recent is still highlighted and open. A release there
+   chooses Quit, which was never highlighted.
+10. **A nudge of the mouse turns a search's Space into a choice.** In a menu of Quit, Save and Save As,
+    click at (30, 10), move to (30, 30) and type "save". Move to (31, 30), which is within the `wobble` and
+    on the same row. The Space of "save as" then chooses Quit.
+11. **A nudge also undoes the keys 300 ms later.** Click at (30, 10), move to (100, 84) on Quit, and press
+    Up, Right and Down, which highlights b. Move to (101, 84). At first nothing changes, but at the
+    deadline Recent closes, and Enter then chooses Quit.
+12. **A change can hand the keys to the parent while the submenu stays open.** Go to b by the keys, and
+    replace Recent's items with a and c. Down and Enter choose Quit. So they do if Right opened Recent
+    while it held only a disabled "Loading", and the real list came afterward.
+13. **A click on a title that slips three pixels fires its first row.** Press at (30, 22), and release at
+    (30, 25), 10 ms later. New is chosen.
+
+### What I tried
+All but the last went through a caller that added the package with `stet add`.
+- A million random keys, shortcuts, lists, labels and calls of `set_enabled` and `set_checked`, against a
+  separate model of the rules. It covered the arrows, Escape, searches of several letters, Space, an empty
+  id and which lists are refused. Every outcome, highlight, mark and row agreed.
+- 8,500 rests and 2,400 clicks after random pointer events, keys and changes, in overlapping menus, with
+  other values of `wobble`, `drift` and `rest_delay`. Each did what NOTES.md says.
+- Paths that aren't straight, rounded to pixels. None of 8,000 arcs lost the submenu. Of 8,000 that kept
+  changing their aim within it, 85 did, and the 12 that I read had doubled back within 5 pixels of its
+  edge. So did 2% of 6,700 lines that began with a few pixels straight down. I count those under
+  README.md's limit on crooked paths.
+- A hand that trembles on and off a row's outer edge never rests. It's off the row half the time, so I
+  don't count that.
+- Typing in about 40 labels with ligatures, vowel points, direction marks, odd spaces and so on. It doesn't
+  see past a byte order mark or the non-joiner in a Persian word, and doesn't match half-width kana to
+  full-width. फ doesn't reach U+095E, though it reaches the same letter decomposed, which is bug 2 again.
+- The least and greatest options, a clock that counts from 1970, and a point at the limit of both axes.
+- Speed: 100,000 radio items with one label take 3 ms a letter. Refusing or copying a chain of 100,000
+  submenus, a label with a million accents and a key held for an hour each take under a second.
+- `stet test --js` passes, with 214 tests.
