@@ -1,6 +1,8 @@
 // A change that comes while the button is down.
 import menus { Item, Rect }
-import ./editing { commands, relabel, replace_bar, replace_items, start, submenu, titles }
+import ./editing {
+  commands, expect_idle_release, relabel, replace_bar, replace_items, start, submenu, titles,
+}
 import ./helpers { User }
 
 fn pressing_b() -> User {
@@ -22,12 +24,6 @@ fn dragging_to_b() -> User {
 
 fn holding_b() -> User {
   if each(true, false) { pressing_b() } else { dragging_to_b() }
-}
-
-fn expect_idle_release(edit user: User, x: Int, y: Int) {
-  before = user.menus.panels()
-  expect user.releases(x, y) == :handled
-  expect user.menus.panels() == before and user.menus.is_active()
 }
 
 test "a release doesn't choose an item that a change has put under the pointer" {
@@ -152,4 +148,11 @@ test "the same list or label is no change, so a drag still chooses from what a k
   relabel(edit user, "New", "New")
   user.keys([:right])
   expect user.releases(100, 36) == :chosen("Ruler")
+}
+
+test "a wobble between a change and its redraw doesn't lose an item that has stayed there" {
+  var user = holding_b()
+  user.menus.set_items("Recent", commands("a b d"))
+  user.moves(301, 84)
+  expect user.releases(301, 84) == :chosen("b")
 }

@@ -21,9 +21,9 @@ pub fn titles() -> List<Item> {
   [submenu("File", file_items()), submenu("View", view_items())]
 }
 
-// File's panel is at (0, 24), and Recent's is at (200, 48).
-pub fn start() -> User {
-  User.new(titles(), Look { width: 200, height: 24, margin: 0 })
+// File's panel is at (0, 24), and Recent's is at (200 - overlap, 48).
+pub fn start(overlap: Int = 0) -> User {
+  User.new(titles(), Look { width: 200, height: 24, margin: 0, overlap })
 }
 
 pub fn keyed_to_b() -> User {
@@ -48,8 +48,19 @@ pub fn relabel(edit user: User, id: Str, label: Str) {
   draw(edit user.menus, user.look)
 }
 
+pub fn disable(edit user: User, id: Str) {
+  user.menus.set_enabled(id, false)
+  draw(edit user.menus, user.look)
+}
+
 // The labels of the deepest panel.
 pub fn labels(user: User) -> Text {
   panels = user.menus.panels()
   panels[panels.size - 1].rows.map(row => row.label).join(" ")
+}
+
+pub fn expect_idle_release(edit user: User, x: Int, y: Int) {
+  before = user.menus.panels()
+  expect user.releases(x, y) == :handled
+  expect user.menus.panels() == before and user.menus.is_active()
 }

@@ -27,14 +27,15 @@ pub fn sample() -> List<Item> {
   ]
 }
 
-// The size of a row, and of the margin below a panel's last one.
-pub data Look { width: Int = 100, height: Int = 20, margin: Int = 4 }
+// The size of a row, the margin below a panel's last one, and how much of its parent a nested
+// submenu covers.
+pub data Look { width: Int = 100, height: Int = 20, margin: Int = 4, overlap: Int = 0 }
 
 // The bar is 400 wide, with a title every 60, and a submenu opens on the right of its row, level
 // with it. So with the usual look, the File menu has New at y = 20, Recent at 40, Save at 60, Save
 // All at 80, the separator at 100, Share at 120 and Quit at 140.
 pub fn draw(edit menus: Menus, look: Look = Look {}) {
-  Look { width, height, margin } = look
+  Look { width, height, margin, overlap } = look
   var x = 0, y = height
   for depth, panel in menus.panels() {
     count = panel.rows.size
@@ -45,7 +46,7 @@ pub fn draw(edit menus: Menus, look: Look = Look {}) {
     } else {
       rows = List.filled_by(count, i => Rect { x, y: y + height * i, width, height })
       menus.set_layout(panel.id, Rect { x, y, width, height: height * count + margin }, rows)
-      x += width
+      x += width - overlap
       y += height * (panel.highlight else return)
     }
   }
