@@ -3,7 +3,7 @@
 
 pub module
 
-part proofs/changes, proofs/click, proofs/cycling, proofs/journey, proofs/resting
+part proofs/changes, proofs/click, proofs/cycling, proofs/drag, proofs/journey, proofs/resting
 
 // A panic would take its host down in the middle of a gesture.
 must not panic

@@ -7,13 +7,17 @@ type Edit =
   | items(Text, List<Item>)
   | bar(List<Item>)
   | label(Text, Text)
+  | enabled(Text, Bool)
   | layout(PanelId, Rect, List<Rect>)
 
 fn perform(edit menus: Menus, take action: Edit) {
+  claim highlighted_item(menus) is none or highlighted_item(menus) == highlighted_item(old menus)
+
   match take action {
     :items(id, list) => menus.set_items(id, list) catch _ {}
     :bar(list) => menus.set_bar(list) catch _ {}
     :label(id, label) => menus.set_label(id, label) catch _ {}
+    :enabled(id, is_enabled) => menus.set_enabled(id, is_enabled) catch _ {}
     :layout(panel, bounds, rows) => menus.set_layout(panel, bounds, rows) catch _ {}
   }
 }

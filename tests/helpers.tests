@@ -1,5 +1,5 @@
 // A sample menu bar, and a user to work it. These tests see only what the package's callers do.
-import menus { Event, Item, Key, Menus, Outcome, Point, Rect }
+import menus { Event, Item, Key, Menus, Outcome, Panel, Point, Rect, Row }
 
 pub fn sample() -> List<Item> {
   [
@@ -34,22 +34,31 @@ pub data Look { width: Int = 100, height: Int = 20, margin: Int = 4, overlap: In
 // The bar is 400 wide, with a title every 60, and a submenu opens on the right of its row, level
 // with it. So with the usual look, the File menu has New at y = 20, Recent at 40, Save at 60, Save
 // All at 80, the separator at 100, Share at 120 and Quit at 140.
-pub fn draw(edit menus: Menus, look: Look = Look {}) {
+fn lay_out(menus: Menus, look: Look) -> List<Drawn> {
   Look { width, height, margin, overlap } = look
-  var x = 0, y = height
+  var drawn = List<Drawn>(), x = 0, y = height
   for depth, panel in menus.panels() {
     count = panel.rows.size
     if depth == 0 {
-      titles = List.filled_by(count, i => Rect { x: 60 * i, y: 0, width: 60, height })
-      menus.set_layout(panel.id, Rect { x: 0, y: 0, width: 400, height }, titles)
-      x = 60 * (panel.highlight else return)
+      rows = List.filled_by(count, i => Rect { x: 60 * i, y: 0, width: 60, height })
+      drawn.push(Drawn { panel, bounds: Rect { x: 0, y: 0, width: 400, height }, rows })
+      x = 60 * (panel.highlight else break)
     } else {
+      bounds = Rect { x, y, width, height: height * count + margin }
       rows = List.filled_by(count, i => Rect { x, y: y + height * i, width, height })
-      menus.set_layout(panel.id, Rect { x, y, width, height: height * count + margin }, rows)
+      drawn.push(Drawn { panel, bounds, rows })
       x += width - overlap
-      y += height * (panel.highlight else return)
+      y += height * (panel.highlight else break)
     }
   }
+
+  drawn
+}
+
+data Drawn { panel: Panel, bounds: Rect, rows: List<Rect> }
+
+pub fn draw(edit menus: Menus, look: Look = Look {}) {
+  for drawn in lay_out(menus, look) { menus.set_layout(drawn.panel.id, drawn.bounds, drawn.rows) }
 }
 
 pub data User { menus: Menus, look: Look = Look {}, now: Duration = 0s }
@@ -101,4 +110,11 @@ pub fn User.sees(self) -> Text {
   })
 
   labels.join(" > ")
+}
+
+// The row that's drawn on top at a point.
+pub fn User.sees_at(self, at: Point) -> Row? {
+  panels = lay_out(@menus, @look)
+  drawn = try panels.last_where(other => other.bounds.contains(at))
+  drawn.panel.rows[try drawn.rows.find_where(rect => rect.contains(at))]
 }

@@ -1,5 +1,7 @@
 // A panel that opens, closes or moves under the pointer while the button is down.
-import ./editing { disable, expect_idle_release, start }
+import menus { Key, Point }
+import random { Rng }
+import ./editing { commands, disable, expect_idle_release, start }
 import ./helpers { User, draw }
 
 // Recent's panel is at (150, 48), so Quit is hidden beneath b.
@@ -64,4 +66,57 @@ test "it still chooses a row that has moved but stayed under it" {
   user.look.overlap = 80
   draw(edit user.menus, user.look)
   expect user.releases(175, 84) == :chosen("b")
+}
+
+const keys: List<Key> = [:escape, :left, :right, :right, :up, :down, :menu]
+
+// Does any of the things that can open, close or move a panel, apart from moving the pointer.
+fn disturb(edit rng: Rng, edit user: User) {
+  match rng.below(8) {
+    0 => user.menus.set_enabled("Recent", rng.below(3) > 0)
+    1 => user.menus.set_items("Recent", commands(["a b c", "b a", "a b"][rng.below(3)]))
+    2 => user.look.overlap = 10 * rng.below(10)
+    3 => user.look.height = 23 + rng.below(3)
+    4 => user.wait(300ms)
+    else => _ = user.send(:key(keys[rng.below(keys.size)]))
+  }
+
+  draw(edit user.menus, user.look)
+}
+
+test "a drag chooses the row under it, unless a row has come or gone within the wobble" (
+  seed: u32,
+) {
+  var rng = random.new(seed)
+  for _ in 0..10 {
+    var user = dragging_to_b(), at = Point { x: 175, y: 84 }
+    var swapped_at = List<Point>()
+    for _ in 0..12 {
+      is_moving = rng.below(2) == 0
+      if is_moving {
+        // These are the corners of the rows.
+        near = if rng.below(3) > 0 {
+          at
+        } else {
+          Point { x: 150 + 25 * rng.below(3), y: 48 + 24 * rng.below(3) }
+        }
+
+        at = Point { x: near.x + rng.below(5) - 2, y: near.y + rng.below(5) - 2 }
+        swapped_at.retain(point => point.distance(at) <= 2)
+      }
+
+      before = user.sees_at(at)
+      if is_moving { user.moves(at.x, at.y) } else { disturb(edit rng, edit user) }
+      after = user.sees_at(at)
+      if after?.id != before?.id { swapped_at.push(at) }
+
+      var released = copy user.menus
+      outcome = released.handle(:release(at), user.now)
+      if not swapped_at.is_empty() {
+        expect outcome == :handled and released.panels() == user.menus.panels()
+      } else if after is some(row) and row.kind is :command {
+        expect outcome == :chosen(row.id)
+      }
+    }
+  }
 }

@@ -1,0 +1,36 @@
+// A law about the end of a drag. Nothing calls its function, which is only here to be proved.
+part of menus
+
+// Whether a step leaves the button down, and the pointer at this point.
+spec fn keeps_still(step: Step, at: Point) -> Bool {
+  if step is :event(timed) {
+    timed.event is :key(_) | :shortcut(_) | :tick or timed.event == :move(at)
+  }
+}
+
+// Drags to `at`, where the pointer may be already, and stays there through some other events,
+// changes and redraws. Returns what comes of letting go.
+fn hold_still(
+  edit menus: Menus,
+  at: Point,
+  now: Duration,
+  others: [Step],
+  later: Duration,
+) -> Outcome {
+  spec is_still = (old menus).pointer.is_held()
+    and (old menus).chain.is_drawn()
+    and ((old menus).pointer.position == at or not (old menus).is_due(now))
+    and every other in others { keeps_still(other, at) }
+
+  // It chooses the item that was there at first, or nothing.
+  claim if is_still and result is :chosen(id) {
+    (old menus).chain.row_at(at) is some(row)
+      and row.id == id
+      and menus.chain.tree.kind_of(id) == row.kind
+  }
+
+  _ = menus.handle(:move(at), now)
+  for other in others { take_step(edit menus, other) }
+
+  menus.handle(:release(at), later)
+}
