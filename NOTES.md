@@ -26,6 +26,8 @@
    change to its items or labels in between.
 10. A shortcut never chooses an item other than the one that has it now.
 11. A shortcut never opens a panel, and chooses one item at most.
+12. A release never chooses an item that came under my still pointer while the button was down, whatever
+    put it there.
 
 They all hold whatever changes to the items come between my events.
 
@@ -66,6 +68,11 @@ They all hold whatever changes to the items come between my events.
 - A release is `:ignored` exactly when the menus didn't take its press, or `close` has been called since.
 - Until the pointer has been dragged by more than the `wobble`, a release chooses only the row that
   was pressed. It chooses nothing if it slips onto the next row, or another panel has opened there.
+- If the item under the pointer changes while the button is down, because the items change or a panel
+  opens, closes or moves, the release is handled and does nothing, unless the pointer has since moved by
+  more than the `wobble`. That's so even if the first item comes back after a redraw.
+- The same goes if that leaves no item under the pointer, though a drag that ends outside the menus would
+  usually close them.
 - The pointer can't reach a panel, or aim at it, until its layout has been given since it last opened
   or its rows last changed. So rules 2 and 3 rely on a redraw after each event and each change.
 - A panel that closes and reopens forgets its layout, even if one event does both, as Right does in a
@@ -108,13 +115,6 @@ They all hold whatever changes to the items come between my events.
 - A wait keeps its deadline, and the row that's then under the pointer takes over. A submenu that
   changes size doesn't make a trembling hand count as advancing.
 - A search goes on among the new labels, unless the change takes its highlight away.
-- If a change puts another item under the pointer while the button is down, the release of a click or a
-  drag chooses nothing and leaves the menus open, unless the pointer has since moved by more than the
-  `wobble`. That's so even if a later change puts the first item back.
-- The same goes for a change that leaves no item under the pointer, though a drag that ends outside the
-  menus would usually close them.
-- Whatever is under the pointer after a change counts as put there by it, as when a longer label moves
-  a panel, or a key then opens another.
 - Replacing a short list all day makes the menus no slower and no larger.
 
 ## Shortcuts

@@ -83,6 +83,7 @@ pub type Menus {
   options: Options,
 }
   // These hold for any method that's added later too.
+  claim @pointer.has_seen(@chain)
   claim every pub method { @options == old @options }
   claim every pub method except [set_label, set_items, set_bar] {
     identical(@chain.tree, old @chain.tree)
@@ -97,8 +98,9 @@ pub type Menus {
     identical(@chain.levels, old @chain.levels)
   }
   claim every pub method except [handle, close, set_label, set_items, set_bar] {
-    identical(@pointer, old @pointer)
+    if (old @pointer).has_seen(@chain) { identical(@pointer, old @pointer) }
   }
+  claim every pub method except [handle, close] { @pointer.is_held_as(old @pointer) }
   claim every pub method except [handle, close] {
     @deadline() == (old self).deadline()
       and @pointer.is_held() == (old @pointer).is_held()
@@ -204,6 +206,7 @@ pub fn Menus.set_layout(edit self, panel: PanelId, bounds: Rect, take rows: List
   expected = @chain.entries(depth).size
   if rows.size != expected { fail WrongRowCount { expected, given: rows.size } }
   @chain.set_layout(depth, Layout { bounds, rows })
+  @pointer.note_panels(@chain)
 }
 
 // Whether the user is in the menus. If so, a title is highlighted, and the menus take all input.
@@ -305,6 +308,23 @@ pub fn Menus.handle(edit self, event: Event, now: Duration) -> Outcome {
       if keeps_clicking(event, at, @options) { @pointer.is_watching(at, row) }
         and if is_displaced { result is :handled and identical(@chain, old @chain) }
         and if event == :release(at) and result is :chosen(id) { row?.id == id }
+    }
+  }
+
+  // A drag is on the row that it moves to, and a release there can choose no other.
+  claim if event is :move(to)
+      and (old @pointer).is_held()
+      and (old @chain).is_drawn()
+      and (old @pointer.position == to or not (old self).is_due(now)) {
+    @pointer.is_held_on(to, (old @chain).row_at(to))
+  }
+
+  claim every at: Point, row: RowId? {
+    if (old @pointer).is_held_on(at, row) {
+      if keeps_still(event, at) { @pointer.is_held_on(at, row) }
+        and if event == :release(at) and result is :chosen(id) {
+          row is some(held) and held.id == id and @chain.tree.kind_of(id) == held.kind
+        }
     }
   }
 
@@ -447,6 +467,13 @@ pub fn Menus.handle(edit self, event: Event, now: Duration) -> Outcome {
     @pointer.note_opened_by_key(@chain.deepest())
   }
 
+  prove if request is :choose | :choose_and_stay {
+    if @chain.highlighted(@chain.deepest()) is some(entry) and entry.kind is not :submenu(_) {
+      (old @chain).offers(entry.id)
+    }
+  }
+
+  @pointer.note_panels(@chain)
   match request {
     :ignore => :ignored
     :handle => :handled
@@ -454,6 +481,7 @@ pub fn Menus.handle(edit self, event: Event, now: Duration) -> Outcome {
       id = @choose(request) else return :handled
       @pointer.end_trip()
       if request is not :choose_and_stay { @chain.clear(0) }
+      @pointer.note_panels(@chain)
       :chosen(id)
     }
   }
@@ -472,6 +500,12 @@ spec fn Menus.has_rested_short_of(self, depth: Int, now: Duration) -> Bool {
 // Every command fires here.
 fn Menus.choose(edit self, request: Request) -> Text? {
   proved require if request is :choose_item(id) { @chain.tree.places.has(id) }
+
+  claim if result is some(id) and request is not :choose_item(_) {
+    @chain.highlighted(@chain.deepest()) is some(entry)
+      and entry.id == id
+      and @chain.tree.kind_of(id) == entry.kind
+  }
 
   claim if result is some(id) {
     @chain.tree.kind_of(id) is some(kind)
@@ -522,6 +556,7 @@ pub fn Menus.set_enabled(edit self, id: Str, is_enabled: Bool) fails BadId {
 
   _ = @kind_of(id)
   @chain.set_enabled(id, is_enabled)
+  @pointer.note_panels(@chain)
 }
 
 pub fn Menus.is_checked(self, id: Str) -> Bool fails BadId {
@@ -572,6 +607,7 @@ fn Menus.replace_items(edit self, panel: PanelId, take items: List<Item>) fails 
   focused = keyboard.focused_row(@chain)
   planned.update_marks(edit @marks)
   @chain.apply(planned)
+  @pointer.note_panels(@chain)
   @keyboard.follow_change(focused, @chain)
 
   proof focus_follows(old @chain, @chain)
@@ -589,6 +625,7 @@ spec fn carries_over(before: Menus, after: Menus) -> Bool {
     and keeps_marks(before, after)
     and keeps_searching(before, after)
     and watches_pointer(before, after)
+    and after.pointer.is_held_as(before.pointer)
 }
 
 // A change that does anything records the row that was drawn under a held pointer.

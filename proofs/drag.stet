@@ -1,11 +1,9 @@
 // A law about the end of a drag. Nothing calls its function, which is only here to be proved.
 part of menus
 
-// Whether a step leaves the button down, and the pointer at this point.
-spec fn keeps_still(step: Step, at: Point) -> Bool {
-  if step is :event(timed) {
-    timed.event is :key(_) | :shortcut(_) | :tick or timed.event == :move(at)
-  }
+// Whether an event leaves the button down, and the pointer at this point.
+spec fn keeps_still(event: Event, at: Point) -> Bool {
+  event is :key(_) | :shortcut(_) | :tick or event == :move(at)
 }
 
 // Drags to `at`, where the pointer may be already, and stays there through some other events,
@@ -20,7 +18,9 @@ fn hold_still(
   spec is_still = (old menus).pointer.is_held()
     and (old menus).chain.is_drawn()
     and ((old menus).pointer.position == at or not (old menus).is_due(now))
-    and every other in others { keeps_still(other, at) }
+    and every other in others {
+      if other is :event(timed) { keeps_still(timed.event, at) }
+    }
 
   // It chooses the item that was there at first, or nothing.
   claim if is_still and result is :chosen(id) {
@@ -30,7 +30,11 @@ fn hold_still(
   }
 
   _ = menus.handle(:move(at), now)
-  for other in others { take_step(edit menus, other) }
+  for other in others {
+    invariant if is_still { menus.pointer.is_held_on(at, (old menus).chain.row_at(at)) }
+
+    take_step(edit menus, other)
+  }
 
   menus.handle(:release(at), later)
 }

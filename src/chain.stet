@@ -269,6 +269,8 @@ pub fn Chain.set_enabled(edit self, id: Str, is_enabled: Bool) {
 pub fn Chain.set_label(edit self, id: Str, label: Str) {
   require @tree.places.has(id)
 
+  claim every point: Point { @row_at(point) == (old self).row_at(point) }
+
   @tree.set_label(id, label)
 }
 

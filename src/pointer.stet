@@ -12,7 +12,10 @@ type Press {
   row: RowId?,
   was_on_open_title: Bool,
   has_dragged: Bool = false,
-  // One for each point at which a change came, until the pointer is beyond the wobble from it.
+  // The row that the pointer was last seen on. A panel that's waiting to be drawn doesn't alter it.
+  last_row: RowId?,
+  // The points at which the items changed, or a panel changed the row under the pointer, until the
+  // pointer is beyond the wobble from them.
   sightings: List<Sighting> = [],
 }
 
@@ -45,6 +48,24 @@ pub spec fn Pointer.click(self) -> (Point, RowId?)? {
 pub spec fn Pointer.is_watching(self, at: Point, row: RowId?) -> Bool {
   @held is some(press) and any sighting in press.sightings {
     sighting.at == at and (sighting.was_displaced or sighting.row == row)
+  }
+}
+
+// Whether a held pointer was last seen on the row that's drawn under it.
+pub spec fn Pointer.has_seen(self, chain: Chain) -> Bool {
+  if @held is some(press) {
+    @position is some(at) and if chain.is_drawn() { press.last_row == chain.row_at(at) }
+  }
+}
+
+// Whether the pointer is held at this point, and a release there may choose no row but this one.
+pub spec fn Pointer.is_held_on(self, at: Point, row: RowId?) -> Bool {
+  @position == at and @held is some(press) and (press.last_row == row or @is_watching(at, row))
+}
+
+pub spec fn Pointer.is_held_as(self, before: Pointer) -> Bool {
+  every at: Point, row: RowId? {
+    if before.is_held_on(at, row) { @is_held_on(at, row) }
   }
 }
 
@@ -176,6 +197,25 @@ pub fn Pointer.note_opened_by_key(edit self, depth: Size) {
   @keyed_depth = min(depth, @keyed_depth else depth)
 }
 
+// Call this after anything that may open, close or move a panel.
+pub fn Pointer.note_panels(edit self, chain: Chain) {
+  claim @has_seen(chain) or @position is none
+  claim if (old self).has_seen(chain) { identical(self, old self) }
+  claim @is_held_as(old self)
+  claim every at: Point, row: RowId? {
+    if (old self).is_watching(at, row) { @is_watching(at, row) }
+  }
+
+  edit press = @held else return
+  at = @position else return
+  if not chain.is_drawn() { return }
+
+  row = chain.row_at(at)
+  if row == press.last_row { return }
+  press.last_row = row
+  press.sightings.push_unique(Sighting { at, row: none, was_displaced: true })
+}
+
 // Call this just before the items or a label change.
 pub fn Pointer.note_change(edit self, chain: Chain) {
   claim @position == old @position and @deadline() == (old self).deadline()
@@ -183,6 +223,8 @@ pub fn Pointer.note_change(edit self, chain: Chain) {
   claim if @is_held() and chain.is_drawn() and @position is some(at) {
     @is_watching(at, chain.row_at(at))
   }
+
+  claim if (old self).has_seen(chain) { @has_seen(chain) and @is_held_as(old self) }
 
   if edit @trip is some(trip) { trip.note_change() }
   edit press = @held else return
@@ -218,13 +260,27 @@ pub fn Pointer.press(edit self, edit chain: Chain, at: Point) -> Request {
   if is_away(hit) and not chain.is_active() { return :ignore }
 
   was_on_open_title = hit is :row(title) and title.depth == 0 and chain.is_open(title)
-  @held = Press { at, row: chain.row_at(at), was_on_open_title }
+  row = chain.row_at(at)
+  @held = Press { at, row, was_on_open_title, last_row: row }
   if hit is :row(spot) { point_at(edit chain, spot) } else if is_away(hit) { chain.clear(0) }
   :handle
 }
 
 // A release goes to whoever took its press, so the end of some other drag never chooses anything.
 pub fn Pointer.release(edit self, edit chain: Chain, at: Point, options: Options) -> Request {
+  claim if result is :choose {
+    (old chain).row_at(at) is some(row)
+      and chain.highlighted(chain.deepest()) is some(entry)
+      and entry.id == row.id
+      and entry.kind == row.kind
+      and if (old self).click() is some((start, pressed)) and at.distance(start) <= options.wobble {
+        pressed == row
+      }
+      and every meant: RowId? {
+        if (old self).is_held_on(at, meant) or (old self).is_watching(at, meant) { meant == row }
+      }
+  }
+
   _ = @go_to(chain, at, options)
   press = @held.take() else return :ignore
 
@@ -233,7 +289,8 @@ pub fn Pointer.release(edit self, edit chain: Chain, at: Point, options: Options
   is_covered = is_click and chain.row_at(press.at) != press.row
   if is_covered or not chain.is_active() { return :handle }
 
-  // Nor was any release meant for a row that a change has slid under the pointer.
+  // Nor was any release meant for a row that has come under the pointer, whatever put it there.
+  if chain.row_at(at) != press.last_row { return :handle }
   if press.sightings.any(sighting => sighting.is_displaced(chain)) { return :handle }
 
   // The releases above do nothing, so they leave the deadline of a row that is waiting.
@@ -265,6 +322,10 @@ fn Pointer.go_to(edit self, chain: Chain, to: Point, options: Options) -> Point?
   if edit @held is some(press) {
     if to.distance(press.at) > options.wobble { press.has_dragged = true }
     press.sightings.retain(sighting => to.distance(sighting.at) <= options.wobble)
+    is_steady = @position is some(from)
+      and to.distance(from) <= options.wobble
+      and chain.hit(from) == chain.hit(to)
+    if not is_steady { press.last_row = chain.row_at(to) }
   }
 
   if @keyed_depth is not none

@@ -140,14 +140,18 @@ test "a title that slides under a second click doesn't close the menus" {
   expect_idle_release(edit user, 30, 10)
 }
 
-test "the same list or label is no change, so a drag still chooses from what a key opens" {
+test "the same list or label is no change, so a drag still chooses its row" {
   var user = start()
   _ = user.presses(30, 10)
   user.moves(100, 36)
+  before = copy user.menus
   replace_bar(edit user, titles())
   relabel(edit user, "New", "New")
-  user.keys([:right])
-  expect user.releases(100, 36) == :chosen("Ruler")
+  expect user.menus == before
+  var keyed = copy user
+  expect user.releases(100, 36) == :chosen("New")
+  keyed.keys([:right])
+  expect_idle_release(edit keyed, 100, 36)
 }
 
 test "a wobble between a change and its redraw doesn't lose an item that has stayed there" {
