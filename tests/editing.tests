@@ -33,6 +33,16 @@ pub fn keyed_to_b() -> User {
   user
 }
 
+// The pointer is on Quit, and points at Recent's submenu.
+pub fn crossing_quit() -> User {
+  var user = start()
+  _ = user.clicks(30, 10)
+  user.moves(100, 60)
+  user.moves(150, 75)
+  expect user.sees() == "File > Recent > _" and user.menus.deadline() == user.now + 300ms
+  user
+}
+
 pub fn replace_items(edit user: User, id: Str, take items: List<Item>) {
   user.menus.set_items(id, items)
   draw(edit user.menus, user.look)

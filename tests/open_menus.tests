@@ -1,19 +1,10 @@
 // What a change does to the panels that are open, and to a wait.
 import menus { Item, Rect }
 import ./editing {
-  commands, file_items, keyed_to_b, recent, replace_bar, replace_items, start, submenu,
+  commands, crossing_quit, file_items, keyed_to_b, recent, replace_bar, replace_items, start,
+  submenu,
 }
 import ./helpers { User }
-
-// The pointer is on Quit, and points at Recent's submenu.
-fn crossing_quit() -> User {
-  var user = start()
-  _ = user.clicks(30, 10)
-  user.moves(100, 60)
-  user.moves(150, 75)
-  expect user.sees() == "File > Recent > _" and user.menus.deadline() == user.now + 300ms
-  user
-}
 
 test "a highlight follows its item" {
   var user = keyed_to_b()
