@@ -254,14 +254,15 @@ pub fn Menus.handle(edit self, event: Event, now: Duration) -> Outcome {
       }
   }
 
-  // A key chooses only the deepest highlighted row, and Enter always does if it isn't a submenu.
-  claim if event is :key(key) and not (old self).is_due(now) {
+  // However late a key comes, it chooses only the deepest row that was highlighted when it was sent.
+  claim if event is :key(_) and result is :chosen(id) {
+    (old @chain).highlighted((old @chain).deepest())?.id == id
+  }
+
+  // Enter always does if that isn't a submenu, unless a rest has come first.
+  claim if event == :key(:enter) and not (old self).is_due(now) {
     entry = (old @chain).highlighted((old @chain).deepest())
-    if result is :chosen(id) {
-      entry?.id == id
-    } else {
-      key != :enter or entry is none or entry?.kind is some(:submenu(_))
-    }
+    result is :chosen(_) or entry is none or entry?.kind is some(:submenu(_))
   }
 
   // During a search, Space chooses nothing. If no label expects it, it ends the search and does no

@@ -53,14 +53,13 @@ spec fn highlighted_item(menus: Menus) -> (Text, Kind)? {
 // Makes some changes, and returns what comes of Enter.
 fn enter_after(edit menus: Menus, actions: [Edit], now: Duration) -> Outcome {
   // It chooses the item that was highlighted before them, or nothing.
-  claim if not (old menus).is_due(now) and result is :chosen(id) {
+  claim if result is :chosen(id) {
     highlighted_item(old menus) is some((was, kind))
       and was == id
       and menus.chain.tree.kind_of(id) == kind
   }
 
   for action in actions {
-    invariant menus.deadline() == (old menus).deadline()
     invariant highlighted_item(menus) is none
       or highlighted_item(menus) == highlighted_item(old menus)
 
