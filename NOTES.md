@@ -28,6 +28,8 @@
 11. A shortcut never opens a panel, and chooses one item at most.
 12. A release never chooses an item that came under my still pointer while the button was down, whatever
     put it there.
+13. Enter and Space choose the item that was highlighted when they were sent, or nothing, however late
+    they come.
 
 They all hold whatever changes to the items come between my events.
 
@@ -54,6 +56,8 @@ They all hold whatever changes to the items come between my events.
   shortcut that chooses. Any other key, shortcut or release leaves the deadline as it was.
 - So a key that has an effect overrules a rest, and the row doesn't take over until the pointer moves
   again.
+- If a tick is overdue, the rest takes effect before the next event. An Enter or Space that would then
+  choose the newly highlighted row is handled, and chooses nothing. It does enter that row's submenu.
 - A press or a release acts on the row under the pointer, even one that it seemed to be only crossing.
 - A release that's `:ignored` highlights nothing and starts no wait. It does say where the pointer is,
   for a wait that's under way.

@@ -254,7 +254,8 @@ pub fn Menus.handle(edit self, event: Event, now: Duration) -> Outcome {
       }
   }
 
-  // However late a key comes, it chooses only the deepest row that was highlighted when it was sent.
+  // However late a key comes, it chooses only the deepest row that was highlighted when it was
+  // sent.
   claim if event is :key(_) and result is :chosen(id) {
     (old @chain).highlighted((old @chain).deepest())?.id == id
   }
@@ -265,8 +266,13 @@ pub fn Menus.handle(edit self, event: Event, now: Duration) -> Outcome {
     result is :chosen(_) or entry is none or entry?.kind is some(:submenu(_))
   }
 
-  // During a search, Space chooses nothing. If no label expects it, it ends the search and does no
-  // more. With no search, it chooses the deepest highlighted row, if that isn't a submenu.
+  // During a search, Space chooses nothing, however late it comes.
+  claim if event == :key(:char(' ')) and (old @keyboard).is_searching(old @chain, now, @options) {
+    result is not :chosen(_)
+  }
+
+  // If no label expects that Space, it ends the search and does no more. With no search, it chooses
+  // the deepest highlighted row, if that isn't a submenu.
   claim if event == :key(:char(' ')) and (old self).is_active() and not (old self).is_due(now) {
     if (old @keyboard).is_searching(old @chain, now, @options) {
       result is :handled
@@ -446,7 +452,8 @@ pub fn Menus.handle(edit self, event: Event, now: Duration) -> Outcome {
     due == now + @options.rest_delay or due == (old self).deadline()
   }
 
-  // Time passes first, so that a late or missing tick doesn't change what an event does.
+  // Time passes first, so that a rest takes effect even if its tick is late or missing.
+  shown_tip = @chain.tip()
   has_settled = @pointer.settle(edit @chain, now)
   @keyboard.forget_ended_search(@chain, now, @options)
 
@@ -479,6 +486,9 @@ pub fn Menus.handle(edit self, event: Event, now: Duration) -> Outcome {
     :ignore => :ignored
     :handle => :handled
     :choose | :choose_and_stay | :choose_item(_) => {
+      // A key wasn't meant for a row that an overdue rest has only just highlighted.
+      if event is :key(_) and tip != shown_tip { return :handled }
+
       id = @choose(request) else return :handled
       @pointer.end_trip()
       if request is not :choose_and_stay { @chain.clear(0) }

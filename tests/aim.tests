@@ -180,7 +180,8 @@ test "it's resting with two submenus open too" {
 test "a rest counts even if the tick was never sent" {
   var user = on_recent()
   user.moves(50, 70)
-  expect user.menus.handle(:key(:enter), user.now + 300ms) == :chosen("save")
+  expect user.menus.handle(:key(:enter), user.now + 300ms) == :handled
+  expect user.sees() == "File > Save"
 }
 
 test "heading anywhere else switches at once" {

@@ -166,12 +166,20 @@ fn World.any_shortcut(self, edit rng: Rng) -> Text {
   }
 }
 
-// An event after the deadline has to do the same whether or not the tick was sent.
+// An event after the deadline has to do the same whether or not the tick was sent, unless it's a
+// key that would choose the row that the tick highlights. That only does what the tick would have.
 fn check_without_tick(menus: Menus, event: Event) {
   deadline = menus.deadline() else return
   var ticked = copy menus, unticked = copy menus
   _ = ticked.handle(:tick, deadline)
-  expect ticked.handle(event, deadline + 50ms) == unticked.handle(event, deadline + 50ms)
+  rested = copy ticked
+  var expected = ticked.handle(event, deadline + 50ms)
+  if event is :key(_) and expected is :chosen(_) and rested.panels() != menus.panels() {
+    ticked = rested
+    expected = :handled
+  }
+
+  expect unticked.handle(event, deadline + 50ms) == expected
   expect ticked.panels() == unticked.panels() and ticked.deadline() == unticked.deadline()
 }
 
