@@ -3,7 +3,13 @@
 
 pub module
 
-part proofs/changes, proofs/click, proofs/cycling, proofs/drag, proofs/journey, proofs/resting
+part proofs/changes
+part proofs/click
+part proofs/cycling
+part proofs/drag
+part proofs/journey
+part proofs/nudge
+part proofs/resting
 
 // A panic would take its host down in the middle of a gesture.
 must not panic

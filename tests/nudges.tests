@@ -1,7 +1,8 @@
 // A move within the wobble, on the same row, after a key that had an effect.
-import menus { Item }
+import menus { Item, Key, Point }
+import random
 import ./editing { commands, replace_items, start }
-import ./helpers { User }
+import ./helpers { Look, User }
 
 // The pointer is at (30, y), which is on Quit.
 fn typing_save(y: Int = 30) -> User {
@@ -97,4 +98,39 @@ test "once a press or a release has acted, a small move is no nudge" {
   _ = if each(true, false) { user.presses(175, 60) } else { user.releases(175, 60) }
   user.moves(176, 60)
   expect user.sees() == "File > Recent > a"
+}
+
+const keys: List<Key> = [
+  :up,
+  :down,
+  :left,
+  :right,
+  :enter,
+  :escape,
+  :menu,
+  :char('s'),
+  :char('h'),
+  :char(' '),
+]
+
+test "keys do the same with nudges between them as without" (seed: u32) {
+  var rng = random.new(seed)
+  for _ in 0..10 {
+    // Every edge is further than the wobble from these points.
+    at = Point { x: 5 + 10 * rng.below(25), y: 7 + 10 * rng.below(17) }
+    var steady = User.new(look: Look { overlap: 10 * rng.below(5) })
+    _ = steady.clicks(30, 10)
+    steady.moves(at.x, at.y)
+    steady.keys([:escape])
+
+    var nudged = copy steady
+    for _ in 0..20 {
+      nudged.moves(at.x + rng.below(3), at.y - rng.below(3))
+      expect nudged.menus.panels() == steady.menus.panels() and nudged.menus.deadline() is none
+      if rng.below(4) == 0 { nudged.wait(400ms) }
+      steady.now = nudged.now
+      key = keys[rng.below(keys.size)]
+      expect nudged.send(:key(key)) == steady.send(:key(key))
+    }
+  }
 }
