@@ -30,6 +30,7 @@
     put it there.
 13. Enter and Space choose the item that was highlighted when they were sent, or nothing, however late
     they come.
+14. A nudge of the mouse never undoes what a key did.
 
 They all hold whatever changes to the items come between my events.
 
@@ -42,7 +43,12 @@ They all hold whatever changes to the items come between my events.
 - If a key has opened any of those further panels since the pointer came onto the row, moving within
   the row leaves them all open. A press there still closes them, and so does a release that acts.
 - A key that opens no panel doesn't shield them. It may end the wait, but the next move within the row
-  lets the row take over.
+  lets the row take over, unless it's a nudge.
+- After a key that chooses, moves a highlight, or opens or closes a panel, a move is a nudge so long as
+  the pointer stays on its row, and within the `wobble` of where it was at the last such key. Its row is
+  the one that's there now, even if the key put it there.
+- A nudge changes no highlight or panel, starts no wait, ends no search, and doesn't count as coming to
+  rest. After any other move, a press or a release that acts, nothing is a nudge until the next such key.
 - A drop-down is protected like any submenu, so cutting across the next title doesn't switch menus.
 - Backing away from a submenu by more than twice the `wobble` switches at once. After a smaller slip,
   the pointer has to get closer again within the `drift`, however straight it goes.
@@ -55,7 +61,7 @@ They all hold whatever changes to the items come between my events.
   what's under it, by a key that chooses, moves a highlight or opens or closes a panel, and by a
   shortcut that chooses. Any other key, shortcut or release leaves the deadline as it was.
 - So a key that has an effect overrules a rest, and the row doesn't take over until the pointer moves
-  again.
+  by more than a nudge.
 - If a tick is overdue, the rest takes effect before the next event. An Enter or Space that would then
   choose the newly highlighted row is handled, and chooses nothing. It does enter that row's submenu.
 - A press or a release acts on the row under the pointer, even one that it seemed to be only crossing.

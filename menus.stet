@@ -384,9 +384,30 @@ pub fn Menus.handle(edit self, event: Event, now: Duration) -> Outcome {
     }
   }
 
-  // A move on an enabled row leaves a deadline, or else highlights it at once. If the pointer is
-  // coming to that row, it takes over too.
-  claim if event is :move(to) and old @pointer.position != to and not (old self).is_due(now) {
+  // A nudge changes no panel or highlight, starts no wait and ends no search.
+  claim if event is :move(to) and (old @pointer).is_nudge(old @chain, to, @options) {
+    identical(@chain, old @chain)
+      and @pointer.keyed_at == old @pointer.keyed_at
+      and @deadline() is none
+      and if (old @keyboard).is_searching(old @chain, now, @options) { @keyboard == old @keyboard }
+  }
+
+  // Nudges are measured from where the pointer was at a key with an effect, and from nowhere else.
+  claim if event is :key(_) | :shortcut(_) {
+    if result is :chosen(_) or not (old self).is_due(now) {
+      has_effect = result is :chosen(_) or @chain.tip() != (old @chain).tip()
+      @pointer.keyed_at == if has_effect { @pointer.position } else { old @pointer.keyed_at }
+    }
+  } else {
+    @pointer.keyed_at is none or @pointer.keyed_at == old @pointer.keyed_at
+  }
+
+  // Any other move on an enabled row leaves a deadline, or else highlights it at once. If the
+  // pointer is coming to that row, it takes over too.
+  claim if event is :move(to)
+      and old @pointer.position != to
+      and not (old @pointer).is_nudge(old @chain, to, @options)
+      and not (old self).is_due(now) {
     every spot: Spot {
       if pointer.is_over_enabled(old @chain, to, spot) and @deadline() is none {
         @chain.levels[spot.depth].highlight == spot.row
@@ -474,9 +495,9 @@ pub fn Menus.handle(edit self, event: Event, now: Duration) -> Outcome {
     :release(at) => @pointer.release(edit @chain, at, @options)
   }
 
-  // A key that has an effect says what the user wants, so there's no longer any need to guess. Any
-  // other has to leave the deadline, or the row under the pointer would never take over.
-  if event is :key(_) and @chain.tip() != tip { @pointer.end_trip() }
+  // A key with no effect has to leave the deadline, or the row under the pointer would never take
+  // over.
+  if event is :key(_) and @chain.tip() != tip { @pointer.yield_to_key() }
   if event is :key(_) and @chain.deepest() > deepest {
     @pointer.note_opened_by_key(@chain.deepest())
   }
@@ -496,7 +517,7 @@ pub fn Menus.handle(edit self, event: Event, now: Duration) -> Outcome {
       if event is :key(_) and tip != shown_tip { return :handled }
 
       id = @choose(request) else return :handled
-      @pointer.end_trip()
+      if event is :key(_) | :shortcut(_) { @pointer.yield_to_key() }
       if request is not :choose_and_stay { @chain.clear(0) }
       @pointer.note_panels(@chain)
       :chosen(id)

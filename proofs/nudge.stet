@@ -9,8 +9,23 @@ spec fn is_brush(event: Event, at: Point, menus: Menus) -> Bool {
       and menus.chain.hit(to) == menus.chain.hit(at))
 }
 
+// Whether a key had an effect with the pointer at `at`, and the other events only brush the mouse.
+spec fn is_brushing(
+  before: Menus,
+  keyed: Menus,
+  outcome: Outcome,
+  at: Point,
+  now: Duration,
+  others: [Timed],
+) -> Bool {
+  has_moved = keyed.chain.tip() != before.chain.tip() and not before.is_due(now)
+  (has_moved or outcome is :chosen(_))
+    and before.pointer.position == at
+    and every other in others { is_brush(other.event, at, keyed) }
+}
+
 // Presses a key with the pointer at `at`, and sends some other events. Returns the menus as the key
-// left them.
+// left them, and what came of it.
 fn brush(
   edit menus: Menus,
   key: Key,
@@ -18,24 +33,23 @@ fn brush(
   now: Duration,
   others: [Timed],
 ) -> (Menus, Outcome) {
-  spec keyed = result.0
-  spec has_effect = result.1 is :chosen(_)
-    or (keyed.chain.tip() != (old menus).chain.tip() and not (old menus).is_due(now))
-
   // The panels and the highlights are still as the key left them, and nothing waits.
-  claim if has_effect
-      and (old menus).pointer.position == at
-      and every other in others { is_brush(other.event, at, keyed) } {
-    is_undisturbed(keyed, menus)
+  claim if is_brushing(old menus, result.0, result.1, at, now, others) {
+    identical(menus.chain, result.0.chain) and menus.deadline() is none
   }
 
   outcome = menus.handle(:key(key), now)
-  after_key = copy menus
-  for other in others { _ = menus.handle(other.event, other.at) }
+  keyed = copy menus
+  for other in others {
+    invariant if is_brushing(old menus, keyed, outcome, at, now, others) {
+      identical(menus.chain, keyed.chain)
+        and menus.pointer.keyed_at == at
+        and menus.pointer.position is some(from)
+        and keyed.chain.hit(from) == keyed.chain.hit(at)
+    }
 
-  (after_key, outcome)
-}
+    _ = menus.handle(other.event, other.at)
+  }
 
-spec fn is_undisturbed(before: Menus, after: Menus) -> Bool {
-  identical(after.chain, before.chain) and after.deadline() is none
+  (keyed, outcome)
 }

@@ -19,6 +19,7 @@ spec fn is_waiting_on(menus: Menus, to: Point, spot: Spot, limit: Duration) -> B
 fn stays_still(edit menus: Menus, to: Point, now: Duration, others: [Timed], spot: Spot) -> Bool {
   spec is_new_row = pointer.is_over_enabled(old menus.chain, to, spot)
     and old menus.pointer.position != to
+    and not (old menus.pointer).is_nudge(old menus.chain, to, (old menus).options)
     and if (old menus).deadline() is some(due) { now < due <= now + (old menus).options.rest_delay }
 
   spec has_come = is_new_row and (old menus.pointer).is_coming_to(old menus.chain, spot)

@@ -31,7 +31,10 @@ pub type Pointer {
   trip: Trip? = none,
   // The least depth at which a key has opened a panel since the pointer came onto its row.
   keyed_depth: Size? = none,
+  // Where the pointer was at the last key that had an effect, if it has only been nudged since.
+  pub readonly keyed_at: Point? = none,
 }
+  claim @keyed_at is none or @trip is none
 
 pub fn Pointer.new() -> Pointer { Pointer {} }
 
@@ -128,6 +131,14 @@ pub spec fn Pointer.is_coming_to(self, chain: Chain, spot: Spot) -> Bool {
   @trip is not none or if @position is some(from) { chain.hit(from) != :row(spot) }
 }
 
+// Whether a move stays on its row, and within the wobble of where a key left the pointer.
+pub spec fn Pointer.is_nudge(self, chain: Chain, to: Point, options: Options) -> Bool {
+  @keyed_at is some(at)
+    and to.distance(at) <= options.wobble
+    and @position is some(from)
+    and chain.hit(from) == chain.hit(to)
+}
+
 pub fn Pointer.move(
   edit self,
   edit chain: Chain,
@@ -154,8 +165,9 @@ pub fn Pointer.move(
   previous = @go_to(chain, to, options)
   if not chain.is_active() { return :ignore }
 
-  // Some systems report a move after each redraw, which mustn't undo what a key did.
-  if previous == to { return :handle }
+  // A nudge mustn't undo what a key did, and nor must the move that some systems report after each
+  // redraw.
+  if @keyed_at is not none or previous == to { return :handle }
 
   trip = @trip.take()
   hit = chain.hit(to)
@@ -166,7 +178,7 @@ pub fn Pointer.move(
   :row(spot) = hit else return :handle
 
   // A row of the chain only has something to take over from if further panels are open. If keys
-  // opened them while the pointer was here, a nudge of the mouse mustn't undo that.
+  // opened them while the pointer was here, moving within the row mustn't undo that.
   is_keyed = trip is none and @keyed_depth is some(depth) and depth <= chain.deepest()
   if chain.is_open(spot) and (is_keyed or not chain.is_open_further(spot)) { return :handle }
 
@@ -191,7 +203,13 @@ pub fn Pointer.settle(edit self, edit chain: Chain, now: Duration) -> Bool {
   true
 }
 
-pub fn Pointer.end_trip(edit self) { @trip = none }
+fn Pointer.end_trip(edit self) { @trip = none }
+
+// A key that has an effect says what the user wants, so there's no longer any need to guess.
+pub fn Pointer.yield_to_key(edit self) {
+  @end_trip()
+  @keyed_at = @position
+}
 
 pub fn Pointer.note_opened_by_key(edit self, depth: Size) {
   @keyed_depth = min(depth, @keyed_depth else depth)
@@ -255,6 +273,7 @@ pub fn Pointer.cancel(edit self) {
 pub fn Pointer.press(edit self, edit chain: Chain, at: Point) -> Request {
   @position = at
   @keyed_depth = none
+  @keyed_at = none
   @cancel()
   hit = chain.hit(at)
   if is_away(hit) and not chain.is_active() { return :ignore }
@@ -295,6 +314,7 @@ pub fn Pointer.release(edit self, edit chain: Chain, at: Point, options: Options
 
   // The releases above do nothing, so they leave the deadline of a row that is waiting.
   @end_trip()
+  @keyed_at = none
   hit = chain.hit(at)
   is_on_pressed_row = chain.row_at(at) == press.row
   if (press.was_on_open_title and (is_click or is_on_pressed_row))
@@ -322,18 +342,21 @@ fn Pointer.go_to(edit self, chain: Chain, to: Point, options: Options) -> Point?
   if edit @held is some(press) {
     if to.distance(press.at) > options.wobble { press.has_dragged = true }
     press.sightings.retain(sighting => to.distance(sighting.at) <= options.wobble)
-    is_steady = @position is some(from)
-      and to.distance(from) <= options.wobble
-      and chain.hit(from) == chain.hit(to)
-    if not is_steady { press.last_row = chain.row_at(to) }
+    is_near = @position is some(from) and to.distance(from) <= options.wobble
+    if not (is_near and stays_on_row(chain, @position, to)) { press.last_row = chain.row_at(to) }
   }
 
-  if @keyed_depth is not none
-      and not (@position is some(from) and chain.hit(from) == chain.hit(to)) {
-    @keyed_depth = none
+  if @keyed_depth is not none and not stays_on_row(chain, @position, to) { @keyed_depth = none }
+  if @keyed_at is some(at)
+      and (to.distance(at) > options.wobble or not stays_on_row(chain, @position, to)) {
+    @keyed_at = none
   }
 
   replace(edit @position, to)
+}
+
+fn stays_on_row(chain: Chain, from: Point?, to: Point) -> Bool {
+  from is some(start) and chain.hit(start) == chain.hit(to)
 }
 
 // The empty part of the bar counts as the rest of the window.

@@ -75,7 +75,7 @@ test "keys stay in the parent of a submenu that opened under the pointer" {
   user.moves(50, 50)
   user.keys([:down])
   expect user.sees() == "File > Save"
-  user.moves(51, 50)
+  user.moves(53, 50)
   user.keys([:right])
   expect user.sees() == "File > Recent > Notes"
 }
