@@ -1,0 +1,111 @@
+// Which panel the keys act on, when a nested submenu has no highlight.
+import menus { Item, Key }
+import ./editing { commands, disable, keyed_to_b, replace_items, start, submenu }
+import ./helpers { User }
+
+// The highlight was on b, which has been removed or disabled.
+fn lose_b(edit user: User) {
+  if each(true, false) {
+    replace_items(edit user, "Recent", commands("a c"))
+  } else {
+    disable(edit user, "b")
+  }
+
+  expect user.sees() == "File > Recent > _"
+}
+
+fn pointing_at_recent() -> User {
+  var user = start()
+  _ = user.clicks(30, 10)
+  user.moves(100, 60)
+  user
+}
+
+test "a submenu that loses its highlight keeps the keys" {
+  (key, seen) = each(
+    (Key.down, "File > Recent > a"),
+    (Key.home, "File > Recent > a"),
+    (Key.up, "File > Recent > c"),
+    (Key.end, "File > Recent > c"),
+    (Key.char('c'), "File > Recent > c"),
+    (Key.char('q'), "File > Recent > _"),
+    (Key.char(' '), "File > Recent > _"),
+    (Key.enter, "File > Recent > _"),
+    (Key.left, "File > Recent"),
+    (Key.escape, "File > Recent"),
+    (Key.right, "View > Ruler"),
+  )
+
+  var user = keyed_to_b()
+  lose_b(edit user)
+  user.keys([key])
+  expect user.sees() == seen
+}
+
+test "Enter chooses there once a row is highlighted" {
+  (key, id) = each((Key.down, "a"), (Key.up, "c"))
+  var user = keyed_to_b()
+  lose_b(edit user)
+  user.keys([:enter, key])
+  expect user.send(:key(:enter)) == :chosen(id)
+}
+
+test "it keeps them if the pointer gave it that highlight, or a further panel closes with it" {
+  var user = pointing_at_recent()
+  if each(true, false) {
+    replace_items(edit user, "Recent", commands("a") + [submenu("b", commands("d"))])
+  }
+
+  user.moves(300, 84)
+  lose_b(edit user)
+  user.keys([:down])
+  expect user.sees() == "File > Recent > a"
+}
+
+test "a submenu that a key entered keeps them, though it has no enabled row" {
+  var user = start()
+  if each(true, false) { user.keys([:menu, :down, :down]) } else { user = pointing_at_recent() }
+  replace_items(edit user, "Recent", [Item.command("Loading", "Loading").disabled()])
+  user.keys([each(Key.right, Key.enter, Key.char(' ')), :down])
+  expect user.sees() == "File > Recent > _"
+  replace_items(edit user, "Recent", commands("a b c"))
+  user.keys([:down])
+  expect user.send(:key(:enter)) == :chosen("a")
+}
+
+test "one that has only opened under the pointer leaves them with its parent" {
+  var user = pointing_at_recent()
+  lose_b(edit user)
+  user.keys([:down])
+  expect user.sees() == "File > Quit"
+}
+
+test "a press or a move on a row gives them back to the parent" {
+  var user = pointing_at_recent()
+  user.keys([:right, :down])
+  lose_b(edit user)
+  match each(0..3) {
+    0 => _ = user.presses(100, 60)
+    1 => user.moves(103, 60)
+    else => user.moves(150, 75)
+  }
+
+  expect user.sees() == "File > Recent > _"
+  user.keys([:down])
+  expect user.sees() == "File > Quit"
+}
+
+test "a nudge doesn't, nor a move outside the panels, nor a click on a margin" {
+  var user = pointing_at_recent()
+  user.look.margin = 4
+  user.keys([:right, :down])
+  lose_b(edit user)
+  match each(0..3) {
+    0 => user.moves(102, 60)
+    1 => user.moves(100, 300)
+    else => _ = user.clicks(100, 98)
+  }
+
+  user.keys([:down])
+  expect user.sees() == "File > Recent > a"
+}
