@@ -69,6 +69,28 @@ fn enter_after(edit menus: Menus, actions: [Edit], now: Duration) -> Outcome {
   menus.handle(:key(:enter), now)
 }
 
+// Makes some changes, and presses a key. Returns how deep the changes left the chain.
+fn browse_after(edit menus: Menus, actions: [Edit], key: Key, now: Duration) -> Size {
+  spec had_keys = keyboard.focus((old menus).chain) == (old menus).chain.deepest()
+  spec is_browsing = key is :up | :down | :home | :end | :char(_) and key != :char(' ')
+
+  // A key that moves over a submenu's rows still does, and so doesn't close it.
+  claim if had_keys and is_browsing and result >= 1 and not (old menus).is_due(now) {
+    menus.chain.deepest() == result
+  }
+
+  for action in actions {
+    invariant menus.deadline() == (old menus).deadline()
+    invariant if had_keys { keyboard.focus(menus.chain) == menus.chain.deepest() }
+
+    perform(edit menus, action)
+  }
+
+  depth = menus.chain.deepest()
+  _ = menus.handle(:key(key), now)
+  depth
+}
+
 // Makes one change while the button is down at `at`, then redraws and sends some events, and
 // returns what comes of a release there.
 fn release_after(

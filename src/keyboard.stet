@@ -82,6 +82,9 @@ pub fn Keyboard.press(
     }
   }
 
+  // A submenu that a key has entered has the keys, whatever it holds.
+  claim if key is :right | :enter { focus(chain) == chain.deepest() }
+
   search = @live_search(chain, now, options)
   @typing = none
   if not chain.is_active() { return enter_bar(edit chain, key) }
