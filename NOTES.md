@@ -87,7 +87,11 @@ They all hold whatever changes to the items come between my events.
   or its rows last changed. So rules 2 and 3 rely on a redraw after each event and each change.
 - A panel that closes and reopens forgets its layout, even if one event does both, as Right does in a
   bar of one title.
-- Keys act on the deepest panel. A nested submenu with no highlight leaves them with its parent.
+- Keys act on the deepest panel. A nested submenu with no highlight leaves them with its parent, unless
+  a key entered it, or it lost its highlight through a change or by disabling.
+- Then it keeps them, even with no enabled row, until it closes, or the pointer presses a row or moves on
+  one by more than a nudge. Down goes to its first enabled row and Up to its last, letters search it,
+  Enter and Space choose nothing until a row is highlighted, and Left and Escape close it.
 - The arrow keys and typeahead go around from the last row to the first.
 - A letter never chooses a row or opens a submenu, even if it has only one match.
 - "aa" is a repeated letter, and cycles. "aar" does find Aardvark.

@@ -5,7 +5,13 @@ import ./geometry { Point, Rect }
 import ./tree { Entry, Kind, PanelId, Tree }
 
 // One open panel. Its depth is its position in the chain, where the bar's is 0.
-pub data Level { panel: PanelId, highlight: Size? = none, layout: Layout? = none }
+pub data Level {
+  panel: PanelId,
+  highlight: Size? = none,
+  layout: Layout? = none,
+  // Whether keys act on it even with no highlight, since a key entered it or the program took that.
+  keeps_keys: Bool = false,
+}
 
 // Where a panel was drawn. It's forgotten when the panel closes, since it may open somewhere else.
 pub data Layout { bounds: Rect, rows: List<Rect> }
@@ -249,6 +255,18 @@ pub fn Chain.open_submenu(edit self) {
   if @highlighted(@deepest())?.kind is some(:submenu(panel)) { @levels.push(Level { panel }) }
 }
 
+pub fn Chain.keep_keys_in_deepest(edit self) { @levels[@deepest()].keeps_keys = true }
+
+// Leaves it to the highlights alone to say which panel has the keys.
+pub fn Chain.free_keys(edit self) {
+  claim @levels.size == (old @levels).size
+  claim every depth, level in @levels {
+    identical(level, Level { ..(old @levels)[depth], keeps_keys: false })
+  }
+
+  for edit level in @levels { level.keeps_keys = false }
+}
+
 // A row that's disabled loses its highlight, and its submenu closes.
 pub fn Chain.set_enabled(edit self, id: Str, is_enabled: Bool) {
   if is_enabled {
@@ -259,6 +277,7 @@ pub fn Chain.set_enabled(edit self, id: Str, is_enabled: Bool) {
   for depth in 0..@levels.size {
     if @highlighted(depth) is some(entry) and entry.id == id {
       @clear(depth)
+      @keep_keys_in_deepest()
       break
     }
   }
@@ -300,7 +319,7 @@ pub spec fn has_followed(before: Chain, after: Chain) -> Bool {
 
 // Whether the highlight is on the same item if that's still an enabled row of the panel, and
 // nowhere otherwise, and the layout is kept exactly if the rows are the same items in the same
-// order.
+// order. A panel that loses its highlight keeps the keys.
 pub spec fn is_carried_over(
   was: Level,
   before: Tree,
@@ -313,6 +332,8 @@ pub spec fn is_carried_over(
     and after.panels.get(was.panel) is some(sheet)
     and level.layout
       == if is_same_list(old_sheet.entries, sheet.entries) { was.layout } else { none }
+    and level.keeps_keys
+      == (was.keeps_keys or (was.highlight is not none and level.highlight is none))
     and if was.highlight is some(row) {
       old_sheet.entries.get(row) is some(entry)
         and level.highlight == row_of(entry, was.panel, after, disabled)
@@ -430,6 +451,7 @@ fn follow(edit levels: List<Level>, tree: Tree, branch: Tree, disabled: Set<Text
       level.highlight = place.row
     } else {
       level.highlight = none
+      level.keeps_keys = true
       levels.truncate(depth + 1)
       return
     }

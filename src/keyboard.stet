@@ -208,7 +208,12 @@ pub fn focus(chain: Chain) -> Size {
     or (1 <= result == chain.deepest() - 1 and chain.levels[chain.deepest()].highlight is none)
 
   deepest = chain.deepest()
-  if deepest >= 2 and chain.levels[deepest].highlight is none { deepest - 1 } else { deepest }
+  level = chain.levels[deepest]
+  if deepest >= 2 and level.highlight is none and not level.keeps_keys {
+    deepest - 1
+  } else {
+    deepest
+  }
 }
 
 fn is_on_submenu(chain: Chain, depth: Size) -> Bool {
@@ -240,6 +245,7 @@ fn go_along_bar(edit chain: Chain, direction: Direction) {
 
 fn enter_submenu(edit chain: Chain, depth: Size, direction: Direction) {
   if depth == chain.deepest() { chain.open_submenu() }
+  chain.keep_keys_in_deepest()
   go_to_end(edit chain, chain.deepest(), direction)
 }
 

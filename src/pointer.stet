@@ -176,6 +176,7 @@ pub fn Pointer.move(
   }
 
   :row(spot) = hit else return :handle
+  chain.free_keys()
 
   // A row of the chain only has something to take over from if further panels are open. If keys
   // opened them while the pointer was here, moving within the row mustn't undo that.
@@ -281,7 +282,13 @@ pub fn Pointer.press(edit self, edit chain: Chain, at: Point) -> Request {
   was_on_open_title = hit is :row(title) and title.depth == 0 and chain.is_open(title)
   row = chain.row_at(at)
   @held = Press { at, row, was_on_open_title, last_row: row }
-  if hit is :row(spot) { point_at(edit chain, spot) } else if is_away(hit) { chain.clear(0) }
+  if hit is :row(spot) {
+    chain.free_keys()
+    point_at(edit chain, spot)
+  } else if is_away(hit) {
+    chain.clear(0)
+  }
+
   :handle
 }
 

@@ -92,6 +92,6 @@ test "an empty bar can't be entered, and an empty submenu doesn't trap the keys"
     User.new([Item.submenu("a", "A", [Item.submenu("b", "B", []), Item.command("c", "C")])])
   user.keys([:menu, :down, :enter, :enter])
   expect user.sees() == "A > B > _"
-  user.keys([:down])
+  user.keys([each(Key.left, Key.escape), :down])
   expect user.sees() == "A > C"
 }

@@ -17,7 +17,7 @@ test "a highlight goes with its item, and its panel stays open" {
   var user = keyed_to_b()
   replace_items(edit user, "Recent", commands("a c"))
   expect user.sees() == "File > Recent > _"
-  expect user.send(:key(:enter)) == :handled and user.sees() == "File > Recent > a"
+  expect user.send(:key(:enter)) == :handled and user.sees() == "File > Recent > _"
 }
 
 test "so it does if the item changes its kind, moves to another panel or is disabled" {
