@@ -1,4 +1,5 @@
 import menus { Item }
+import unicode
 import ./helpers { User }
 
 // Opens a drop-down of these labels, with the first highlighted.
@@ -80,6 +81,42 @@ test "case, accents and indentation don't count" {
   expect after(["Top", "Ébène", "Exit"], "Eé") == "Exit"
   expect after(["Top", "Strand", "Straße"], "straß") == "Straße"
   expect after(["Top", "  Правка"], "п") == "  Правка"
+}
+
+test "repeating a letter visits Japanese and Korean labels in either form" {
+  (typed, composed, decomposed) = each(
+    ("\u{30ac}", "\u{30ac}\u{30e0}", "\u{30ab}\u{3099}\u{30b9}"),
+    ("\u{d30c}", "\u{d30c}", "\u{1111}\u{1161}"),
+  )
+
+  var user = list_of(["New", composed, decomposed])
+  for row in [1, 2, 1, 2] {
+    user.types(typed)
+    expect user.menus.panels()[1].highlight == row
+  }
+}
+
+test "each character that has another form finds a label in any of them" {
+  var user = list_of(["New", "given", "composed", "decomposed"])
+  for code in 0..0x30000 {
+    typed: Text = "{Char.of(u32(code)) else continue}"
+    if unicode.nfd(typed) == typed { continue }
+
+    // The # comes first since a lone accent or a space starts no search.
+    for row, form in [typed, unicode.nfc(typed), unicode.nfd(typed)] {
+      user.menus.set_label(["given", "composed", "decomposed"][row], "#{form}{row}")
+      user.keys([:home])
+      user.types("#{typed}{row}")
+      expect user.menus.panels()[1].highlight == row + 1
+    }
+  }
+}
+
+test "part of a letter finds it in neither form, and all of its parts find it in both" {
+  (part, rest) = each(("\u{30ab}", "\u{3099}"), ("\u{d30c}", "\u{11af}"))
+  label = each(unicode.nfc(part + rest), unicode.nfd(part + rest))
+  expect after(["New", label], part) == "New"
+  expect after(["New", label], part + rest) == label
 }
 
 test "a few rare letters match only in their own case" {
