@@ -95,7 +95,8 @@ They all hold whatever changes to the items come between my events.
 - The arrow keys and typeahead go around from the last row to the first.
 - A letter never chooses a row or opens a submenu, even if it has only one match.
 - "aa" is a repeated letter, and cycles. "aar" does find Aardvark.
-- A few rare letters, such as ɫ, match only in their own case.
+- Two labels that Unicode counts as the same text, composed or decomposed, match the same searches. Both
+  are searched as if composed, so カ finds ガ in neither form, and nor does 파 find 팔.
 - During a search, Space is a letter if the search with that space added starts an enabled label in
   the panel. Any other Space is handled, and only ends the search. The next, however soon it comes,
   does what Space does with no search.

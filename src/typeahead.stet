@@ -3,12 +3,14 @@ import text_search
 import unicode
 import ./ring
 
-// The form in which a label is searched, without case, accents or indentation.
-pub fn search_key(label: Str) -> Text { text_search.fold(unicode.trim(label)) }
+// The form in which a label is searched: composed, and without case, accents or indentation.
+pub fn search_key(label: Str) -> Text { fold(unicode.trim(label)) }
 
 // The same for a typed character. One may become several, as ß does, or none, as a lone accent
 // does.
-pub fn letter_of(typed: Char) -> Text { text_search.fold("{typed}") }
+pub fn letter_of(typed: Char) -> Text { fold("{typed}") }
+
+fn fold(text: Str) -> Text { text_search.fold(unicode.nfc(text)) }
 
 // The letters typed so far. `repeated` is the letter that they all are, if they're all the same.
 pub data Search { prefix: Text, repeated: Text? }
@@ -27,8 +29,9 @@ pub fn is_cycling(search: Search?, letter: Str) -> Bool {
 pub fn advance(search: Search?, letter: Str, highlight: Size?, keys: [Str?]) -> (Search, Size?) {
   require if highlight is some(row) { row < keys.size }
 
-  // A run of one letter is kept in the prefix too, so that "aar" goes on to find Aardvark.
-  prefix: Text = "{search?.prefix else ""}{letter}"
+  // A run of one letter is kept in the prefix too, so that "aar" goes on to find Aardvark. It's
+  // composed like the labels, since a letter may be typed in parts.
+  prefix = unicode.nfc("{search?.prefix else ""}{letter}")
   if is_cycling(search, letter) {
     return (Search { prefix, repeated: letter }, ring.next(matching(keys, letter), highlight))
   }

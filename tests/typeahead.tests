@@ -119,7 +119,7 @@ test "part of a letter finds it in neither form, and all of its parts find it in
   expect after(["New", label], part + rest) == label
 }
 
-test "a few rare letters match only in their own case" {
+test "some letters match only in their own case" {
   expect after(["Top", "Ɫa", "ɫb"], "ɫ") == "ɫb"
   expect after(["Top", "ɫb", "Ɫa"], "Ɫ") == "Ɫa"
 }
