@@ -418,6 +418,13 @@ pub fn Menus.handle(edit self, event: Event, now: Duration) -> Outcome {
     }
   }
 
+  // A row that has to wait is still under the pointer.
+  claim if event is :move(to) and not (old self).is_due(now) and @deadline() is not none {
+    every spot: Spot {
+      if pointer.is_over_enabled(old @chain, to, spot) { pointer.is_over_enabled(@chain, to, spot) }
+    }
+  }
+
   // A row that's moved over or pressed keeps its open submenu, where it was drawn. That has no
   // highlight if further panels have closed.
   claim if event is :move(at) | :press(at) and not (old self).is_due(now) {
@@ -500,6 +507,11 @@ pub fn Menus.handle(edit self, event: Event, now: Duration) -> Outcome {
   if event is :key(_) and @chain.tip() != tip { @pointer.yield_to_key() }
   if event is :key(_) and @chain.deepest() > deepest {
     @pointer.note_opened_by_key(@chain.deepest())
+  }
+
+  prove identical(@chain.tree, old @chain.tree) and identical(@chain.disabled, old @chain.disabled)
+  prove if request is :choose | :choose_and_stay and @chain.tip().1 is not none {
+    (old @chain).levels.get(@chain.deepest())?.panel == @chain.tip().0
   }
 
   prove if request is :choose | :choose_and_stay {

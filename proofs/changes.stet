@@ -12,6 +12,7 @@ type Edit =
 
 fn perform(edit menus: Menus, take action: Edit) {
   claim highlighted_item(menus) is none or highlighted_item(menus) == highlighted_item(old menus)
+  claim if has_keys_in_deepest(old menus) { has_keys_in_deepest(menus) }
 
   match take action {
     :items(id, list) => menus.set_items(id, list) catch _ {}
@@ -69,9 +70,13 @@ fn enter_after(edit menus: Menus, actions: [Edit], now: Duration) -> Outcome {
   menus.handle(:key(:enter), now)
 }
 
+spec fn has_keys_in_deepest(menus: Menus) -> Bool {
+  keyboard.focus(menus.chain) == menus.chain.deepest()
+}
+
 // Makes some changes, and presses a key. Returns how deep the changes left the chain.
 fn browse_after(edit menus: Menus, actions: [Edit], key: Key, now: Duration) -> Size {
-  spec had_keys = keyboard.focus((old menus).chain) == (old menus).chain.deepest()
+  spec had_keys = has_keys_in_deepest(old menus)
   spec is_browsing = key is :up | :down | :home | :end | :char(_) and key != :char(' ')
 
   // A key that moves over a submenu's rows still does, and so doesn't close it.
@@ -81,7 +86,7 @@ fn browse_after(edit menus: Menus, actions: [Edit], key: Key, now: Duration) -> 
 
   for action in actions {
     invariant menus.deadline() == (old menus).deadline()
-    invariant if had_keys { keyboard.focus(menus.chain) == menus.chain.deepest() }
+    invariant if had_keys { has_keys_in_deepest(menus) }
 
     perform(edit menus, action)
   }

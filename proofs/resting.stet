@@ -6,11 +6,10 @@ data Timed { event: Event, at: Duration }
 // Whether the pointer is on this enabled row, which has the highlight or will be given it in time.
 spec fn is_waiting_on(menus: Menus, to: Point, spot: Spot, limit: Duration) -> Bool {
   menus.pointer.position == to
-    and pointer.is_over_enabled(menus.chain, to, spot)
     and if menus.deadline() is some(due) {
-      due <= limit
+      due <= limit and pointer.is_over_enabled(menus.chain, to, spot)
     } else {
-      menus.chain.levels[spot.depth].highlight == spot.row
+      menus.chain.levels.get(spot.depth)?.highlight == spot.row
     }
 }
 

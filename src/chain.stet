@@ -264,6 +264,8 @@ pub fn Chain.free_keys(edit self) {
     identical(level, Level { ..(old @levels)[depth], keeps_keys: false })
   }
 
+  claim every point: Point { @hit(point) == (old self).hit(point) }
+
   for edit level in @levels { level.keeps_keys = false }
 }
 

@@ -82,6 +82,24 @@ pub fn Keyboard.press(
     }
   }
 
+  claim if key == :char(' ')
+      and (old chain).is_active()
+      and (old self).is_searching(old chain, now, options) {
+    result is :handle
+      and @is_idle() != (old self).expects_space(old chain)
+      and if @is_idle() { identical(chain, old chain) }
+  }
+
+  claim if (old chain).highlighted((old chain).deepest()) is some(entry)
+      and entry.kind is not :submenu(_)
+      and (key is :enter
+        or (key == :char(' ') and not (old self).is_searching(old chain, now, options))) {
+    result is :choose | :choose_and_stay
+  }
+
+  claim result is not :choose_item(_)
+  claim if result is :choose | :choose_and_stay { identical(chain, old chain) }
+
   // A submenu that a key has entered has the keys, whatever it holds.
   claim if key is :right | :enter { focus(chain) == chain.deepest() }
 

@@ -146,6 +146,7 @@ pub fn Pointer.move(
   now: Duration,
   options: Options,
 ) -> Request {
+  claim result is :ignore | :handle
   claim every depth: Int {
     if (old self).is_advancing(old chain, to, depth) { has_same_panels(old chain, chain) }
   }
@@ -159,6 +160,13 @@ pub fn Pointer.move(
             due == now + options.rest_delay or has_arrived(chain, to, depth)
           }
       }
+    }
+  }
+
+  // A row that has to wait is still under the pointer.
+  claim every spot: Spot {
+    if is_over_enabled(old chain, to, spot) and @deadline() is not none {
+      is_over_enabled(chain, to, spot)
     }
   }
 
@@ -195,6 +203,13 @@ pub fn Pointer.deadline(self) -> Duration? { @trip?.deadline }
 
 // Lets the row under the pointer take over, if the pointer has come to rest there by now.
 pub fn Pointer.settle(edit self, edit chain: Chain, now: Duration) -> Bool {
+  // A panel that it opens has no highlight and no layout, so the event that follows can't choose
+  // there.
+  claim every depth, level in chain.levels {
+    (old chain).levels.get(depth)?.panel == level.panel
+      or (level.highlight is none and level.layout is none)
+  }
+
   if not (@deadline() is some(deadline) and deadline <= now) { return false }
   @end_trip()
   if chain.is_active() and @position is some(at) and chain.hit(at) is :row(spot) {
@@ -218,6 +233,7 @@ pub fn Pointer.note_opened_by_key(edit self, depth: Size) {
 
 // Call this after anything that may open, close or move a panel.
 pub fn Pointer.note_panels(edit self, chain: Chain) {
+  claim @is_held() == (old self).is_held() and @click() == (old self).click()
   claim @has_seen(chain) or @position is none
   claim if (old self).has_seen(chain) { identical(self, old self) }
   claim @is_held_as(old self)
@@ -272,6 +288,9 @@ pub fn Pointer.cancel(edit self) {
 }
 
 pub fn Pointer.press(edit self, edit chain: Chain, at: Point) -> Request {
+  claim result is :ignore | :handle
+  claim if result is :handle { @click() == (at, (old chain).row_at(at)) }
+
   @position = at
   @keyed_depth = none
   @keyed_at = none
@@ -299,6 +318,8 @@ pub fn Pointer.release(edit self, edit chain: Chain, at: Point, options: Options
       and chain.highlighted(chain.deepest()) is some(entry)
       and entry.id == row.id
       and entry.kind == row.kind
+      and (old chain).covers(chain.deepest(), at)
+      and (old chain).levels[chain.deepest()].panel == chain.tip().0
       and if (old self).click() is some((start, pressed)) and at.distance(start) <= options.wobble {
         pressed == row
       }
