@@ -66,6 +66,7 @@ pub spec fn Pointer.is_held_on(self, at: Point, row: RowId?) -> Bool {
   @position == at and @held is some(press) and (press.last_row == row or @is_watching(at, row))
 }
 
+// Whether a release may still choose no row that it couldn't have before.
 pub spec fn Pointer.is_held_as(self, before: Pointer) -> Bool {
   every at: Point, row: RowId? {
     if before.is_held_on(at, row) { @is_held_on(at, row) }

@@ -1,5 +1,5 @@
 // Runs menus far wider and deeper than any real ones, in a built program.
-import menus { Item, Menus, Point, Rect }
+import menus { Item, Menus, PanelId, Point, Rect }
 
 const width = 100_000
 const depth = 100_000
@@ -36,10 +36,29 @@ fn run_wide() {
     check("a shortcut", turned.handle(:shortcut("Alt+{i}"), 0s) == :chosen("{i}"))
   }
 
+  title = Rect { x: 0, y: -20, width: 60, height: 20 }
+  bar.set_layout(0, title, [title])
   rects = List.filled_by(width, i => Rect { x: 0, y: 20 * i, width: 100, height: 20 })
   bar.set_layout(panel.id, Rect { x: 0, y: 0, width: 100, height: 20 * width }, rects)
   for i in width - 1000..width { _ = bar.handle(:move(Point { x: 5, y: 20 * i }), 1s) }
+  run_held(bar, panel.id, rects)
   check("pointing", bar.handle(:key(:enter), 2s) == :chosen("99999"))
+}
+
+// Drags to the last row of a wide panel, which then scrolls back and forth under a trembling hand.
+fn run_held(take bar: Menus, panel: PanelId, rects: [Rect]) {
+  y = 20 * (width - 1)
+  _ = bar.handle(:press(Point { x: 5, y: 5 }), 1s)
+  _ = bar.handle(:move(Point { x: 5, y }), 1s)
+  _ = bar.handle(:key(:home), 1s)
+  for i in 1..=200 {
+    scrolled = rects.map(rect => Rect { ..rect, y: rect.y + 20 * (i % 2) })
+    bar.set_layout(panel, Rect { x: 0, y: 0, width: 100, height: 20 * width }, scrolled)
+    _ = bar.handle(:move(Point { x: 5 + i % 3, y }), 1s)
+  }
+
+  check("letting go", bar.handle(:release(Point { x: 5, y }), 1s) == :handled)
+  check("nudging", bar.handle(:key(:enter), 1s) == :chosen("0"))
 }
 
 fn run_deep() {
@@ -54,6 +73,11 @@ fn run_deep() {
   check("a deep shortcut", keyed.handle(:shortcut("F1"), 0s) == :chosen("bottom"))
   keyed.set_enabled("{depth - 1}", false)
   check("a disabled title", keyed.handle(:shortcut("F1"), 0s) == :ignored)
+
+  var emptied = copy bar
+  emptied.set_enabled("bottom", false)
+  _ = emptied.handle(:key(:down), 0s)
+  check("keeping the keys", emptied.panels().size == depth + 1)
 
   var back = copy bar
   title = Rect { x: 0, y: 0, width: 60, height: 20 }
