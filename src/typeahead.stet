@@ -29,13 +29,17 @@ pub fn is_cycling(search: Search?, letter: Str) -> Bool {
 pub fn advance(search: Search?, letter: Str, highlight: Size?, keys: [Str?]) -> (Search, Size?) {
   require if highlight is some(row) { row < keys.size }
 
-  // A run of one letter is kept in the prefix too, so that "aar" goes on to find Aardvark. It's
-  // composed like the labels, since a letter may be typed in parts.
-  prefix = unicode.nfc("{search?.prefix else ""}{letter}")
+  // A run of one letter is kept in the prefix too, so that "aar" goes on to find Aardvark.
+  typed: Text = "{search?.prefix else ""}{letter}"
   if is_cycling(search, letter) {
-    return (Search { prefix, repeated: letter }, ring.next(matching(keys, letter), highlight))
+    return (
+      Search { prefix: typed, repeated: letter },
+      ring.next(matching(keys, letter), highlight),
+    )
   }
 
+  // The labels are composed, and a letter may be typed in parts.
+  prefix = unicode.nfc(typed)
   matches = matching(keys, prefix)
   is_still_matching = highlight is some(row) and matches[row]
   found = if is_still_matching { highlight } else { ring.next(matches, highlight) }
