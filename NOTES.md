@@ -1,12 +1,12 @@
 # Notes
 
 ## Open questions
-- **Does a shortcut reach an item that's disabled, or inside a disabled submenu?** The ticket says
-  "wherever it is in the tree", but rule 5 outranks that, so we say no. It then counts as a shortcut
-  that chooses nothing, and so the rest of the program gets it while the menus are closed.
-- **What if a shortcut comes after the deadline, and no tick was sent?** We let the rest take effect
-  first, as for any key. So the row under the pointer may open its submenu during that call, and we
-  count that as the rest's doing (rule 3), and not the shortcut's (rule 11).
+- **What does Right do in a submenu that has kept the keys, and has no highlight?** The ticket doesn't
+  name it. We move along the bar, as from any row that's no submenu.
+- **Does a press on a panel's margin take the keys from such a submenu?** We read "presses or moves on a
+  row" as a press on a row, so it doesn't.
+- **Is a small move still a nudge after a press?** We say no, and nor after a release that acts, since the
+  pointer has then had the last word.
 
 ## Rules that must always hold
 1. The panels that I see form one unbroken chain: each hangs from the highlighted row of the one
@@ -48,7 +48,7 @@ They all hold whatever changes to the items come between my events.
   the pointer stays on its row, and within the `wobble` of where it was at the last such key. Its row is
   the one that's there now, even if the key put it there.
 - A nudge changes no highlight or panel, starts no wait, ends no search, and doesn't count as coming to
-  rest. After any other move, a press or a release that acts, nothing is a nudge until the next such key.
+  rest. After any other move, nothing is a nudge until the next such key.
 - A drop-down is protected like any submenu, so cutting across the next title doesn't switch menus.
 - Backing away from a submenu by more than twice the `wobble` switches at once. After a smaller slip,
   the pointer has to get closer again within the `drift`, however straight it goes.
@@ -137,6 +137,10 @@ They all hold whatever changes to the items come between my events.
   that's compared exactly, and an empty one means none. Each row gives its own.
 - A shortcut chooses the item that has it, wherever that is, and whether the menus are open or closed.
   Marks change as they do for Enter, and the menus close.
+- It doesn't reach an item that's disabled, or inside a disabled submenu. It then counts as a shortcut
+  that chooses nothing.
+- If it comes after the deadline with no tick, the rest takes effect first. A submenu that opens in that
+  call is the rest's doing (rule 3), and not the shortcut's (rule 11).
 - If the button was down, its release is still handled, and chooses nothing while the menus are closed.
 - A shortcut that chooses nothing is ignored while the menus are closed. Otherwise it's handled, ends a
   search, and leaves the panels, the highlights and the deadline as they were.
