@@ -130,6 +130,8 @@ They all hold whatever changes to the items come between my events.
 - A wait keeps its deadline, and the row that's then under the pointer takes over. A submenu that
   changes size doesn't make a trembling hand count as advancing.
 - A search goes on among the new labels, unless the change takes its highlight away.
+- Whatever later comes to where a held pointer was at a change counts as put there by it. So a release
+  does nothing even if the pointer had wobbled off that point first.
 - Replacing a short list all day makes the menus no slower and no larger.
 
 ## Shortcuts

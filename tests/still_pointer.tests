@@ -68,11 +68,24 @@ test "it still chooses a row that has moved but stayed under it" {
   expect user.releases(175, 84) == :chosen("b")
 }
 
+test "a row that's drawn where the pointer was at a change counts as put there by it" {
+  var user = dragging_to_b()
+  user.moves(100, 98)
+  user.menus.set_label("a", "A")
+  user.moves(100, 100)
+  user.look.height = 25
+  draw(edit user.menus, user.look)
+  expect_idle_release(edit user, 100, 99)
+}
+
 const keys: List<Key> = [:escape, :left, :right, :right, :up, :down, :menu]
 
 // Does any of the things that can open, close or move a panel, apart from moving the pointer.
-fn disturb(edit rng: Rng, edit user: User) {
-  match rng.below(8) {
+// Returns whether it changed the items.
+fn disturb(edit rng: Rng, edit user: User) -> Bool {
+  before = copy user.menus
+  choice = rng.below(8)
+  match choice {
     0 => user.menus.set_enabled("Recent", rng.below(3) > 0)
     1 => user.menus.set_items("Recent", commands(["a b c", "b a", "a b"][rng.below(3)]))
     2 => user.look.overlap = 10 * rng.below(10)
@@ -82,6 +95,13 @@ fn disturb(edit rng: Rng, edit user: User) {
   }
 
   draw(edit user.menus, user.look)
+  choice == 1 and user.menus != before
+}
+
+// Where the pointer was at a change, if the row that it was on is no longer there.
+fn covered_point(user: User, change: (Point, Text?)?) -> Point? {
+  (at, id) = try change
+  if user.sees_at(at)?.id != id { at } else { none }
 }
 
 test "a drag chooses the row under it, unless a row has come or gone within the wobble" (
@@ -91,6 +111,7 @@ test "a drag chooses the row under it, unless a row has come or gone within the 
   for _ in 0..10 {
     var user = dragging_to_b(), at = Point { x: 175, y: 84 }
     var swapped_at = List<Point>()
+    var last_change: (Point, Text?)? = none
     for _ in 0..12 {
       is_moving = rng.below(2) == 0
       if is_moving {
@@ -103,16 +124,24 @@ test "a drag chooses the row under it, unless a row has come or gone within the 
 
         at = Point { x: near.x + rng.below(5) - 2, y: near.y + rng.below(5) - 2 }
         swapped_at.retain(point => point.distance(at) <= 2)
+        if last_change is some((point, _)) and point.distance(at) > 2 { last_change = none }
       }
 
       before = user.sees_at(at)
-      if is_moving { user.moves(at.x, at.y) } else { disturb(edit rng, edit user) }
+      was_covered_at = covered_point(user, last_change)
+      if is_moving {
+        user.moves(at.x, at.y)
+      } else if disturb(edit rng, edit user) {
+        if was_covered_at is some(point) { swapped_at.push(point) }
+        last_change = (at, before?.id)
+      }
+
       after = user.sees_at(at)
       if after?.id != before?.id { swapped_at.push(at) }
 
       var released = copy user.menus
       outcome = released.handle(:release(at), user.now)
-      if not swapped_at.is_empty() {
+      if not swapped_at.is_empty() or covered_point(user, last_change) is not none {
         expect outcome == :handled and released.panels() == user.menus.panels()
       } else if after is some(row) and row.kind is :command {
         expect outcome == :chosen(row.id)
