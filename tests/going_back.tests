@@ -107,10 +107,24 @@ test "if only the row's own submenu is open, it keeps its highlight and there's 
 test "moving within a row leaves open what keys opened while the pointer was on it" {
   var user = in_file_menu()
   user.keys([:down, :down, :right])
-  user.moves(31, 10)
+  user.moves(20, 5)
   expect user.menus.deadline() is none
   expect user.menus.handle(:tick, user.now + 1s) == :ignored
   expect user.sees() == "File > Recent > a.txt"
+}
+
+test "moving within a row leaves open what keys opened, though they closed a further panel" {
+  file = Item.submenu("file", "File", [
+    Item.command("new", "New"),
+    Item.submenu("recent", "Recent", [Item.submenu("older", "Older", [Item.command("d", "d")])]),
+    Item.command("quit", "Quit"),
+  ])
+
+  var user = User.new([file], Look { width: 200, height: 24, margin: 0 })
+  _ = user.clicks(30, 10)
+  user.keys([:down, :down, :right, :right, :left])
+  user.moves(20, 5)
+  expect user.sees() == "File > Recent > Older" and user.menus.deadline() is none
 }
 
 test "so it does if the pointer was there before the row was drawn" {
@@ -118,7 +132,7 @@ test "so it does if the pointer was there before the row was drawn" {
   user.keys([:menu])
   user.moves(100, 60)
   user.keys([:menu, :down, :down, :right, :down, :right])
-  for (x, y) in [(99, 60), (150, 70), (10, 50)] {
+  for (x, y) in [(97, 60), (150, 70), (10, 50)] {
     user.moves(x, y)
     user.wait(1s)
     expect user.sees() == "File > Recent > Older > b.txt"

@@ -1,4 +1,5 @@
-import menus { Point, Rect, WrongRowCount }
+import menus { Item, Point, Rect, WrongRowCount }
+import ./editing { commands, replace_items, start }
 import ./helpers { User }
 
 fn in_file_menu() -> User {
@@ -61,6 +62,17 @@ test "a pointer that's still, or is elsewhere, doesn't undo what a key did" {
   expect user.sees() == "File > Quit"
 }
 
+test "a move to where the pointer already is doesn't undo a key, even if it's no nudge" {
+  var user = in_file_menu()
+  user.moves(50, 30)
+  user.keys([:end])
+
+  // An ignored release takes the pointer away from where it was at the key, and highlights nothing.
+  expect user.releases(50, 70) == :ignored
+  user.moves(50, 70)
+  expect user.sees() == "File > Quit"
+}
+
 test "nor does a pointer that has been still since before the program closed the menus" {
   var user = in_file_menu()
   user.moves(50, 70)
@@ -116,9 +128,20 @@ test "a search goes on while the pointer stays on its row" {
   user.moves(50, 70)
   user.keys([:home])
   user.types("s")
-  user.moves(51, 71)
+  user.moves(53, 71)
   user.types("h")
   expect user.sees() == "File > Share"
+}
+
+test "a Space is still part of a search after the pointer has moved within its row" {
+  var user = start()
+  replace_items(edit user, "File", commands("Quit Save") + [Item.command("Save As", "Save As")])
+  _ = user.clicks(30, 10)
+  user.moves(30, 60)
+  user.keys([:home])
+  user.types("save")
+  user.moves(40, 60)
+  expect user.send(:key(:char(' '))) == :handled and user.sees() == "File > Save As"
 }
 
 test "a row that's scrolled out of its panel can't be reached" {
