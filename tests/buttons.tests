@@ -1,4 +1,5 @@
 import menus { Item, Point, Rect }
+import ./editing { start }
 import ./helpers { User }
 
 fn holding_file() -> User {
@@ -142,6 +143,13 @@ test "a click that slips over the edge of a title or a disabled row doesn't choo
 
   _ = user.presses(30, 80)
   expect user.releases(30, 79) == :handled and user.sees() == "File > Save"
+}
+
+test "a release beyond the wobble from its press ends a drag, though no move came before it" {
+  y = each(24, 25)
+  var user = start()
+  _ = user.presses(30, 22)
+  expect user.releases(30, y) == if y == 24 { :handled } else { :chosen("New") }
 }
 
 test "a second click on a title closes its menu, even if it slips" {

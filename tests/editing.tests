@@ -1,5 +1,5 @@
 // The menus that the tests of changes share, and a program that redraws after each change.
-import menus { Item, Key }
+import menus { Item, Key, Options }
 import ./helpers { Look, User, draw }
 
 // Each word is a command's id and its label.
@@ -22,8 +22,8 @@ pub fn titles() -> List<Item> {
 }
 
 // File's panel is at (0, 24), and Recent's is at (200 - overlap, 48).
-pub fn start(overlap: Int = 0) -> User {
-  User.new(titles(), Look { width: 200, height: 24, margin: 0, overlap })
+pub fn start(overlap: Int = 0, options: Options = Options {}) -> User {
+  User.new(titles(), Look { width: 200, height: 24, margin: 0, overlap }, options)
 }
 
 pub fn keyed_to_b() -> User {

@@ -50,6 +50,17 @@ test "Enter chooses there once a row is highlighted" {
   expect user.send(:key(:enter)) == :chosen(id)
 }
 
+test "a submenu keeps the keys when the row that it lost is enabled again" {
+  var user = keyed_to_b()
+  disable(edit user, "b")
+  user.menus.set_enabled("b", true)
+  expect user.sees() == "File > Recent > _"
+  user.keys([:enter])
+  expect user.sees() == "File > Recent > _"
+  user.types("b")
+  expect user.send(:key(:enter)) == :chosen("b")
+}
+
 test "it keeps them if the pointer gave it that highlight, or a further panel closes with it" {
   var user = pointing_at_recent()
   if each(true, false) {

@@ -1,5 +1,5 @@
 // A sample menu bar, and a user to work it. These tests see only what the package's callers do.
-import menus { Event, Item, Key, Menus, Outcome, Panel, Point, Rect, Row }
+import menus { Event, Item, Key, Menus, Options, Outcome, Panel, Point, Rect, Row }
 
 pub fn sample() -> List<Item> {
   [
@@ -63,8 +63,12 @@ pub fn draw(edit menus: Menus, look: Look = Look {}) {
 
 pub data User { menus: Menus, look: Look = Look {}, now: Duration = 0s }
 
-pub fn User.new(take bar: List<Item> = sample(), look: Look = Look {}) -> User {
-  var user = User { menus: Menus.new(bar), look }
+pub fn User.new(
+  take bar: List<Item> = sample(),
+  look: Look = Look {},
+  options: Options = Options {},
+) -> User {
+  var user = User { menus: Menus.new(bar, options), look }
   draw(edit user.menus, look)
   user
 }

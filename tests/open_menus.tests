@@ -78,6 +78,18 @@ test "a late layout for a removed panel isn't taken for a new one's" {
   }
 }
 
+test "a new submenu doesn't get the id of a panel that an earlier change removed" {
+  var user = start()
+  user.keys([:menu, :down, :down, :right])
+  var ids = Set.of([user.menus.panels()[2].id])
+  for id in ["Old", "Older"] {
+    replace_items(edit user, "File", [])
+    replace_items(edit user, "File", [submenu(id, commands("d"))])
+    user.keys([:home, :right])
+    expect ids.add(user.menus.panels()[2].id)
+  }
+}
+
 test "a change highlights nothing under a still pointer" {
   var user = start()
   _ = user.clicks(30, 10)

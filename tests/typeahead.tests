@@ -31,6 +31,13 @@ test "more letters narrow the search, and stay on a row that still matches" {
   expect after(["Save", "Send"], "sa") == "Save"
 }
 
+test "typing the whole of the highlighted label goes on to a longer one that starts with it" {
+  var user = list_of(["Quit", "Save", "Save As"])
+  user.keys([:down])
+  user.types("save")
+  expect user.sees() == "M > Save As"
+}
+
 test "a doubled letter cycles, but a word that starts with one can still be typed" {
   expect after(["Top", "Aardvark", "Ant", "Ape"], "aa") == "Ant"
   expect after(["Top", "Aardvark", "Ant", "Ape"], "aar") == "Aardvark"
