@@ -1,15 +1,5 @@
 import menus { Point, Rect }
-import ./helpers { User }
-
-// The Recent row covers x from 0 to 99 and y from 40 to 59. Its submenu starts at x = 100, and
-// reaches down to y = 143.
-fn on_recent(x: Int = 20) -> User {
-  var user = User.new()
-  _ = user.clicks(30, 10)
-  user.moves(x, 50)
-  expect user.sees() == "File > Recent > _"
-  user
-}
+import ./helpers { User, on_recent }
 
 // An ignored release puts the pointer back on Recent, where a move would close Older's submenu.
 fn on_recent_with_older_open() -> User {

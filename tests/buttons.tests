@@ -1,5 +1,4 @@
 import menus { Item, Point, Rect }
-import ./editing { start }
 import ./helpers { User }
 
 fn holding_file() -> User {
@@ -8,7 +7,7 @@ fn holding_file() -> User {
   user
 }
 
-fn in_file_menu() -> User {
+fn clicked_on_file() -> User {
   var user = holding_file()
   expect user.releases(30, 10) == :handled
   user
@@ -25,35 +24,35 @@ test "press, drag and release chooses in one gesture" {
 }
 
 test "a click on a title leaves its menu open, and a second closes it" {
-  var user = in_file_menu()
+  var user = clicked_on_file()
   expect user.sees() == "File > _"
   expect user.clicks(30, 10) == :handled
   expect user.sees() == "_"
 }
 
 test "a click on the row of a submenu that's already open leaves it open" {
-  var user = in_file_menu()
+  var user = clicked_on_file()
   user.moves(30, 50)
   expect user.clicks(30, 50) == :handled
   expect user.sees() == "File > Recent > _"
 }
 
 test "a drag can start from a title that's already open" {
-  var user = in_file_menu()
+  var user = clicked_on_file()
   _ = user.presses(30, 10)
   user.moves(30, 150)
   expect user.releases(30, 150) == :chosen("quit")
 }
 
 test "a drag that comes back to that title closes its menu, like a click" {
-  var user = in_file_menu()
+  var user = clicked_on_file()
   _ = user.presses(30, 10)
   user.moves(30, 150)
   expect user.releases(30, 10) == :handled and user.sees() == "_"
 }
 
 test "a click chooses a row, or a command in the bar" {
-  var user = in_file_menu()
+  var user = clicked_on_file()
   expect user.clicks(30, 70) == :chosen("save")
   expect user.clicks(200, 10) == :chosen("help")
 }
@@ -72,7 +71,7 @@ test "a release on a disabled title doesn't choose the row that's highlighted" {
 }
 
 test "a command that's disabled between the press and the release doesn't fire" {
-  var user = in_file_menu()
+  var user = clicked_on_file()
   _ = user.presses(30, 70)
   user.menus.set_enabled(each("save", "file"), false)
   expect user.releases(30, 70) == :handled
@@ -87,7 +86,7 @@ test "dragging away and letting go cancels" {
 
 test "a click elsewhere closes the menus, and only the next reaches the program" {
   y = each(10, 300)
-  var user = in_file_menu()
+  var user = clicked_on_file()
   expect user.clicks(300, y) == :handled
   expect user.sees() == "_"
   expect user.presses(300, y) == :ignored and user.releases(300, y) == :ignored
@@ -147,13 +146,13 @@ test "a click that slips over the edge of a title or a disabled row doesn't choo
 
 test "a release beyond the wobble from its press ends a drag, though no move came before it" {
   y = each(24, 25)
-  var user = start()
+  var user = User.with_small_bar()
   _ = user.presses(30, 22)
   expect user.releases(30, y) == if y == 24 { :handled } else { :chosen("New") }
 }
 
 test "a second click on a title closes its menu, even if it slips" {
-  var user = in_file_menu()
+  var user = clicked_on_file()
   _ = user.presses(30, 19)
   expect user.releases(30, 20) == :handled and user.sees() == "_"
 }

@@ -1,12 +1,9 @@
 // A change that comes while the button is down.
 import menus { Item, Rect }
-import ./editing {
-  commands, expect_idle_release, relabel, replace_bar, replace_items, start, submenu, titles,
-}
-import ./helpers { User }
+import ./helpers { User, commands, small_bar, submenu }
 
 fn pressing_b() -> User {
-  var user = start()
+  var user = User.with_small_bar()
   _ = user.clicks(30, 10)
   user.moves(100, 60)
   user.moves(300, 84)
@@ -15,7 +12,7 @@ fn pressing_b() -> User {
 }
 
 fn dragging_to_b() -> User {
-  var user = start()
+  var user = User.with_small_bar()
   _ = user.presses(30, 10)
   user.moves(100, 60)
   user.moves(300, 84)
@@ -28,20 +25,20 @@ fn holding_b() -> User {
 
 test "a release doesn't choose an item that a change has put under the pointer" {
   var user = holding_b()
-  replace_items(edit user, "Recent", commands("d a b"))
-  expect_idle_release(edit user, each(298..=302), 84)
+  user.replace_items("Recent", commands("d a b"))
+  user.expect_idle_release(each(298..=302), 84)
   expect user.clicks(300, 84) == :chosen("a")
 }
 
 test "it still chooses an item that has stayed there" {
   var user = holding_b()
-  replace_items(edit user, "Recent", commands("a b d"))
+  user.replace_items("Recent", commands("a b d"))
   expect user.releases(300, 84) == :chosen("b")
 }
 
 test "a move of more than the wobble lets it choose again" {
   var user = holding_b()
-  replace_items(edit user, "Recent", commands("d a b"))
+  user.replace_items("Recent", commands("d a b"))
   x = each(303, 310)
   user.moves(x, 84)
   expect user.sees() == "File > Recent > a"
@@ -50,56 +47,56 @@ test "a move of more than the wobble lets it choose again" {
 
 test "a smaller move doesn't" {
   var user = holding_b()
-  replace_items(edit user, "Recent", commands("d a b"))
+  user.replace_items("Recent", commands("d a b"))
   for x in [302, 298, 301] { user.moves(x, 84) }
-  expect_idle_release(edit user, 301, 84)
+  user.expect_idle_release(301, 84)
 }
 
 test "the wobble is measured from where the pointer was at the change" {
   var user = pressing_b()
   user.moves(302, 84)
-  replace_items(edit user, "Recent", commands("d a b"))
+  user.replace_items("Recent", commands("d a b"))
 
   // The first is no longer a click, and the second still is.
-  expect_idle_release(edit user, each(304, 298), 84)
+  user.expect_idle_release(each(304, 298), 84)
 }
 
 test "each change is measured on its own, and only if it moved the item" {
   var user = dragging_to_b()
-  replace_items(edit user, "Recent", commands("d a b"))
+  user.replace_items("Recent", commands("d a b"))
   user.moves(302, 84)
   var again = copy user
-  replace_items(edit user, "Recent", commands("d a b e"))
+  user.replace_items("Recent", commands("d a b e"))
   expect user.releases(304, 84) == :chosen("a")
-  replace_items(edit again, "Recent", commands("e d a b"))
-  expect_idle_release(edit again, 304, 84)
+  again.replace_items("Recent", commands("e d a b"))
+  again.expect_idle_release(304, 84)
 }
 
 test "changes with no redraw between them are judged together" {
   var user = holding_b()
   user.menus.set_items("Recent", commands("d a b"))
   var back = copy user
-  relabel(edit user, "a", "A")
-  expect_idle_release(edit user, 300, 84)
-  replace_items(edit back, "Recent", commands("a b"))
+  user.relabel("a", "A")
+  user.expect_idle_release(300, 84)
+  back.replace_items("Recent", commands("a b"))
   expect back.releases(300, 84) == :chosen("b")
 }
 
 test "a change that puts the first item back doesn't undo one that was seen" {
   var user = holding_b()
-  replace_items(edit user, "Recent", commands("d a b"))
-  replace_items(edit user, "Recent", commands("a b c"))
-  expect_idle_release(edit user, 300, 84)
+  user.replace_items("Recent", commands("d a b"))
+  user.replace_items("Recent", commands("a b c"))
+  user.expect_idle_release(300, 84)
 }
 
 test "an item that's removed and given again is another item, and so is one of another kind" {
   var user = holding_b()
   var other = copy user
   user.menus.set_items("Recent", [])
-  replace_items(edit user, "Recent", commands("a b c"))
-  expect_idle_release(edit user, 300, 84)
-  replace_items(edit other, "Recent", commands("a") + [Item.checkbox("b", "b")])
-  expect_idle_release(edit other, 300, 84)
+  user.replace_items("Recent", commands("a b c"))
+  user.expect_idle_release(300, 84)
+  other.replace_items("Recent", commands("a") + [Item.checkbox("b", "b")])
+  other.expect_idle_release(300, 84)
 }
 
 test "an item that has changed rows is chosen if it's drawn where it was" {
@@ -113,45 +110,45 @@ test "an item that has changed rows is chosen if it's drawn where it was" {
 test "a change elsewhere can slide a panel under the pointer, and so can a label" {
   var user = holding_b()
   if each(true, false) {
-    replace_items(edit user, "File", commands("Open New") + [submenu("Recent", commands("a b c"))])
+    user.replace_items("File", commands("Open New") + [submenu("Recent", commands("a b c"))])
   } else {
     user.look.width = 301
-    relabel(edit user, "Quit", "Quit and close all windows")
+    user.relabel("Quit", "Quit and close all windows")
   }
 
-  expect_idle_release(edit user, 300, 84)
+  user.expect_idle_release(300, 84)
 }
 
 test "the menus stay open if a panel shrinks from under the pointer, or grows under it" {
   var user = holding_b()
-  replace_items(edit user, "Recent", commands("a"))
+  user.replace_items("Recent", commands("a"))
   var grown = copy user
-  expect_idle_release(edit user, 300, 84)
+  user.expect_idle_release(300, 84)
   grown.moves(310, 84)
-  replace_items(edit grown, "Recent", commands("a d"))
-  expect_idle_release(edit grown, 310, 84)
+  grown.replace_items("Recent", commands("a d"))
+  grown.expect_idle_release(310, 84)
 }
 
 test "a title that slides under a second click doesn't close the menus" {
-  var user = start()
+  var user = User.with_small_bar()
   _ = user.clicks(30, 10)
   _ = user.presses(30, 10)
-  replace_bar(edit user, commands("Help") + titles())
-  expect_idle_release(edit user, 30, 10)
+  user.replace_bar(commands("Help") + small_bar())
+  user.expect_idle_release(30, 10)
 }
 
 test "the same list or label is no change, so a drag still chooses its row" {
-  var user = start()
+  var user = User.with_small_bar()
   _ = user.presses(30, 10)
   user.moves(100, 36)
   before = copy user.menus
-  replace_bar(edit user, titles())
-  relabel(edit user, "New", "New")
+  user.replace_bar(small_bar())
+  user.relabel("New", "New")
   expect user.menus == before
   var keyed = copy user
   expect user.releases(100, 36) == :chosen("New")
   keyed.keys([:right])
-  expect_idle_release(edit keyed, 100, 36)
+  keyed.expect_idle_release(100, 36)
 }
 
 test "a wobble between a change and its redraw doesn't lose an item that has stayed there" {

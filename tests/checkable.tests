@@ -20,7 +20,7 @@ fn choose_row(edit user: User, row: Size) {
 }
 
 // The labels that are drawn with a check mark.
-fn checked(edit user: User) -> Text {
+fn checked_labels(edit user: User) -> Text {
   user.keys([:menu, :down])
   rows = user.menus.panels()[1].rows.filter(row => row.is_checked)
   user.menus.close()
@@ -29,20 +29,20 @@ fn checked(edit user: User) -> Text {
 
 test "choosing a checkbox flips it alone" {
   var user = view_menu()
-  expect checked(edit user) == "Grid Light"
+  expect checked_labels(edit user) == "Grid Light"
   choose_row(edit user, 0)
-  expect checked(edit user) == "Ruler Grid Light" and user.menus.is_checked("ruler")
+  expect checked_labels(edit user) == "Ruler Grid Light" and user.menus.is_checked("ruler")
   choose_row(edit user, 1)
-  expect checked(edit user) == "Ruler Light" and not user.menus.is_checked("grid")
+  expect checked_labels(edit user) == "Ruler Light" and not user.menus.is_checked("grid")
 }
 
 test "choosing a radio item unchecks the rest of its own group, and never itself" {
   var user = view_menu()
   choose_row(edit user, 4)
   choose_row(edit user, 3)
-  expect checked(edit user) == "Grid Dark Small"
+  expect checked_labels(edit user) == "Grid Dark Small"
   choose_row(edit user, 3)
-  expect checked(edit user) == "Grid Dark Small"
+  expect checked_labels(edit user) == "Grid Dark Small"
 }
 
 test "the program can set marks, even on a disabled item" {
@@ -51,9 +51,9 @@ test "the program can set marks, even on a disabled item" {
   user.menus.set_checked("dark", true)
   user.menus.set_checked("light", false)
   user.menus.set_checked("grid", false)
-  expect checked(edit user) == "Dark"
+  expect checked_labels(edit user) == "Dark"
   user.menus.set_checked("dark", false)
-  expect checked(edit user) == ""
+  expect checked_labels(edit user) == ""
 }
 
 test "only a checkable item has a mark" {

@@ -1,21 +1,16 @@
 // Which panel the keys act on, when a nested submenu has no highlight.
 import menus { Item, Key }
-import ./editing { commands, disable, keyed_to_b, replace_items, start, submenu }
-import ./helpers { User }
+import ./helpers { User, commands, keyed_to_b, submenu }
 
 // The highlight was on b, which has been removed or disabled.
 fn lose_b(edit user: User) {
-  if each(true, false) {
-    replace_items(edit user, "Recent", commands("a c"))
-  } else {
-    disable(edit user, "b")
-  }
+  if each(true, false) { user.replace_items("Recent", commands("a c")) } else { user.disable("b") }
 
   expect user.sees() == "File > Recent > _"
 }
 
 fn pointing_at_recent() -> User {
-  var user = start()
+  var user = User.with_small_bar()
   _ = user.clicks(30, 10)
   user.moves(100, 60)
   user
@@ -52,7 +47,7 @@ test "Enter chooses there once a row is highlighted" {
 
 test "a submenu keeps the keys when the row that it lost is enabled again" {
   var user = keyed_to_b()
-  disable(edit user, "b")
+  user.disable("b")
   user.menus.set_enabled("b", true)
   expect user.sees() == "File > Recent > _"
   user.keys([:enter])
@@ -64,7 +59,7 @@ test "a submenu keeps the keys when the row that it lost is enabled again" {
 test "it keeps them if the pointer gave it that highlight, or a further panel closes with it" {
   var user = pointing_at_recent()
   if each(true, false) {
-    replace_items(edit user, "Recent", commands("a") + [submenu("b", commands("d"))])
+    user.replace_items("Recent", commands("a") + [submenu("b", commands("d"))])
   }
 
   user.moves(300, 84)
@@ -74,12 +69,12 @@ test "it keeps them if the pointer gave it that highlight, or a further panel cl
 }
 
 test "a submenu that a key entered keeps them, though it has no enabled row" {
-  var user = start()
+  var user = User.with_small_bar()
   if each(true, false) { user.keys([:menu, :down, :down]) } else { user = pointing_at_recent() }
-  replace_items(edit user, "Recent", [Item.command("Loading", "Loading").disabled()])
+  user.replace_items("Recent", [Item.command("Loading", "Loading").disabled()])
   user.keys([each(Key.right, Key.enter, Key.char(' ')), :down])
   expect user.sees() == "File > Recent > _"
-  replace_items(edit user, "Recent", commands("a b c"))
+  user.replace_items("Recent", commands("a b c"))
   user.keys([:down])
   expect user.send(:key(:enter)) == :chosen("a")
 }

@@ -1,10 +1,10 @@
 // Going back to a row whose submenu is open, while further panels are open beyond that.
 import menus { Event, Item, Key, Panel, Point }
 import random { Rng }
-import ./helpers { Look, User }
+import ./helpers { User }
 
 // File's panel is at (0, 24), Recent's at (200, 48) and Older's at (400, 72).
-fn in_file_menu() -> User {
+fn clicked_on_deep_menu() -> User {
   older = Item.submenu("older", "Older", [Item.command("b", "b.txt"), Item.command("c", "c.txt")])
   file = Item.submenu("file", "File", [
     Item.command("new", "New"),
@@ -12,13 +12,13 @@ fn in_file_menu() -> User {
     Item.command("quit", "Quit"),
   ])
 
-  var user = User.new([file], Look { width: 200, height: 24, margin: 0 })
+  var user = User.with_small_bar([file])
   _ = user.clicks(30, 10)
   user
 }
 
 fn in_older_menu() -> User {
-  var user = in_file_menu()
+  var user = clicked_on_deep_menu()
   for (x, y) in [(100, 60), (300, 84), (500, 84)] { user.moves(x, y) }
   expect user.sees() == "File > Recent > Older > b.txt"
   user
@@ -95,7 +95,7 @@ test "the row's own submenu can be reached without being drawn again" {
 }
 
 test "if only the row's own submenu is open, it keeps its highlight and there's no wait" {
-  var user = in_file_menu()
+  var user = clicked_on_deep_menu()
   user.keys([:down, :down, :right])
   user.moves(100, 120)
   user.moves(190, 66)
@@ -105,7 +105,7 @@ test "if only the row's own submenu is open, it keeps its highlight and there's 
 }
 
 test "moving within a row leaves open what keys opened while the pointer was on it" {
-  var user = in_file_menu()
+  var user = clicked_on_deep_menu()
   user.keys([:down, :down, :right])
   user.moves(20, 5)
   expect user.menus.deadline() is none
@@ -120,7 +120,7 @@ test "moving within a row leaves open what keys opened, though they closed a fur
     Item.command("quit", "Quit"),
   ])
 
-  var user = User.new([file], Look { width: 200, height: 24, margin: 0 })
+  var user = User.with_small_bar([file])
   _ = user.clicks(30, 10)
   user.keys([:down, :down, :right, :right, :left])
   user.moves(20, 5)
@@ -128,7 +128,7 @@ test "moving within a row leaves open what keys opened, though they closed a fur
 }
 
 test "so it does if the pointer was there before the row was drawn" {
-  var user = in_file_menu()
+  var user = clicked_on_deep_menu()
   user.keys([:menu])
   user.moves(100, 60)
   user.keys([:menu, :down, :down, :right, :down, :right])
@@ -148,7 +148,7 @@ test "or if keys closed the panels and opened them again during a wait" {
 }
 
 test "but the row takes over once the pointer has left it and come back, or pressed it" {
-  var user = in_file_menu()
+  var user = clicked_on_deep_menu()
   user.moves(100, 60)
   user.keys([:right, :down, :right])
   if each(true, false) {
@@ -172,7 +172,7 @@ test "a key that opens nothing only holds a waiting row off until the pointer mo
 }
 
 test "so does one whose panel has closed again" {
-  var user = in_file_menu()
+  var user = clicked_on_deep_menu()
   for (x, y) in [(100, 60), (-10, 0), (30, 15)] { user.moves(x, y) }
   user.keys([:right, :down, :right, :left])
   expect user.sees() == "File > Recent > Older"

@@ -1,12 +1,5 @@
-import menus { Item, Point, Rect, WrongRowCount }
-import ./editing { commands, replace_items, start }
-import ./helpers { User }
-
-fn in_file_menu() -> User {
-  var user = User.new()
-  user.keys([:menu, :down])
-  user
-}
+import menus { Point, Rect, WrongRowCount }
+import ./helpers { User, among_saves, keyed_into_file }
 
 test "the pointer does nothing to a bar that isn't active" {
   var user = User.new()
@@ -15,7 +8,7 @@ test "the pointer does nothing to a bar that isn't active" {
 }
 
 test "pointing at a row highlights it, and opens its submenu" {
-  var user = in_file_menu()
+  var user = keyed_into_file()
   user.moves(50, 70)
   expect user.sees() == "File > Save"
   user.moves(50, 50)
@@ -27,7 +20,7 @@ test "pointing at a row highlights it, and opens its submenu" {
 }
 
 test "a disabled row or a separator takes no highlight" {
-  var user = in_file_menu()
+  var user = keyed_into_file()
   user.moves(50, 50)
   user.moves(50, each(90, 110))
   expect user.sees() == "File > _"
@@ -36,7 +29,7 @@ test "a disabled row or a separator takes no highlight" {
 }
 
 test "leaving the panels keeps them open" {
-  var user = in_file_menu()
+  var user = keyed_into_file()
   user.moves(50, 50)
   user.moves(150, 50)
   user.moves(each(50, 300), 50)
@@ -52,7 +45,7 @@ test "a title keeps its highlight when the pointer leaves it" {
 }
 
 test "a pointer that's still, or is elsewhere, doesn't undo what a key did" {
-  var user = in_file_menu()
+  var user = keyed_into_file()
   user.moves(50, 70)
   user.keys([:end])
   user.moves(50, 70)
@@ -63,7 +56,7 @@ test "a pointer that's still, or is elsewhere, doesn't undo what a key did" {
 }
 
 test "a move to where the pointer already is doesn't undo a key, even if it's no nudge" {
-  var user = in_file_menu()
+  var user = keyed_into_file()
   user.moves(50, 30)
   user.keys([:end])
 
@@ -74,7 +67,7 @@ test "a move to where the pointer already is doesn't undo a key, even if it's no
 }
 
 test "nor does a pointer that has been still since before the program closed the menus" {
-  var user = in_file_menu()
+  var user = keyed_into_file()
   user.moves(50, 70)
   user.menus.close()
   user.keys([:menu, :down])
@@ -83,7 +76,7 @@ test "nor does a pointer that has been still since before the program closed the
 }
 
 test "keys stay in the parent of a submenu that opened under the pointer" {
-  var user = in_file_menu()
+  var user = keyed_into_file()
   user.moves(50, 50)
   user.keys([:down])
   expect user.sees() == "File > Save"
@@ -93,14 +86,14 @@ test "keys stay in the parent of a submenu that opened under the pointer" {
 }
 
 test "pointing at another row ends a search" {
-  var user = in_file_menu()
+  var user = keyed_into_file()
   user.types("q")
   user.moves(50, 70)
   expect user.send(:key(:char(' '))) == :chosen("save")
 }
 
 test "so does pointing at the row with the same number in another panel" {
-  var user = in_file_menu()
+  var user = keyed_into_file()
   user.keys([:down, :right])
   user.types("p")
   expect user.sees() == "File > Recent > Plan"
@@ -110,7 +103,7 @@ test "so does pointing at the row with the same number in another panel" {
 }
 
 test "a search stays ended when the pointer comes back to its row" {
-  var user = in_file_menu()
+  var user = keyed_into_file()
   user.types("q")
   if each(true, false) {
     user.moves(50, 70)
@@ -124,7 +117,7 @@ test "a search stays ended when the pointer comes back to its row" {
 }
 
 test "a search goes on while the pointer stays on its row" {
-  var user = in_file_menu()
+  var user = keyed_into_file()
   user.moves(50, 70)
   user.keys([:home])
   user.types("s")
@@ -134,10 +127,7 @@ test "a search goes on while the pointer stays on its row" {
 }
 
 test "a Space is still part of a search after the pointer has moved within its row" {
-  var user = start()
-  replace_items(edit user, "File", commands("Quit Save") + [Item.command("Save As", "Save As")])
-  _ = user.clicks(30, 10)
-  user.moves(30, 60)
+  var user = among_saves(y: 60)
   user.keys([:home])
   user.types("save")
   user.moves(40, 60)
@@ -145,7 +135,7 @@ test "a Space is still part of a search after the pointer has moved within its r
 }
 
 test "a row that's scrolled out of its panel can't be reached" {
-  var user = in_file_menu()
+  var user = keyed_into_file()
   rows = List.filled_by(7, i => Rect { x: 0, y: 20 * i - 20, width: 100, height: 20 })
   user.menus.set_layout(
     user.menus.panels()[1].id,
@@ -159,7 +149,7 @@ test "a row that's scrolled out of its panel can't be reached" {
 }
 
 test "a layout needs a rectangle for each row, and doesn't outlast its panel" {
-  var user = in_file_menu()
+  var user = keyed_into_file()
   file = user.menus.panels()[1].id
   bounds = Rect { x: 0, y: 20, width: 100, height: 140 }
   expect user.menus.set_layout(file, bounds, [bounds]) fails WrongRowCount { expected: 7, given: 1 }

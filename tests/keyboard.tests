@@ -1,7 +1,7 @@
 import menus { Item, Key }
 import ./helpers { User }
 
-fn after(keys: [Key]) -> Text {
+fn seen_after(keys: [Key]) -> Text {
   var user = User.new()
   user.keys([:menu])
   user.keys(keys)
@@ -15,47 +15,47 @@ test "keys belong to the program until the menu key is pressed" {
 }
 
 test "the menu key enters the bar, and leaves from any depth" {
-  expect after([]) == "File"
-  expect after([:down, :down, :right, :menu]) == "_"
+  expect seen_after([]) == "File"
+  expect seen_after([:down, :down, :right, :menu]) == "_"
 }
 
 test "up and down skip separators and disabled rows, and go around" {
-  expect after([:down]) == "File > New"
-  expect after([:up]) == "File > Quit"
-  expect after([:down, :down, :down, :down]) == "File > Share"
-  expect after([:up, :up, :up]) == "File > Save"
-  expect after([:down, :up]) == "File > Quit"
-  expect after([:up, :down]) == "File > New"
+  expect seen_after([:down]) == "File > New"
+  expect seen_after([:up]) == "File > Quit"
+  expect seen_after([:down, :down, :down, :down]) == "File > Share"
+  expect seen_after([:up, :up, :up]) == "File > Save"
+  expect seen_after([:down, :up]) == "File > Quit"
+  expect seen_after([:up, :down]) == "File > New"
 }
 
 test "home and end go to the first and last enabled rows" {
-  expect after([:down, :end]) == "File > Quit"
-  expect after([:right, :up, :home]) == "Edit > Cut"
-  expect after([:end]) == "Help"
-  expect after([:up, :up, :home]) == "File > New"
+  expect seen_after([:down, :end]) == "File > Quit"
+  expect seen_after([:right, :up, :home]) == "Edit > Cut"
+  expect seen_after([:end]) == "Help"
+  expect seen_after([:up, :up, :home]) == "File > New"
 }
 
 test "left and right move along the bar, and keep a drop-down open" {
-  expect after([:right, :right]) == "Help"
-  expect after([:left]) == "Help"
-  expect after([:down, :right]) == "Edit > Cut"
-  expect after([:down, :right, :left]) == "File > New"
-  expect after([:down, :down, :right, :right]) == "Edit > Cut"
+  expect seen_after([:right, :right]) == "Help"
+  expect seen_after([:left]) == "Help"
+  expect seen_after([:down, :right]) == "Edit > Cut"
+  expect seen_after([:down, :right, :left]) == "File > New"
+  expect seen_after([:down, :down, :right, :right]) == "Edit > Cut"
 }
 
 test "they open no drop-down if none was open, and stop on a command in the bar" {
-  expect after([:right]) == "Edit"
-  expect after([:down, :right, :right]) == "Help"
+  expect seen_after([:right]) == "Edit"
+  expect seen_after([:down, :right, :right]) == "Help"
 }
 
 test "right and enter go into a submenu, and left and escape come back one level" {
   into = each(Key.right, Key.enter)
-  expect after([:down, :down, into, :down, into]) == "File > Recent > Older > Draft"
-  expect after([:down, :down, into, :down, into, each(Key.left, Key.escape)])
+  expect seen_after([:down, :down, into, :down, into]) == "File > Recent > Older > Draft"
+  expect seen_after([:down, :down, into, :down, into, each(Key.left, Key.escape)])
     == "File > Recent > Older"
-  expect after([:down, :down, into, each(Key.left, Key.escape)]) == "File > Recent"
-  expect after([:down, :escape]) == "File"
-  expect after([:down, :escape, :escape]) == "_"
+  expect seen_after([:down, :down, into, each(Key.left, Key.escape)]) == "File > Recent"
+  expect seen_after([:down, :escape]) == "File"
+  expect seen_after([:down, :escape, :escape]) == "_"
 }
 
 test "enter chooses a command and closes the menus" {

@@ -1,27 +1,26 @@
 import menus { Item }
-import ./editing { keyed_to_b, labels, relabel, start }
-import ./helpers { User }
+import ./helpers { User, keyed_to_b }
 
 test "a new label shows at once, and every panel keeps its highlight and layout" {
   var user = keyed_to_b()
   user.menus.set_label("b", "Budget")
   user.menus.set_label("File", "Document")
-  expect user.sees() == "Document > Recent > Budget" and labels(user) == "a Budget c"
+  expect user.sees() == "Document > Recent > Budget" and user.labels() == "a Budget c"
   expect user.clicks(300, 84) == :chosen("b")
 }
 
 test "a label in a closed menu changes without opening it" {
-  var user = start()
-  relabel(edit user, "Quit", "Log out")
+  var user = User.with_small_bar()
+  user.relabel("Quit", "Log out")
   expect not user.menus.is_active()
   user.keys([:menu, :down])
-  expect labels(user) == "New Recent Log out"
+  expect user.labels() == "New Recent Log out"
 }
 
 test "typing finds the new label, and not the old" {
-  var user = start()
+  var user = User.with_small_bar()
   user.keys([:menu, :down])
-  relabel(edit user, "Quit", "Éteindre")
+  user.relabel("Quit", "Éteindre")
   user.types("q")
   expect user.sees() == "File > New"
   user.types("e")
@@ -29,10 +28,10 @@ test "typing finds the new label, and not the old" {
 }
 
 test "a search goes on into a label that changed under it" {
-  var user = start()
+  var user = User.with_small_bar()
   user.keys([:menu, :down])
   user.types("qu")
-  relabel(edit user, "New", "Quick note")
+  user.relabel("New", "Quick note")
   user.types("ick n")
   expect user.sees() == "File > Quick note"
 }

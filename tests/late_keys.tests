@@ -1,7 +1,6 @@
 // Enter or Space that comes at the deadline, when no tick has been sent.
 import menus { Item, Key, Outcome }
-import ./editing { commands, crossing_quit, recent, replace_items, submenu }
-import ./helpers { User }
+import ./helpers { User, commands, crossing_quit, recent, submenu }
 
 fn press_late(edit user: User, key: Key) -> Outcome {
   user.now = user.menus.deadline() else panic("a wait is under way")
@@ -10,7 +9,7 @@ fn press_late(edit user: User, key: Key) -> Outcome {
 
 fn crossing(take item: Item) -> User {
   var user = crossing_quit()
-  replace_items(edit user, "File", commands("New") + [recent(), item] + commands("Quit"))
+  user.replace_items("File", commands("New") + [recent(), item] + commands("Quit"))
   user
 }
 

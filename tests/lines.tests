@@ -1,5 +1,5 @@
 // Straight lines into a submenu of any shape, on any side, as a mouse would report them.
-import menus { Item, Key, Menus, Point, Rect }
+import menus { Item, Key, Menus, Point, Rect, Row }
 import random { Rng }
 
 // The parent panel. Its rows are 200 by 24, and the one in the middle has the submenu.

@@ -1,21 +1,17 @@
 // A move within the wobble, on the same row, after a key that had an effect.
 import menus { Item, Key, Point }
 import random
-import ./editing { commands, replace_items, start }
-import ./helpers { Look, User }
+import ./helpers { Look, User, among_saves }
 
 // The pointer is at (30, y), which is on Quit.
 fn typing_save(y: Int = 30) -> User {
-  var user = start()
-  replace_items(edit user, "File", commands("Quit Save") + [Item.command("Save As", "Save As")])
-  _ = user.clicks(30, 10)
-  user.moves(30, y)
+  var user = among_saves(y)
   user.types("save")
   user
 }
 
 fn keyed_away_from_quit() -> User {
-  var user = start()
+  var user = User.with_small_bar()
   _ = user.clicks(30, 10)
   user.moves(100, 84)
   user.keys([:up, :right, :down])
@@ -67,7 +63,7 @@ test "a nudge starts no wait, but a click still acts" {
 }
 
 test "a nudge leaves the highlight alone in a panel that a key opened under the pointer" {
-  var user = start(overlap: 50)
+  var user = User.with_small_bar(overlap: 50)
   _ = user.clicks(30, 10)
   user.moves(175, 84)
   user.keys([:up, :right])
@@ -89,7 +85,7 @@ test "nor does it start a wait after a Space that only changed a mark" {
 }
 
 test "once a press or a release has acted, a small move is no nudge" {
-  var user = start(overlap: 50)
+  var user = User.with_small_bar(overlap: 50)
   _ = user.presses(30, 10)
   user.menus.set_enabled("Recent", false)
   user.moves(175, 60)
@@ -100,7 +96,7 @@ test "once a press or a release has acted, a small move is no nudge" {
   expect user.sees() == "File > Recent > a"
 }
 
-const keys: List<Key> = [
+const any_keys: List<Key> = [
   :up,
   :down,
   :left,
@@ -129,7 +125,7 @@ test "keys do the same with nudges between them as without" (seed: u32) {
       expect nudged.menus.panels() == steady.menus.panels() and nudged.menus.deadline() is none
       if rng.below(4) == 0 { nudged.wait(400ms) }
       steady.now = nudged.now
-      key = keys[rng.below(keys.size)]
+      key = any_keys[rng.below(any_keys.size)]
       expect nudged.send(:key(key)) == steady.send(:key(key))
     }
   }

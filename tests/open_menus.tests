@@ -1,21 +1,17 @@
 // What a change does to the panels that are open, and to a wait.
 import menus { Item, Rect }
-import ./editing {
-  commands, crossing_quit, file_items, keyed_to_b, recent, replace_bar, replace_items, start,
-  submenu,
-}
-import ./helpers { User }
+import ./helpers { User, commands, crossing_quit, file_items, keyed_to_b, recent, submenu }
 
 test "a highlight follows its item" {
   var user = keyed_to_b()
-  replace_items(edit user, "Recent", commands("d a b"))
+  user.replace_items("Recent", commands("d a b"))
   expect user.menus.panels()[2].highlight == 2
   expect user.send(:key(:enter)) == :chosen("b")
 }
 
 test "a highlight goes with its item, and its panel stays open" {
   var user = keyed_to_b()
-  replace_items(edit user, "Recent", commands("a c"))
+  user.replace_items("Recent", commands("a c"))
   expect user.sees() == "File > Recent > _"
   expect user.send(:key(:enter)) == :handled and user.sees() == "File > Recent > _"
 }
@@ -27,28 +23,28 @@ test "so it does if the item changes its kind, moves to another panel or is disa
     submenu("More", commands("b")),
     Item.command("b", "b").disabled(),
   )
-  replace_items(edit user, "Recent", commands("a") + [b])
+  user.replace_items("Recent", commands("a") + [b])
   expect user.sees() == "File > Recent > _"
 }
 
 test "every submenu of the chain stays open under its id, wherever its row goes" {
   var user = keyed_to_b()
   ids = user.menus.panels().map(panel => panel.id)
-  replace_bar(edit user, [submenu("Edit", []), submenu("File", [recent()])])
+  user.replace_bar([submenu("Edit", []), submenu("File", [recent()])])
   expect user.sees() == "File > Recent > b" and user.menus.panels().map(panel => panel.id) == ids
 }
 
 test "a submenu closes when its row loses the highlight, and the menus do when a title does" {
   var user = keyed_to_b()
-  replace_items(edit user, "File", [each(submenu("More", [recent()]), recent().disabled())])
+  user.replace_items("File", [each(submenu("More", [recent()]), recent().disabled())])
   expect user.sees() == "File > _"
-  replace_bar(edit user, [each(submenu("Other", file_items()), submenu("File", []).disabled())])
+  user.replace_bar([each(submenu("Other", file_items()), submenu("File", []).disabled())])
   expect user.sees() == "_" and not user.menus.is_active()
 }
 
 test "an emptied submenu stays open" {
   var user = keyed_to_b()
-  replace_items(edit user, "Recent", [])
+  user.replace_items("Recent", [])
   expect user.sees() == "File > Recent > _" and user.menus.panels()[2].rows.is_empty()
 }
 
@@ -62,7 +58,7 @@ test "a panel whose items change forgets its layout, and the others keep theirs"
 
 test "a panel keeps its layout if only its labels change" {
   var user = keyed_to_b()
-  replace_items(edit user, "Recent", commands("a") + [Item.separator()] + commands("c"))
+  user.replace_items("Recent", commands("a") + [Item.separator()] + commands("c"))
   user.menus.set_items("Recent", [Item.command("a", "A"), Item.separator(), Item.command("c", "C")])
   expect user.clicks(300, 108) == :chosen("c")
 }
@@ -71,7 +67,7 @@ test "a late layout for a removed panel isn't taken for a new one's" {
   var user = keyed_to_b()
   removed = user.menus.panels()[2].id
   for id in ["Old", "Older"] {
-    replace_items(edit user, "File", [submenu(id, commands("a"))])
+    user.replace_items("File", [submenu(id, commands("a"))])
     user.keys([:home, :right])
     user.menus.set_layout(removed, Rect { x: 900, y: 0, width: 9, height: 9 }, [])
     expect user.menus.panels()[2].id != removed
@@ -79,22 +75,22 @@ test "a late layout for a removed panel isn't taken for a new one's" {
 }
 
 test "a new submenu doesn't get the id of a panel that an earlier change removed" {
-  var user = start()
+  var user = User.with_small_bar()
   user.keys([:menu, :down, :down, :right])
   var ids = Set.of([user.menus.panels()[2].id])
   for id in ["Old", "Older"] {
-    replace_items(edit user, "File", [])
-    replace_items(edit user, "File", [submenu(id, commands("d"))])
+    user.replace_items("File", [])
+    user.replace_items("File", [submenu(id, commands("d"))])
     user.keys([:home, :right])
     expect ids.add(user.menus.panels()[2].id)
   }
 }
 
 test "a change highlights nothing under a still pointer" {
-  var user = start()
+  var user = User.with_small_bar()
   _ = user.clicks(30, 10)
   user.moves(100, 36)
-  replace_items(edit user, "File", [recent()])
+  user.replace_items("File", [recent()])
   user.moves(100, 36)
   user.wait(1s)
   expect user.sees() == "File > _"
@@ -103,7 +99,7 @@ test "a change highlights nothing under a still pointer" {
 test "a change on the way to a submenu leaves it open, and leaves the deadline" {
   var user = crossing_quit()
   id = user.menus.panels()[2].id
-  replace_items(edit user, "Recent", commands("a b c d"))
+  user.replace_items("Recent", commands("a b c d"))
   expect user.sees() == "File > Recent > _" and user.menus.panels()[2].id == id
   expect user.menus.deadline() == user.now + 300ms
   user.moves(190, 87)
@@ -114,7 +110,7 @@ test "a change on the way to a submenu leaves it open, and leaves the deadline" 
 test "the row that's under the pointer at the deadline takes over" {
   var user = crossing_quit()
   user.wait(200ms)
-  replace_items(edit user, "File", commands("New") + [recent()] + commands("Close Quit"))
+  user.replace_items("File", commands("New") + [recent()] + commands("Close Quit"))
   user.wait(99ms)
   expect user.sees() == "File > Recent > _"
   user.wait(1ms)
@@ -124,7 +120,7 @@ test "the row that's under the pointer at the deadline takes over" {
 test "a trembling hand comes to rest, though the submenu that it faces keeps changing size" {
   var user = crossing_quit()
   for step in 0..60 {
-    replace_items(edit user, "Recent", commands(if step % 3 == 0 { "a b c d" } else { "a b c" }))
+    user.replace_items("Recent", commands(if step % 3 == 0 { "a b c d" } else { "a b c" }))
     user.moves(150 + step % 2, 75)
   }
 
@@ -132,13 +128,13 @@ test "a trembling hand comes to rest, though the submenu that it faces keeps cha
 }
 
 test "and a slow line keeps that submenu open all the way" {
-  var user = start()
+  var user = User.with_small_bar()
   _ = user.clicks(30, 10)
   user.moves(100, 70)
   rise = each(5, 20, 45)
   for step in 1..=100 {
     user.moves(100 + step, 70 + step * rise / 100)
-    replace_items(edit user, "Recent", commands(if step % 3 == 0 { "a b c d" } else { "a b c" }))
+    user.replace_items("Recent", commands(if step % 3 == 0 { "a b c d" } else { "a b c" }))
     user.wait(280ms)
     expect user.sees().starts_with("File > Recent >")
   }

@@ -1,12 +1,10 @@
 // What does and doesn't end the wait for a row that the pointer has stopped on.
 import menus { Event, Item, Key, Point, Rect }
-import ./helpers { User }
+import ./helpers { User, on_recent }
 
 // Recent's submenu is open, and the pointer has stopped on Save on its way there.
 fn stopped_on_save() -> User {
-  var user = User.new()
-  _ = user.clicks(30, 10)
-  user.moves(20, 50)
+  var user = on_recent()
   user.moves(50, 70)
   expect user.sees() == "File > Recent > _" and user.menus.deadline() == user.now + 300ms
   user

@@ -1,42 +1,27 @@
 // Items that have shortcuts.
 import menus { Item, Menus }
-import ./editing { commands, radio, relabel, replace_bar, replace_items, submenu }
-import ./helpers { Look, User }
+import ./helpers { User, commands, crossing_quit, radio, submenu }
 
 fn command(id: Str, shortcut: Str) -> Item { Item.command(id, id).with_shortcut(shortcut) }
 
-fn recent() -> Item {
+fn recent_with_shortcuts() -> Item {
   submenu("Recent", [command("a", "Ctrl+1"), command("b", "Ctrl+2")] + commands("c"))
 }
 
-fn file_with(take middle: Item) -> List<Item> {
+fn file_around(take middle: Item) -> List<Item> {
   [command("New", "Ctrl+N"), middle] + commands("Quit")
 }
 
-fn titles() -> List<Item> {
+// The small bar, with a shortcut on most of its items.
+fn bar_with_shortcuts() -> List<Item> {
   [
-    submenu("File", file_with(recent())),
+    submenu("File", file_around(recent_with_shortcuts())),
     submenu("View", [
       Item.checkbox("Ruler", "Ruler").with_shortcut("Ctrl+R"),
       radio("One", true).with_shortcut("F1"),
       radio("Two").with_shortcut("F2"),
     ]),
   ]
-}
-
-// File's panel is at (0, 24), and Recent's is at (200, 48).
-fn start() -> User {
-  User.new(titles(), Look { width: 200, height: 24, margin: 0 })
-}
-
-// Recent's submenu is open, and the pointer has stopped on Quit on its way there.
-fn stopped_on_quit() -> User {
-  var user = start()
-  _ = user.clicks(30, 10)
-  user.moves(100, 60)
-  user.moves(150, 75)
-  expect user.sees() == "File > Recent > _" and user.menus.deadline() == user.now + 300ms
-  user
 }
 
 // The shortcuts of the deepest panel.
@@ -46,7 +31,7 @@ fn shortcuts(user: User) -> List<Text> {
 }
 
 test "each row gives its shortcut, or none" {
-  var user = start()
+  var user = User.with_small_bar(bar_with_shortcuts())
   user.keys([:menu, :down])
   expect shortcuts(user) == ["Ctrl+N", "", ""]
   user.keys([:right])
@@ -54,7 +39,7 @@ test "each row gives its shortcut, or none" {
 }
 
 test "a kept row shows the shortcut of its new list, and keeps its highlight and layout" {
-  var user = start()
+  var user = User.with_small_bar(bar_with_shortcuts())
   user.keys([:menu, :down, :down, :right, :down])
   user.menus.set_items("Recent", [command("a", "Ctrl+2"), command("b", ""), command("c", "F3")])
   user.menus.set_label("c", "Chart")
@@ -87,15 +72,17 @@ test "any number of items may have none, and shortcuts that differ at all aren't
 }
 
 test "a list is refused if it takes a shortcut from elsewhere in the tree, or puts one on a submenu" {
-  var user = start()
+  var user = User.with_small_bar(bar_with_shortcuts())
   before = copy user.menus
   expect user.menus.set_items("Recent", [command("d", "Ctrl+N")]) fails :duplicate_shortcut(
     "Ctrl+N"
   )
   expect user.menus.set_items("View", [command("d", "Ctrl+1")]) fails :duplicate_shortcut("Ctrl+1")
-  expect user.menus.set_bar(titles() + [command("d", "F2")]) fails :duplicate_shortcut("F2")
+  expect user.menus.set_bar(bar_with_shortcuts() + [command("d", "F2")]) fails :duplicate_shortcut(
+    "F2"
+  )
 
-  misplaced = file_with(recent().with_shortcut("Ctrl+O"))
+  misplaced = file_around(recent_with_shortcuts().with_shortcut("Ctrl+O"))
   expect user.menus.set_items("File", misplaced) fails :misplaced_shortcut("Ctrl+O")
   expect user.menus == before
   expect user.send(:shortcut("Ctrl+N")) == :chosen("New")
@@ -104,21 +91,21 @@ test "a list is refused if it takes a shortcut from elsewhere in the tree, or pu
 }
 
 test "a list may take any shortcut of the part that it replaces, and frees those that it doesn't" {
-  var user = start()
+  var user = User.with_small_bar(bar_with_shortcuts())
   user.menus.set_items("File", [command("d", "Ctrl+1")])
   user.menus.set_items("View", [command("e", "Ctrl+N"), command("f", "Ctrl+2")])
   expect user.menus.set_items("View", [command("e", "Ctrl+1")]) fails :duplicate_shortcut("Ctrl+1")
 }
 
 test "a shortcut chooses its item at any depth, and the menus stay closed" {
-  var user = start()
+  var user = User.with_small_bar(bar_with_shortcuts())
   expect user.send(:shortcut("Ctrl+N")) == :chosen("New") and user.sees() == "_"
   expect user.send(:shortcut("Ctrl+2")) == :chosen("b") and user.sees() == "_"
   expect user.send(:shortcut(each("Ctrl+Q", "ctrl+n", "", "New"))) == :ignored
 }
 
 test "it changes marks as Enter does" {
-  var user = start()
+  var user = User.with_small_bar(bar_with_shortcuts())
   expect user.send(:shortcut("Ctrl+R")) == :chosen("Ruler") and user.menus.is_checked("Ruler")
   expect user.send(:shortcut("Ctrl+R")) == :chosen("Ruler") and not user.menus.is_checked("Ruler")
   for _ in 0..2 {
@@ -128,7 +115,7 @@ test "it changes marks as Enter does" {
 }
 
 test "in the menus, one that chooses nothing is handled, and one that chooses closes them" {
-  var user = start()
+  var user = User.with_small_bar(bar_with_shortcuts())
   user.keys([:menu])
   expect user.send(:shortcut("")) == :handled and user.sees() == "File"
   user.keys([:down])
@@ -137,7 +124,7 @@ test "in the menus, one that chooses nothing is handled, and one that chooses cl
 }
 
 test "only one that chooses ends the wait" {
-  var user = stopped_on_quit()
+  var user = crossing_quit(bar_with_shortcuts())
   deadline = user.menus.deadline()
   expect user.send(:shortcut("Ctrl+Q")) == :handled
   expect user.sees() == "File > Recent > _" and user.menus.deadline() == deadline
@@ -151,13 +138,13 @@ test "only one that chooses ends the wait" {
 }
 
 test "a rest that no tick reported takes effect before the shortcut does" {
-  var user = stopped_on_quit()
+  var user = crossing_quit(bar_with_shortcuts())
   user.now += 300ms
   expect user.send(:shortcut("Ctrl+Q")) == :handled and user.sees() == "File > Quit"
 }
 
 test "one that chooses nothing ends a search" {
-  var user = start()
+  var user = User.with_small_bar(bar_with_shortcuts())
   user.keys([:menu, :down])
   user.types("q")
   expect user.send(:shortcut("Ctrl+Q")) == :handled
@@ -165,7 +152,7 @@ test "one that chooses nothing ends a search" {
 }
 
 test "the release of a drag chooses nothing once a shortcut has chosen" {
-  var user = start()
+  var user = User.with_small_bar(bar_with_shortcuts())
   _ = user.presses(30, 10)
   user.moves(100, 36)
   expect user.sees() == "File > New"
@@ -180,7 +167,7 @@ test "the release of a drag chooses nothing once a shortcut has chosen" {
 
 test "it doesn't choose a disabled item, or one inside a disabled submenu or title" {
   id = each("a", "Recent", "File")
-  var user = start()
+  var user = User.with_small_bar(bar_with_shortcuts())
   user.menus.set_enabled(id, false)
   expect user.send(:shortcut("Ctrl+1")) == :ignored
   user.keys([:menu])
@@ -190,33 +177,29 @@ test "it doesn't choose a disabled item, or one inside a disabled submenu or tit
 }
 
 test "nor does it change the mark of one" {
-  var user = start()
+  var user = User.with_small_bar(bar_with_shortcuts())
   user.menus.set_enabled("View", false)
   expect user.send(:shortcut(each("Ctrl+R", "F2"))) == :ignored
   expect user.menus.is_checked("One") and not user.menus.is_checked("Ruler")
 }
 
 test "it follows the item that has it through new lists and labels" {
-  var user = start()
-  replace_items(
-    edit user,
-    "Recent",
-    [command("a", "Ctrl+2"), command("b", "Ctrl+1")] + commands("c"),
-  )
+  var user = User.with_small_bar(bar_with_shortcuts())
+  user.replace_items("Recent", [command("a", "Ctrl+2"), command("b", "Ctrl+1")] + commands("c"))
   expect user.send(:shortcut("Ctrl+1")) == :chosen("b")
-  relabel(edit user, "b", "Budget")
+  user.relabel("b", "Budget")
   expect user.send(:shortcut("Ctrl+1")) == :chosen("b")
 
-  replace_items(edit user, "Recent", commands("a"))
+  user.replace_items("Recent", commands("a"))
   expect user.send(:shortcut("Ctrl+1")) == :ignored and user.send(:shortcut("Ctrl+2")) == :ignored
-  replace_items(edit user, "View", [command("Zoom", "Ctrl+1")])
+  user.replace_items("View", [command("Zoom", "Ctrl+1")])
   expect user.send(:shortcut("Ctrl+1")) == :chosen("Zoom")
 }
 
 test "a new bar may move one to a title, and an item into a disabled submenu" {
-  var user = start()
+  var user = User.with_small_bar(bar_with_shortcuts())
   old_menu = submenu("Old", [command("New", "Ctrl+N")]).disabled()
-  replace_bar(edit user, [old_menu, command("Help", "F1")])
+  user.replace_bar([old_menu, command("Help", "F1")])
   expect user.send(:shortcut("F1")) == :chosen("Help")
   expect user.send(:shortcut(each("Ctrl+N", "F2"))) == :ignored
 }

@@ -1,8 +1,8 @@
 // Lines that are rounded to the nearest pixel and reported a pixel at a time, so that most of their
 // steps point straight down and not at the submenu.
-import menus { Item, Menus, Options, Point, Rect }
+import menus { Item, Menus, Options, Point, Rect, Row }
 
-fn commands(prefix: Str) -> List<Item> {
+fn plain_rows(prefix: Str) -> List<Item> {
   List.filled_by(19, i => Item.command("{prefix}{i}", "Row"))
 }
 
@@ -16,7 +16,7 @@ fn draw_at(edit bar: Menus, x: Int, y: Int) {
 // Starts on the row that covers y from 52 to 75, whose submenu is at x = 200. Returns the step at
 // which that submenu closes, if it does.
 fn step_that_loses(from: Point, to: Point, pause: Duration, options: Options = Options {}) -> Int? {
-  rows = [Item.command("top", "Top"), Item.submenu("sub", "Sub", commands("s"))] + commands("m")
+  rows = [Item.command("top", "Top"), Item.submenu("sub", "Sub", plain_rows("s"))] + plain_rows("m")
   var bar = Menus.new([Item.submenu("menu", "Menu", rows)], options)
   for key in [menus.Key.menu, :down] { _ = bar.handle(:key(key), 0s) }
   draw_at(edit bar, 0, 28)

@@ -1,12 +1,11 @@
 // A panel that opens, closes or moves under the pointer while the button is down.
 import menus { Key, Point }
 import random { Rng }
-import ./editing { commands, disable, expect_idle_release, start }
-import ./helpers { User, draw }
+import ./helpers { User, commands, draw }
 
 // Recent's panel is at (150, 48), so Quit is hidden beneath b.
-fn dragging_to_b() -> User {
-  var user = start(overlap: 50)
+fn dragging_to_b_over_quit() -> User {
+  var user = User.with_small_bar(overlap: 50)
   _ = user.presses(30, 10)
   user.moves(100, 60)
   user.moves(175, 84)
@@ -15,70 +14,70 @@ fn dragging_to_b() -> User {
 }
 
 fn close_recent(edit user: User) {
-  if each(true, false) { disable(edit user, "Recent") } else { user.keys([:escape]) }
+  if each(true, false) { user.disable("Recent") } else { user.keys([:escape]) }
 }
 
 test "a release doesn't choose the row that a closed submenu was hiding" {
-  var user = dragging_to_b()
+  var user = dragging_to_b_over_quit()
   close_recent(edit user)
-  expect_idle_release(edit user, each(175, 173, 177), 84)
+  user.expect_idle_release(each(175, 173, 177), 84)
 }
 
 test "it does after a drag of more than the wobble" {
-  var user = dragging_to_b()
+  var user = dragging_to_b_over_quit()
   close_recent(edit user)
   user.moves(170, 84)
   expect user.releases(170, 84) == :chosen("Quit")
 }
 
 test "a release doesn't choose from a submenu that opened under it, until it's dragged on" {
-  var user = start(overlap: 50)
+  var user = User.with_small_bar(overlap: 50)
   _ = user.presses(30, 10)
   user.moves(175, 60)
   var further = copy user
-  expect_idle_release(edit user, 175, 60)
+  user.expect_idle_release(175, 60)
   expect user.sees() == "File > Recent > _"
   further.moves(180, 60)
   expect further.releases(180, 60) == :chosen("a")
 }
 
 test "a release does nothing if a redraw has put another row under it, or none" {
-  var user = dragging_to_b()
+  var user = dragging_to_b_over_quit()
   user.look.height = each(20, 10)
   draw(edit user.menus, user.look)
-  expect_idle_release(edit user, 175, 84)
+  user.expect_idle_release(175, 84)
 }
 
 test "or if its row has gone and come back" {
-  var user = dragging_to_b()
+  var user = dragging_to_b_over_quit()
   user.keys([:escape, :right])
-  expect_idle_release(edit user, 175, 84)
+  user.expect_idle_release(175, 84)
 }
 
 test "or if it comes before the redraw" {
-  var user = dragging_to_b()
+  var user = dragging_to_b_over_quit()
   _ = user.menus.handle(:key(each(:escape, :right)), user.now)
-  expect_idle_release(edit user, each(175, 176), 84)
+  user.expect_idle_release(each(175, 176), 84)
 }
 
 test "it still chooses a row that has moved but stayed under it" {
-  var user = dragging_to_b()
+  var user = dragging_to_b_over_quit()
   user.look.overlap = 80
   draw(edit user.menus, user.look)
   expect user.releases(175, 84) == :chosen("b")
 }
 
 test "a row that's drawn where the pointer was at a change counts as put there by it" {
-  var user = dragging_to_b()
+  var user = dragging_to_b_over_quit()
   user.moves(100, 98)
   user.menus.set_label("a", "A")
   user.moves(100, 100)
   user.look.height = 25
   draw(edit user.menus, user.look)
-  expect_idle_release(edit user, 100, 99)
+  user.expect_idle_release(100, 99)
 }
 
-const keys: List<Key> = [:escape, :left, :right, :right, :up, :down, :menu]
+const panel_keys: List<Key> = [:escape, :left, :right, :right, :up, :down, :menu]
 
 // Does any of the things that can open, close or move a panel, apart from moving the pointer.
 // Returns whether it changed the items.
@@ -91,7 +90,7 @@ fn disturb(edit rng: Rng, edit user: User) -> Bool {
     2 => user.look.overlap = 10 * rng.below(10)
     3 => user.look.height = 23 + rng.below(3)
     4 => user.wait(300ms)
-    else => _ = user.send(:key(keys[rng.below(keys.size)]))
+    else => _ = user.send(:key(panel_keys[rng.below(panel_keys.size)]))
   }
 
   draw(edit user.menus, user.look)
@@ -109,7 +108,7 @@ test "a drag chooses the row under it, unless a row has come or gone within the 
 ) {
   var rng = random.new(seed)
   for _ in 0..10 {
-    var user = dragging_to_b(), at = Point { x: 175, y: 84 }
+    var user = dragging_to_b_over_quit(), at = Point { x: 175, y: 84 }
     var swapped_at = List<Point>()
     var last_change: (Point, Text?)? = none
     for _ in 0..12 {

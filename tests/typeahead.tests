@@ -9,7 +9,7 @@ fn list_of(labels: [Str]) -> User {
   user
 }
 
-fn after(labels: [Str], typed: Str) -> Text {
+fn found_by_typing(labels: [Str], typed: Str) -> Text {
   var user = list_of(labels)
   user.types(typed)
   user.sees().trim_prefix("M > ")
@@ -25,10 +25,10 @@ test "one letter cycles through the enabled matches, and opens no submenu" {
 }
 
 test "more letters narrow the search, and stay on a row that still matches" {
-  expect after(["Top", "Save", "Send", "Select"], "se") == "Send"
-  expect after(["Top", "Save", "Send", "Select"], "sel") == "Select"
-  expect after(["Top", "Select", "Send"], "se") == "Select"
-  expect after(["Save", "Send"], "sa") == "Save"
+  expect found_by_typing(["Top", "Save", "Send", "Select"], "se") == "Send"
+  expect found_by_typing(["Top", "Save", "Send", "Select"], "sel") == "Select"
+  expect found_by_typing(["Top", "Select", "Send"], "se") == "Select"
+  expect found_by_typing(["Save", "Send"], "sa") == "Save"
 }
 
 test "typing the whole of the highlighted label goes on to a longer one that starts with it" {
@@ -39,15 +39,15 @@ test "typing the whole of the highlighted label goes on to a longer one that sta
 }
 
 test "a doubled letter cycles, but a word that starts with one can still be typed" {
-  expect after(["Top", "Aardvark", "Ant", "Ape"], "aa") == "Ant"
-  expect after(["Top", "Aardvark", "Ant", "Ape"], "aar") == "Aardvark"
-  expect after(["Top", "Bold", "Book", "Open"], "boo") == "Book"
+  expect found_by_typing(["Top", "Aardvark", "Ant", "Ape"], "aa") == "Ant"
+  expect found_by_typing(["Top", "Aardvark", "Ant", "Ape"], "aar") == "Aardvark"
+  expect found_by_typing(["Top", "Bold", "Book", "Open"], "boo") == "Book"
 }
 
 test "a letter that continues no label starts over" {
-  expect after(["Top", "Save", "Send"], "x") == "Top"
-  expect after(["Top", "Save", "Send"], "xss") == "Send"
-  expect after(["Top", "Save", "Send"], "sat") == "Top"
+  expect found_by_typing(["Top", "Save", "Send"], "x") == "Top"
+  expect found_by_typing(["Top", "Save", "Send"], "xss") == "Send"
+  expect found_by_typing(["Top", "Save", "Send"], "sat") == "Top"
 }
 
 test "a pause of a second, or another key, ends the search" {
@@ -83,11 +83,11 @@ test "a letter that's repeated in the middle of a search goes on to cycle" {
 }
 
 test "case, accents and indentation don't count" {
-  expect after(["Top", "Édition"], "ed") == "Édition"
-  expect after(["Top", "Exit", "Edit"], "e\u{301}D") == "Edit"
-  expect after(["Top", "Ébène", "Exit"], "Eé") == "Exit"
-  expect after(["Top", "Strand", "Straße"], "straß") == "Straße"
-  expect after(["Top", "  Правка"], "п") == "  Правка"
+  expect found_by_typing(["Top", "Édition"], "ed") == "Édition"
+  expect found_by_typing(["Top", "Exit", "Edit"], "e\u{301}D") == "Edit"
+  expect found_by_typing(["Top", "Ébène", "Exit"], "Eé") == "Exit"
+  expect found_by_typing(["Top", "Strand", "Straße"], "straß") == "Straße"
+  expect found_by_typing(["Top", "  Правка"], "п") == "  Правка"
 }
 
 test "repeating a letter visits Japanese and Korean labels in either form" {
@@ -122,13 +122,13 @@ test "each character that has another form finds a label in any of them" {
 test "part of a letter finds it in neither form, and all of its parts find it in both" {
   (part, rest) = each(("\u{30ab}", "\u{3099}"), ("\u{d30c}", "\u{11af}"))
   label = each(unicode.nfc(part + rest), unicode.nfd(part + rest))
-  expect after(["New", label], part) == "New"
-  expect after(["New", label], part + rest) == label
+  expect found_by_typing(["New", label], part) == "New"
+  expect found_by_typing(["New", label], part + rest) == label
 }
 
 test "some letters match only in their own case" {
-  expect after(["Top", "Ɫa", "ɫb"], "ɫ") == "ɫb"
-  expect after(["Top", "ɫb", "Ɫa"], "Ɫ") == "Ɫa"
+  expect found_by_typing(["Top", "Ɫa", "ɫb"], "ɫ") == "ɫb"
+  expect found_by_typing(["Top", "ɫb", "Ɫa"], "Ɫ") == "Ɫa"
 }
 
 test "a space is part of a search, and otherwise chooses" {
