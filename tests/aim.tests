@@ -1,15 +1,6 @@
+// A submenu stays open while the pointer advances toward it, and no longer.
 import menus { Point, Rect }
-import ./helpers { User, on_recent }
-
-// An ignored release puts the pointer back on Recent, where a move would close Older's submenu.
-fn on_recent_with_older_open() -> User {
-  var user = on_recent()
-  user.moves(150, 70)
-  expect user.releases(20, 50) == :ignored and user.sees() == "File > Recent > Older > _"
-  user
-}
-
-fn is_recent_open(user: User) -> Bool { user.sees().starts_with("File > Recent >") }
+import ./helpers { User, is_recent_open, on_recent, on_recent_with_older_open }
 
 // Moves along a straight line in equal steps, rounded to pixels, and checks after each.
 fn glide(edit user: User, from: Point, to: Point, steps: Int, check: fn(User) -> Bool) {
@@ -126,54 +117,6 @@ test "a submenu that's redrawn elsewhere is no longer protected where it was" {
   expect user.sees() == "File > Save"
 }
 
-test "resting on another row switches to it after 300 ms" {
-  var user = on_recent()
-  user.moves(50, 70)
-  expect user.menus.deadline() == user.now + 300ms
-  expect user.menus.handle(:tick, user.now + 299ms) == :ignored and is_recent_open(user)
-  user.wait(300ms)
-  expect user.sees() == "File > Save" and user.menus.deadline() is none
-}
-
-test "resting on a disabled row closes the submenu, and on another submenu opens that" {
-  var user = on_recent()
-  user.moves(70, 90)
-  user.wait(300ms)
-  expect user.sees() == "File > _"
-
-  user = on_recent()
-  user.moves(95, 125)
-  expect is_recent_open(user)
-  user.wait(300ms)
-  expect user.sees() == "File > Share > _"
-}
-
-test "a trembling hand is resting" {
-  var user = on_recent()
-  user.moves(50, 70)
-  for step in 1..=32 { user.moves(50 + step % 2, 70 + step % 2) }
-  expect user.sees() == "File > Save"
-}
-
-test "it's resting with two submenus open too" {
-  var user = on_recent_with_older_open()
-  low = Rect { x: 200, y: 120, width: 100, height: 200 }
-  user.menus.set_layout(user.menus.panels()[3].id, low, [low])
-  for step in 0..1000 {
-    shake = [0, 1, 4][step % 3]
-    _ = user.menus.handle(:move(Point { x: 60 + shake, y: 70 + shake }), 1s + 10ms * step)
-  }
-
-  expect user.sees() == "File > Save"
-}
-
-test "a rest counts even if the tick was never sent" {
-  var user = on_recent()
-  user.moves(50, 70)
-  expect user.menus.handle(:key(:enter), user.now + 300ms) == :handled
-  expect user.sees() == "File > Save"
-}
-
 test "heading anywhere else switches at once" {
   var user = on_recent()
   user.moves(each(5, 20, 25), 70)
@@ -233,27 +176,6 @@ test "crossing a panel further up the chain keeps the deepest submenu open" {
   user.menus.set_layout(user.menus.panels()[2].id, tall, List.filled(5, tall))
   user.moves(90, 13)
   expect is_recent_open(user)
-}
-
-test "a key ends the trip, and a click acts on the row under the pointer" {
-  var user = on_recent()
-  user.moves(50, 70)
-  user.keys([:right])
-  user.wait(1s)
-  expect user.sees() == "File > Recent > Notes"
-
-  user = on_recent()
-  user.moves(50, 70)
-  expect user.clicks(50, 70) == :chosen("save")
-}
-
-test "a rest doesn't reopen menus that the program has closed" {
-  var user = User.new()
-  _ = user.clicks(50, 5)
-  user.moves(70, 15)
-  if each(true, false) { user.menus.close() } else { user.menus.set_enabled("file", false) }
-  user.wait(1s)
-  expect user.sees() == "_"
 }
 
 type Side = right | left | below

@@ -1,6 +1,6 @@
 // Which panel the keys act on, when a nested submenu has no highlight.
 import menus { Item, Key }
-import ./helpers { User, commands, keyed_to_b, submenu }
+import ./helpers { User, commands, keyed_into_file, keyed_to_b, submenu }
 
 // The highlight was on b, which has been removed or disabled.
 fn lose_b(edit user: User) {
@@ -84,6 +84,16 @@ test "one that has only opened under the pointer leaves them with its parent" {
   lose_b(edit user)
   user.keys([:down])
   expect user.sees() == "File > Quit"
+}
+
+test "keys stay in the parent of a submenu that opened under the pointer" {
+  var user = keyed_into_file()
+  user.moves(50, 50)
+  user.keys([:down])
+  expect user.sees() == "File > Save"
+  user.moves(53, 50)
+  user.keys([:right])
+  expect user.sees() == "File > Recent > Notes"
 }
 
 test "a press or a move on a row gives them back to the parent" {

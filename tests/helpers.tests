@@ -185,6 +185,13 @@ pub fn User.labels(self) -> Text {
   panels[panels.size - 1].rows.map(row => row.label).join(" ")
 }
 
+// Opens a drop-down of these labels, with the first highlighted.
+pub fn list_of(labels: [Str]) -> User {
+  var user = User.new([Item.submenu("m", "M", labels.map(label => Item.command(label, label)))])
+  user.keys([:menu, :down])
+  user
+}
+
 // Places to start from in the large bar.
 
 pub fn keyed_into_file() -> User {
@@ -202,6 +209,16 @@ pub fn on_recent(x: Int = 20, y: Int = 50, options: Options = Options {}) -> Use
   expect user.sees() == "File > Recent > _"
   user
 }
+
+// An ignored release puts the pointer back on Recent, where a move would close Older's submenu.
+pub fn on_recent_with_older_open() -> User {
+  var user = on_recent()
+  user.moves(150, 70)
+  expect user.releases(20, 50) == :ignored and user.sees() == "File > Recent > Older > _"
+  user
+}
+
+pub fn is_recent_open(user: User) -> Bool { user.sees().starts_with("File > Recent >") }
 
 // Places to start from in the small bar.
 

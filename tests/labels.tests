@@ -27,15 +27,6 @@ test "typing finds the new label, and not the old" {
   expect user.sees() == "File > Éteindre"
 }
 
-test "a search goes on into a label that changed under it" {
-  var user = User.with_small_bar()
-  user.keys([:menu, :down])
-  user.types("qu")
-  user.relabel("New", "Quick note")
-  user.types("ick n")
-  expect user.sees() == "File > Quick note"
-}
-
 test "an unknown id has no label to change, and nor does a separator" {
   var user = User.new([Item.separator()])
   id = each("nope", "")

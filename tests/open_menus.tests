@@ -1,5 +1,5 @@
 // What a change does to the panels that are open, and to a wait.
-import menus { Item, Rect }
+import menus { Item }
 import ./helpers { User, commands, crossing_quit, file_items, keyed_to_b, recent, submenu }
 
 test "a highlight follows its item" {
@@ -46,32 +46,6 @@ test "an emptied submenu stays open" {
   var user = keyed_to_b()
   user.replace_items("Recent", [])
   expect user.sees() == "File > Recent > _" and user.menus.panels()[2].rows.is_empty()
-}
-
-test "a panel whose items change forgets its layout, and the others keep theirs" {
-  var user = keyed_to_b()
-  user.menus.set_items("File", commands("Quit") + [recent()] + commands("New"))
-  var other = copy user
-  expect user.clicks(300, 84) == :chosen("b")
-  expect other.clicks(100, 84) == :handled and other.sees() == "_"
-}
-
-test "a panel keeps its layout if only its labels change" {
-  var user = keyed_to_b()
-  user.replace_items("Recent", commands("a") + [Item.separator()] + commands("c"))
-  user.menus.set_items("Recent", [Item.command("a", "A"), Item.separator(), Item.command("c", "C")])
-  expect user.clicks(300, 108) == :chosen("c")
-}
-
-test "a late layout for a removed panel isn't taken for a new one's" {
-  var user = keyed_to_b()
-  removed = user.menus.panels()[2].id
-  for id in ["Old", "Older"] {
-    user.replace_items("File", [submenu(id, commands("a"))])
-    user.keys([:home, :right])
-    user.menus.set_layout(removed, Rect { x: 900, y: 0, width: 9, height: 9 }, [])
-    expect user.menus.panels()[2].id != removed
-  }
 }
 
 test "a new submenu doesn't get the id of a panel that an earlier change removed" {

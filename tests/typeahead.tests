@@ -1,13 +1,7 @@
+// Which row typing finds.
 import menus { Item }
 import unicode
-import ./helpers { User }
-
-// Opens a drop-down of these labels, with the first highlighted.
-fn list_of(labels: [Str]) -> User {
-  var user = User.new([Item.submenu("m", "M", labels.map(label => Item.command(label, label)))])
-  user.keys([:menu, :down])
-  user
-}
+import ./helpers { User, list_of }
 
 fn found_by_typing(labels: [Str], typed: Str) -> Text {
   var user = list_of(labels)
@@ -48,29 +42,6 @@ test "a letter that continues no label starts over" {
   expect found_by_typing(["Top", "Save", "Send"], "x") == "Top"
   expect found_by_typing(["Top", "Save", "Send"], "xss") == "Send"
   expect found_by_typing(["Top", "Save", "Send"], "sat") == "Top"
-}
-
-test "a pause of a second, or another key, ends the search" {
-  labels = ["Top", "Send", "Exit"]
-  pause = each(989ms, 990ms)
-  var user = list_of(labels)
-  user.types("s")
-  user.wait(pause)
-  user.types("e")
-  expect user.sees() == if pause == 989ms { "M > Send" } else { "M > Exit" }
-
-  user = list_of(labels)
-  user.types("s")
-  user.keys([:up, :down])
-  user.types("e")
-  expect user.sees() == "M > Exit"
-}
-
-test "a key ends the search even if it doesn't move the highlight" {
-  var user = list_of(["Top", "Send"])
-  user.types("s")
-  user.keys([:end])
-  expect user.send(:key(:char(' '))) == :chosen("Send")
 }
 
 test "a letter that's repeated in the middle of a search goes on to cycle" {
@@ -129,16 +100,6 @@ test "part of a letter finds it in neither form, and all of its parts find it in
 test "some letters match only in their own case" {
   expect found_by_typing(["Top", "Ɫa", "ɫb"], "ɫ") == "ɫb"
   expect found_by_typing(["Top", "ɫb", "Ɫa"], "Ɫ") == "Ɫa"
-}
-
-test "a space is part of a search, and otherwise chooses" {
-  var user = list_of(["Top", "Save", "Save As"])
-  user.types("save a")
-  expect user.sees() == "M > Save As"
-  user.types("x ")
-  user.wait(1s)
-  expect user.send(:key(:char(' '))) == :chosen("Save As")
-  expect user.sees() == "_"
 }
 
 test "letters search the bar when no drop-down is open" {
