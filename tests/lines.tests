@@ -8,17 +8,20 @@ const own_row = Rect { x: 0, y: 24 * 20, width: 200, height: 24 }
 
 type Hand { menus: Menus, at: Point, now: Duration = 0s }
 
-// Opens the submenu by pointing at its row, and draws it at `target`.
-fn Hand.new(at: Point, target: Rect) -> Hand {
+// Opens the submenu by pointing at its row, and draws it at `target`, with that many rows.
+fn Hand.new(at: Point, target: Rect, row_count: Size = 0) -> Hand {
   var rows = List.filled_by(41, i => Item.command("{i}", "Row"))
-  rows[20] = Item.submenu("sub", "Sub", [])
+  rows[20] = Item.submenu("sub", "Sub", List.filled_by(row_count, i => Item.command("s{i}", "Row")))
   var menus = Menus.new([Item.submenu("menu", "Menu", rows)])
   for key in [Key.menu, :down] { _ = menus.handle(:key(key), 0s) }
-  rects = List.filled_by(41, i => Rect { ..own_row, y: 24 * i })
-  menus.set_layout(menus.panels()[1].id, parent, rects)
+  menus.set_layout(menus.panels()[1].id, parent, rows_in(parent, 41))
   _ = menus.handle(:move(at), 0s)
-  menus.set_layout(menus.panels()[2].id, target, [])
+  menus.set_layout(menus.panels()[2].id, target, rows_in(target, row_count))
   Hand { menus, at }
+}
+
+fn rows_in(panel: Rect, count: Size) -> List<Rect> {
+  List.filled_by(count, i => Rect { ..panel, y: panel.y + 24 * i, height: 24 })
 }
 
 fn Hand.has_submenu(self) -> Bool { @menus.panels().size == 3 }
@@ -29,17 +32,70 @@ fn Hand.moves(edit self, to: Point, pause: Duration) {
   _ = @menus.handle(:move(to), @now)
 }
 
-// Follows a line to the goal, and expects the submenu to stay open all the way.
-fn Hand.glides(edit self, edit rng: Rng, goal: Point, pause: Duration) {
+type Rounding = down | nearest | up
+
+// Follows a line to the goal, about `stride` pixels at a time. Returns the step at which the
+// submenu closes, if it does.
+fn Hand.follows(
+  edit self,
+  goal: Point,
+  pause: Duration,
+  stride: Int = 1,
+  rounding: Rounding = :nearest,
+) -> Int? {
   from = @at
-  steps = max(1, from.distance(goal) / [1, 1, 2, 7][rng.below(4)])
-  rounding = [0, steps / 2, steps - 1][rng.below(3)]  // Down, to the nearest, or up.
-  for step in 1..=steps {
-    x = from.x + ((goal.x - from.x) * step + rounding).floor_div(steps)
-    y = from.y + ((goal.y - from.y) * step + rounding).floor_div(steps)
-    @moves(Point { x, y }, pause)
-    expect @has_submenu()
+  steps = max(1, from.distance(goal) / stride)
+  bias = match rounding {
+    :down => 0
+    :nearest => steps / 2
+    :up => steps - 1
   }
+
+  for step in 1..=steps {
+    x = from.x + ((goal.x - from.x) * step + bias).floor_div(steps)
+    y = from.y + ((goal.y - from.y) * step + bias).floor_div(steps)
+    @moves(Point { x, y }, pause)
+    if not @has_submenu() { return step }
+  }
+
+  none
+}
+
+// Expects the submenu to stay open all the way, with any stride and rounding.
+fn Hand.glides(edit self, edit rng: Rng, goal: Point, pause: Duration) {
+  expect @follows(goal, pause, [1, 1, 2, 7][rng.below(4)], Rounding.all[rng.below(3)]) is none
+}
+
+// The submenu is on the right, level with its row, and has 19 rows. The hand is `down` below the
+// top of that row. Most steps of a steep line from there point straight down, and not at the
+// submenu.
+fn beside_tall_submenu(x: Int, down: Int) -> Hand {
+  Hand.new(Point { x, y: own_row.y + down }, Rect { ..own_row, x: 200, height: 24 * 19 }, 19)
+}
+
+test "a line of up to 12 down for each 1 across keeps the submenu open, however slowly it's drawn" {
+  start = beside_tall_submenu(each(175, 190, 199), each(0, 12, 23))
+  pause = each(1ms, 299ms)
+  from = start.at
+  for across in [200 - from.x, 205 - from.x] {
+    for down in across..=12 * across {
+      var hand = copy start
+      expect hand.follows(Point { x: from.x + across, y: from.y + down }, pause) is none
+    }
+  }
+}
+
+test "a line of over 17 down for each 1 across keeps the submenu open" {
+  var hand = beside_tall_submenu(190, 12)
+  expect hand.follows(Point { x: 205, y: hand.at.y + 264 }, 10ms) is none
+}
+
+// Step 11 is the last on the submenu's own row, 432 above its bottom. From x = 190, any line to it
+// gains a pixel within 45 more. From x = 150 the drift is the limit, and from x = 20 the wobble.
+test "a sweep straight down switches as soon as it can't be a line to the submenu" {
+  (x, step) = each((190, 56), (150, 24), (20, 18))
+  var hand = beside_tall_submenu(x, 12)
+  expect hand.follows(Point { x, y: hand.at.y + 264 }, 10ms) == step
 }
 
 // A number below `count`, which is often at or near one end.
