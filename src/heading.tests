@@ -23,7 +23,7 @@ fn is_in_hull(from: Point, point: Point, target: Rect, slack: Length) -> Bool {
   corners.any(b => corners.any(c => is_in_triangle(point, corners[0], b, c)))
 }
 
-test "it agrees with the triangles, on every side of a target" {
+test "being on the way agrees with the triangles, on every side of a target" {
   target = each(Rect { x: 0, y: -1, width: 2, height: 3 }, Rect { x: 1, y: 1, width: 1, height: 1 })
   slack = each(0, 1)
   grid = List.filled_by(121, i => Point { x: i % 11 - 5, y: i / 11 - 5 })
@@ -40,7 +40,7 @@ test "nothing is on the way to an empty rectangle" {
   expect not is_on_way(origin, origin, Rect { x: 5, y: 0, width: 9, height: 0 }, 2)
 }
 
-test "it's exact at the ends of the range" {
+test "being on the way is judged exactly at the ends of the coordinates' range" {
   low = -(1 << 31)
   high = (1 << 31) - 1
   target = Rect { x: high, y: high, width: 1, height: 1 }

@@ -28,7 +28,7 @@ test "a slow advance is never taken for a rest" {
   }
 }
 
-test "nor is a slow, steep one, which seldom gains a pixel across" {
+test "a slow, steep advance is never taken for a rest, though it seldom gains a pixel across" {
   var user = on_recent(90)
   for step in 1..90 {
     user.moves(90 + step / 9, 50 + step)
@@ -45,7 +45,7 @@ test "a move that points at the submenu is an advance, even once the drift is us
   expect is_recent_open(user) and user.menus.deadline() == user.now + 300ms
 }
 
-test "slipping back to where that move began isn't turning away" {
+test "slipping back to where an advancing move began isn't turning away" {
   var user = on_recent()
   for (x, y) in [(80, 62), (80, 74), (78, 74), (80, 80), (78, 74)] { user.moves(x, y) }
   expect is_recent_open(user)
@@ -76,7 +76,7 @@ test "a line that starts after a slip backward is an advance like any other" {
   glide(edit user, Point { x: 77, y: 62 }, Point { x: 100, y: 142 }, 80, is_recent_open)
 }
 
-test "even if it's slow and steep" {
+test "a slow, steep line that starts after a slip backward keeps the submenu open" {
   var user = on_recent(90)
   user.moves(93, 62)
   user.moves(92, 62)
@@ -117,7 +117,7 @@ test "a submenu that's redrawn elsewhere is no longer protected where it was" {
   expect user.sees() == "File > Save"
 }
 
-test "heading anywhere else switches at once" {
+test "heading anywhere but toward the open submenu switches at once" {
   var user = on_recent()
   user.moves(each(5, 20, 25), 70)
   expect user.sees() == "File > Save"
@@ -135,7 +135,7 @@ test "turning away partway switches without waiting" {
   expect user.sees() == "File > Save"
 }
 
-test "backing off by more than a wobble switches too" {
+test "backing off from the submenu by more than twice the wobble switches at once" {
   x = each(76, 75)
   var user = on_recent()
   user.moves(80, 70)

@@ -37,7 +37,7 @@ test "a submenu that loses its highlight keeps the keys" {
   expect user.sees() == seen
 }
 
-test "Enter chooses there once a row is highlighted" {
+test "Enter chooses in a submenu that kept the keys, once a row is highlighted" {
   (key, id) = each((Key.down, "a"), (Key.up, "c"))
   var user = keyed_to_b()
   lose_b(edit user)
@@ -56,7 +56,7 @@ test "a submenu keeps the keys when the row that it lost is enabled again" {
   expect user.send(:key(:enter)) == :chosen("b")
 }
 
-test "it keeps them if the pointer gave it that highlight, or a further panel closes with it" {
+test "a submenu keeps the keys if the highlight that it lost was the pointer's, or had a panel open" {
   var user = pointing_at_recent()
   if each(true, false) {
     user.replace_items("Recent", commands("a") + [submenu("b", commands("d"))])
@@ -68,7 +68,7 @@ test "it keeps them if the pointer gave it that highlight, or a further panel cl
   expect user.sees() == "File > Recent > a"
 }
 
-test "a submenu that a key entered keeps them, though it has no enabled row" {
+test "a submenu that a key entered keeps the keys, though it has no enabled row" {
   var user = User.with_small_bar()
   if each(true, false) { user.keys([:menu, :down, :down]) } else { user = pointing_at_recent() }
   user.replace_items("Recent", [Item.command("Loading", "Loading").disabled()])
@@ -79,7 +79,7 @@ test "a submenu that a key entered keeps them, though it has no enabled row" {
   expect user.send(:key(:enter)) == :chosen("a")
 }
 
-test "one that has only opened under the pointer leaves them with its parent" {
+test "a submenu that has only opened under the pointer doesn't take the keys when its items change" {
   var user = pointing_at_recent()
   lose_b(edit user)
   user.keys([:down])
@@ -96,7 +96,7 @@ test "keys stay in the parent of a submenu that opened under the pointer" {
   expect user.sees() == "File > Recent > Notes"
 }
 
-test "a press or a move on a row gives them back to the parent" {
+test "a press or a move on a row gives a submenu's keys back to its parent" {
   var user = pointing_at_recent()
   user.keys([:right, :down])
   lose_b(edit user)
@@ -111,7 +111,7 @@ test "a press or a move on a row gives them back to the parent" {
   expect user.sees() == "File > Quit"
 }
 
-test "a nudge doesn't, nor a move outside the panels, nor a click on a margin" {
+test "a submenu keeps the keys through a nudge, a move outside the panels or a click on a margin" {
   var user = pointing_at_recent()
   user.look.margin = 4
   user.keys([:right, :down])

@@ -41,13 +41,13 @@ test "going back to a row closes the panels beyond its own submenu at once" {
   expect user.sees() == "File > Recent > a.txt"
 }
 
-test "so does going back to a title" {
+test "going back to a title closes the panels beyond its drop-down at once" {
   var user = in_older_menu()
   user.moves(30, 10)
   expect user.sees() == "File > _" and user.menus.deadline() is none
 }
 
-test "a row that's crossed on the way to a submenu takes over after a rest" {
+test "a row of the chain that's crossed on the way to a submenu takes over after a rest" {
   var user = crossing_recent()
   user.wait(299ms)
   expect user.sees() == "File > Recent > Older > _"
@@ -55,7 +55,7 @@ test "a row that's crossed on the way to a submenu takes over after a rest" {
   expect user.sees() == "File > Recent > _" and user.menus.deadline() is none
 }
 
-test "or after a turn away, a press or the release of a drag" {
+test "a crossed row of the chain takes over at a turn away, a press or the release of a drag" {
   at = Point { x: 190, y: 66 }
   event: Event = each(:move(Point { x: 170, y: 66 }), :press(at), :release(at))
   var user = in_older_menu()
@@ -67,7 +67,7 @@ test "or after a turn away, a press or the release of a drag" {
   expect user.sees() == "File > Recent > _" and user.menus.deadline() is none
 }
 
-test "or when the hand trembles on it" {
+test "a crossed row of the chain takes over when the hand trembles on it" {
   var user = crossing_recent()
   for step in 1..=40 { user.moves(190 - step % 2, 66 + step % 3) }
   expect user.sees() == "File > Recent > _"
@@ -85,7 +85,7 @@ test "a slow line to the deepest submenu keeps it open across each row of the ch
   expect user.sees() == "File > Recent > Older > c.txt"
 }
 
-test "the row's own submenu can be reached without being drawn again" {
+test "after going back to a row, its submenu can be reached without being drawn again" {
   var user = in_older_menu()
   for at in [Point { x: 100, y: 60 }, Point { x: 300, y: 60 }] {
     _ = user.menus.handle(:move(at), user.now)
@@ -94,7 +94,7 @@ test "the row's own submenu can be reached without being drawn again" {
   expect user.sees() == "File > Recent > a.txt"
 }
 
-test "if only the row's own submenu is open, it keeps its highlight and there's no wait" {
+test "going back to a row with only its own submenu open keeps that highlight, and starts no wait" {
   var user = clicked_on_deep_menu()
   user.keys([:down, :down, :right])
   user.moves(100, 120)
@@ -127,7 +127,7 @@ test "moving within a row leaves open what keys opened, though they closed a fur
   expect user.sees() == "File > Recent > Older" and user.menus.deadline() is none
 }
 
-test "so it does if the pointer was there before the row was drawn" {
+test "moving within a row leaves open what keys opened, if the pointer was there before the row" {
   var user = clicked_on_deep_menu()
   user.keys([:menu])
   user.moves(100, 60)
@@ -139,7 +139,7 @@ test "so it does if the pointer was there before the row was drawn" {
   }
 }
 
-test "or if keys closed the panels and opened them again during a wait" {
+test "moving within a row leaves open what keys closed and opened again during a wait" {
   var user = crossing_recent()
   user.keys([:left, :right])
   user.moves(170, 66)
@@ -147,7 +147,7 @@ test "or if keys closed the panels and opened them again during a wait" {
   expect user.sees() == "File > Recent > Older > b.txt"
 }
 
-test "but the row takes over once the pointer has left it and come back, or pressed it" {
+test "a row closes what keys opened once the pointer has left it and come back, or pressed it" {
   var user = clicked_on_deep_menu()
   user.moves(100, 60)
   user.keys([:right, :down, :right])
@@ -171,7 +171,7 @@ test "a key that opens nothing only holds a waiting row off until the pointer mo
   expect user.sees() == "File > Recent > _"
 }
 
-test "so does one whose panel has closed again" {
+test "moving within a row closes the further panels if the one that a key opened has closed again" {
   var user = clicked_on_deep_menu()
   for (x, y) in [(100, 60), (-10, 0), (30, 15)] { user.moves(x, y) }
   user.keys([:right, :down, :right, :left])

@@ -67,7 +67,7 @@ test "a move to where the pointer already is doesn't undo a key, even if it's no
   expect user.sees() == "File > Quit"
 }
 
-test "nor does a pointer that has been still since before the program closed the menus" {
+test "a pointer that has been still since before the program closed the menus doesn't undo a key" {
   var user = keyed_into_file()
   user.moves(50, 70)
   user.menus.close()

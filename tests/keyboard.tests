@@ -43,7 +43,7 @@ test "left and right move along the bar, and keep a drop-down open" {
   expect seen_after([:down, :down, :right, :right]) == "Edit > Cut"
 }
 
-test "they open no drop-down if none was open, and stop on a command in the bar" {
+test "left and right open no drop-down if none was open, and stop on a command in the bar" {
   expect seen_after([:right]) == "Edit"
   expect seen_after([:down, :right, :right]) == "Help"
 }

@@ -129,7 +129,7 @@ test "a line to any part of the submenu keeps it open, at any angle and any pace
 }
 
 // After a slip the approach is crooked, so the drift limits how steep it may be.
-test "so does a line that starts after the pointer has slipped" (seed: u32) {
+test "a line that starts after the pointer has slipped keeps the submenu open" (seed: u32) {
   var rng = random.new(seed)
   target = Rect { x: 200, y: own_row.y - 450, width: 200, height: 900 }
   var hand = Hand.new(Point { x: rng.below(60), y: own_row.y + 12 }, target)

@@ -26,7 +26,7 @@ test "a nudge doesn't end a search, so its Space is still a letter" {
   expect user.send(:key(:enter)) == :chosen("Save As")
 }
 
-test "the wobble is measured from where the pointer was at the key" {
+test "a nudge is measured from where the pointer was at the key" {
   var user = typing_save()
   for x in 31..=33 {
     user.moves(x, 30)
@@ -34,7 +34,7 @@ test "the wobble is measured from where the pointer was at the key" {
   }
 }
 
-test "that's the last key that had an effect" {
+test "a nudge is measured from the last key that had an effect" {
   (typed, seen) = each((" ", "File > Save As"), ("z", "File > Quit"))
   var user = typing_save()
   user.moves(32, 30)
@@ -74,7 +74,7 @@ test "a nudge leaves the highlight alone in a panel that a key opened under the 
   expect user.sees() == "File > Recent"
 }
 
-test "nor does it start a wait after a Space that only changed a mark" {
+test "a nudge starts no wait after a Space that only changed a mark" {
   var user = User.new([Item.submenu("a", "A", [Item.checkbox("c", "C")]), Item.command("b", "B")])
   _ = user.clicks(50, 5)
   user.keys([:down])

@@ -16,7 +16,7 @@ test "a highlight goes with its item, and its panel stays open" {
   expect user.send(:key(:enter)) == :handled and user.sees() == "File > Recent > _"
 }
 
-test "so it does if the item changes its kind, moves to another panel or is disabled" {
+test "a highlight goes if its item changes its kind, moves to another panel or is disabled" {
   var user = keyed_to_b()
   b = each(
     Item.checkbox("b", "b"),
@@ -101,7 +101,7 @@ test "a trembling hand comes to rest, though the submenu that it faces keeps cha
   expect user.sees() == "File > Quit"
 }
 
-test "and a slow line keeps that submenu open all the way" {
+test "a slow line keeps a submenu open all the way, though that keeps changing size" {
   var user = User.with_small_bar()
   _ = user.clicks(30, 10)
   user.moves(100, 70)

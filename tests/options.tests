@@ -10,7 +10,7 @@ test "the time that counts as a rest can be changed" {
   expect user.sees() == "File > Save"
 }
 
-test "so can the pause that ends a search" {
+test "the pause that ends a search can be changed" {
   var user = on_recent(20, 58, Options { typing_pause: 5s })
   user.keys([:home])
   user.types("s")

@@ -479,7 +479,9 @@ test "the chain, the marks and the choices follow the rules, whatever happens" (
   _ = run(seed)
 }
 
-test "they still do, whatever changes come between the events" (seed: u32) {
+test "the chain, the marks and the choices follow the rules, whatever changes come between events" (
+  seed: u32,
+) {
   _ = run(seed, has_changes: true)
 }
 
@@ -487,18 +489,18 @@ test "a shortcut chooses just the item that has it now, if that can be reached" 
   _ = run(seed, has_changes: true, has_shortcuts: true)
 }
 
-test "those runs do choose items and come to rest" {
+test "the random runs do choose items and come to rest" {
   counts = List.filled_by(100, seed => run(u32(seed)))
   expect counts.sum(count => count.choices) > 200 and counts.sum(count => count.rests) > 20
 }
 
-test "and those with changes do refuse some, and move highlights" {
+test "the random runs with changes do refuse some, and move highlights" {
   counts = List.filled_by(50, seed => run(u32(seed), has_changes: true))
   expect counts.sum(count => count.choices) > 100 and counts.sum(count => count.refusals) > 50
   expect counts.sum(count => count.moved_highlights) > 50
 }
 
-test "and those with shortcuts do choose by them, meet disabled submenus and refuse shared ones" {
+test "the random runs with shortcuts choose by them, meet disabled submenus and refuse shared ones" {
   counts = List.filled_by(50, seed => run(u32(seed), has_changes: true, has_shortcuts: true))
   expect counts.sum(count => count.shortcut_choices) > 100
   expect counts.sum(count => count.shut_in_shortcuts) > 30

@@ -46,7 +46,7 @@ test "a drag can start from a title that's already open" {
   expect user.releases(30, 150) == :chosen("quit")
 }
 
-test "a drag that comes back to that title closes its menu, like a click" {
+test "a drag from an open title that comes back to it closes its menu, like a click" {
   var user = clicked_on_file()
   _ = user.presses(30, 10)
   user.moves(30, 150)
@@ -116,7 +116,7 @@ test "a press whose release was lost with the focus is forgotten" {
   expect user.releases(30, 70) == :ignored
 }
 
-test "so is one that's followed by a press of the program's own" {
+test "a press is forgotten if it's followed by a press of the program's own" {
   var user = holding_file()
   user.keys([:menu])
   expect user.presses(300, 300) == :ignored
@@ -227,13 +227,13 @@ test "a release doesn't choose an item that a change has put under the pointer" 
   expect user.clicks(300, 84) == :chosen("a")
 }
 
-test "it still chooses an item that has stayed there" {
+test "a release chooses an item that has stayed under the pointer through a change" {
   var user = holding_b()
   user.replace_items("Recent", commands("a b d"))
   expect user.releases(300, 84) == :chosen("b")
 }
 
-test "a move of more than the wobble lets it choose again" {
+test "a release chooses again once the pointer has moved by more than the wobble since a change" {
   var user = holding_b()
   user.replace_items("Recent", commands("d a b"))
   x = each(303, 310)
@@ -242,14 +242,14 @@ test "a move of more than the wobble lets it choose again" {
   expect user.releases(each(x, 300), 84) == :chosen("a")
 }
 
-test "a smaller move doesn't" {
+test "a release does nothing if the pointer has only wobbled since a change put an item under it" {
   var user = holding_b()
   user.replace_items("Recent", commands("d a b"))
   for x in [302, 298, 301] { user.moves(x, 84) }
   user.expect_idle_release(301, 84)
 }
 
-test "the wobble is measured from where the pointer was at the change" {
+test "a release's wobble is measured from where the pointer was at the change" {
   var user = pressing_b()
   user.moves(302, 84)
   user.replace_items("Recent", commands("d a b"))
@@ -258,7 +258,7 @@ test "the wobble is measured from where the pointer was at the change" {
   user.expect_idle_release(each(304, 298), 84)
 }
 
-test "each change is measured on its own, and only if it moved the item" {
+test "a release is measured from each change on its own, and only from one that moved its item" {
   var user = dragging_to_b()
   user.replace_items("Recent", commands("d a b"))
   user.moves(302, 84)
@@ -269,7 +269,7 @@ test "each change is measured on its own, and only if it moved the item" {
   again.expect_idle_release(304, 84)
 }
 
-test "changes with no redraw between them are judged together" {
+test "a release judges changes together if no redraw came between them" {
   var user = holding_b()
   user.menus.set_items("Recent", commands("d a b"))
   var back = copy user
@@ -279,14 +279,14 @@ test "changes with no redraw between them are judged together" {
   expect back.releases(300, 84) == :chosen("b")
 }
 
-test "a change that puts the first item back doesn't undo one that was seen" {
+test "a release does nothing if its item was drawn elsewhere, though a later change puts it back" {
   var user = holding_b()
   user.replace_items("Recent", commands("d a b"))
   user.replace_items("Recent", commands("a b c"))
   user.expect_idle_release(300, 84)
 }
 
-test "an item that's removed and given again is another item, and so is one of another kind" {
+test "a release doesn't choose an item that was removed and given again, or changed its kind" {
   var user = holding_b()
   var other = copy user
   user.menus.set_items("Recent", [])
@@ -296,7 +296,7 @@ test "an item that's removed and given again is another item, and so is one of a
   other.expect_idle_release(300, 84)
 }
 
-test "an item that has changed rows is chosen if it's drawn where it was" {
+test "a release chooses an item that has changed rows, if it's drawn where it was" {
   var user = holding_b()
   user.menus.set_items("Recent", commands("d a b"))
   rows = List.filled_by(3, i => Rect { x: 200, y: 24 + 24 * i, width: 200, height: 24 })
@@ -304,7 +304,7 @@ test "an item that has changed rows is chosen if it's drawn where it was" {
   expect user.releases(300, 84) == :chosen("b")
 }
 
-test "a change elsewhere can slide a panel under the pointer, and so can a label" {
+test "a release does nothing if a change elsewhere, or a label, slides a panel under it" {
   var user = holding_b()
   if each(true, false) {
     user.replace_items("File", commands("Open New") + [submenu("Recent", commands("a b c"))])
@@ -316,7 +316,7 @@ test "a change elsewhere can slide a panel under the pointer, and so can a label
   user.expect_idle_release(300, 84)
 }
 
-test "the menus stay open if a panel shrinks from under the pointer, or grows under it" {
+test "a release leaves the menus open if a panel has shrunk from under it, or grown under it" {
   var user = holding_b()
   user.replace_items("Recent", commands("a"))
   var grown = copy user
@@ -377,7 +377,7 @@ test "a release doesn't choose the row that a closed submenu was hiding" {
   user.expect_idle_release(each(175, 173, 177), 84)
 }
 
-test "it does after a drag of more than the wobble" {
+test "a release chooses the row that a closed submenu was hiding, after more than a wobble" {
   var user = dragging_to_b_over_quit()
   close_recent(edit user)
   user.moves(170, 84)
@@ -402,19 +402,19 @@ test "a release does nothing if a redraw has put another row under it, or none" 
   user.expect_idle_release(175, 84)
 }
 
-test "or if its row has gone and come back" {
+test "a release does nothing if its row has gone and come back" {
   var user = dragging_to_b_over_quit()
   user.keys([:escape, :right])
   user.expect_idle_release(175, 84)
 }
 
-test "or if it comes before the redraw" {
+test "a release does nothing if a key has closed its panel, even before the redraw" {
   var user = dragging_to_b_over_quit()
   _ = user.menus.handle(:key(each(:escape, :right)), user.now)
   user.expect_idle_release(each(175, 176), 84)
 }
 
-test "it still chooses a row that has moved but stayed under it" {
+test "a release chooses a row that has moved but stayed under it" {
   var user = dragging_to_b_over_quit()
   user.look.overlap = 80
   draw(edit user.menus, user.look)

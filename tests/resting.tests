@@ -44,7 +44,7 @@ test "a trembling hand is resting" {
   expect user.sees() == "File > Save"
 }
 
-test "it's resting with two submenus open too" {
+test "a trembling hand is resting with two submenus open" {
   var user = on_recent_with_older_open()
   low = Rect { x: 200, y: 120, width: 100, height: 200 }
   user.menus.set_layout(user.menus.panels()[3].id, low, [low])
@@ -103,7 +103,7 @@ fn stopped_on_save() -> User {
   user
 }
 
-test "an event that does nothing else leaves the row to take over on time" {
+test "an event that does nothing else leaves a waiting row to take over on time" {
   at = Point { x: 50, y: 70 }
   event: Event = each(:release(at), :key(:char('z')), :key(:char('\u{301}')), :move(at), :tick)
   var user = stopped_on_save()
@@ -114,7 +114,7 @@ test "an event that does nothing else leaves the row to take over on time" {
   expect user.sees() == "File > Save"
 }
 
-test "so does a key that has no row to act on" {
+test "a key that has no row to act on leaves a waiting row to take over on time" {
   var user = User.new([Item.submenu("a", "A", [Item.separator()]), Item.command("b", "B")])
   _ = user.clicks(50, 5)
   user.moves(70, 15)
@@ -124,7 +124,7 @@ test "so does a key that has no row to act on" {
   expect user.sees() == "B"
 }
 
-test "and the release of a click that a panel has covered" {
+test "the release of a click that a panel has covered leaves a waiting row to take over on time" {
   var user = User.new()
   _ = user.clicks(30, 10)
   _ = user.presses(20, 59)
@@ -158,7 +158,7 @@ test "a key that moves a highlight, or opens or closes a panel, ends the wait" {
   expect user.menus.deadline() is none and user.sees() == seen
 }
 
-test "so does a key that changes a mark and leaves the menu open" {
+test "a key that changes a mark and leaves the menu open ends the wait" {
   var user = User.new([Item.submenu("a", "A", [Item.checkbox("c", "C")]), Item.command("b", "B")])
   _ = user.clicks(50, 5)
   user.keys([:down])
@@ -174,7 +174,7 @@ test "a press gives the row the highlight at once, and ends the wait" {
   expect user.menus.deadline() is none and user.sees() == "File > Save"
 }
 
-test "so does the release of a drag" {
+test "the release of a drag gives the row the highlight at once, and ends the wait" {
   var user = User.new()
   _ = user.presses(30, 10)
   user.moves(20, 50)
@@ -228,19 +228,19 @@ test "with no change, a late Enter or Space still only lets the row take over" {
   expect user.sees() == "File > Quit" and user.menus.deadline() is none
 }
 
-test "so it changes no mark" {
+test "a late Enter or Space changes no mark of the row that takes over" {
   var user = crossing_new(Item.checkbox("Sync", "Sync"))
   expect press_late(edit user, each(:enter, :char(' '))) == :handled
   expect not user.menus.is_checked("Sync")
 }
 
-test "it does enter a submenu that the rest opens" {
+test "a late Enter or Space enters a submenu that the rest opens" {
   var user = crossing_new(submenu("Share", commands("Mail")))
   expect press_late(edit user, each(:enter, :char(' '))) == :handled
   expect user.sees() == "File > Share > Mail"
 }
 
-test "it chooses the highlighted row if the rest leaves that alone" {
+test "a late Enter or Space chooses the highlighted row if the rest leaves that alone" {
   var user = crossing_quit()
   user.menus.set_enabled("View", false)
   user.moves(50, -5)

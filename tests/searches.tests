@@ -35,7 +35,7 @@ test "pointing at another row ends a search" {
   expect user.send(:key(:char(' '))) == :chosen("save")
 }
 
-test "so does pointing at the row with the same number in another panel" {
+test "pointing at the row with the same number in another panel ends a search" {
   var user = keyed_into_file()
   user.keys([:down, :right])
   user.types("p")
@@ -190,7 +190,7 @@ fn type_slowly(edit user: User, text: Str) {
   }
 }
 
-test "a search follows its highlight to another row" {
+test "a search follows its highlight when a change moves it to another row" {
   var user = User.with_small_bar()
   user.keys([:menu, :down])
   user.relabel("Quit", "Log out")
@@ -201,7 +201,7 @@ test "a search follows its highlight to another row" {
   expect user.send(:key(:enter)) == :chosen("Quit")
 }
 
-test "the Space that ends it still chooses nothing" {
+test "the Space that ends a search chooses nothing after a change has moved its row" {
   var user = clicked_on_menu_of("one two")
   user.types("t")
   user.replace_items("File", commands("two one"))
@@ -243,7 +243,7 @@ test "a change doesn't put off the pause that ends a search" {
   expect user.sees() == "File > west"
 }
 
-test "one letter goes on to visit every match in the new order" {
+test "after a change, one letter goes on to visit every match in the new order" {
   var user = clicked_on_menu_of("a1 a2 a3")
   user.types("aa")
   user.replace_items("File", commands("a2 b a4 a1 a3"))

@@ -53,12 +53,12 @@ test "new menus can't give two items one shortcut, even if one is disabled or fa
   expect Menus.new([command("a", "F1"), second]) fails :duplicate_shortcut("F1")
 }
 
-test "nor can they give one to a submenu or a separator" {
+test "new menus can't give a shortcut to a submenu or a separator" {
   item = each(submenu("s", []), Item.separator())
   expect Menus.new([submenu("File", [item.with_shortcut("F1")])]) fails :misplaced_shortcut("F1")
 }
 
-test "any number of items may have none, and shortcuts that differ at all aren't shared" {
+test "any number of items may have no shortcut, and two that differ at all aren't shared" {
   menus = Menus.new([
     command("a", ""),
     command("b", ""),
@@ -104,7 +104,7 @@ test "a shortcut chooses its item at any depth, and the menus stay closed" {
   expect user.send(:shortcut(each("Ctrl+Q", "ctrl+n", "", "New"))) == :ignored
 }
 
-test "it changes marks as Enter does" {
+test "a shortcut changes marks as Enter does" {
   var user = User.with_small_bar(bar_with_shortcuts())
   expect user.send(:shortcut("Ctrl+R")) == :chosen("Ruler") and user.menus.is_checked("Ruler")
   expect user.send(:shortcut("Ctrl+R")) == :chosen("Ruler") and not user.menus.is_checked("Ruler")
@@ -114,7 +114,7 @@ test "it changes marks as Enter does" {
   }
 }
 
-test "in the menus, one that chooses nothing is handled, and one that chooses closes them" {
+test "in the menus, a shortcut that chooses nothing is handled, and one that chooses closes them" {
   var user = User.with_small_bar(bar_with_shortcuts())
   user.keys([:menu])
   expect user.send(:shortcut("")) == :handled and user.sees() == "File"
@@ -123,7 +123,7 @@ test "in the menus, one that chooses nothing is handled, and one that chooses cl
   expect user.send(:shortcut("Ctrl+R")) == :chosen("Ruler") and user.sees() == "_"
 }
 
-test "only one that chooses ends the wait" {
+test "a shortcut only ends the wait if it chooses" {
   var user = crossing_quit(bar_with_shortcuts())
   deadline = user.menus.deadline()
   expect user.send(:shortcut("Ctrl+Q")) == :handled
@@ -143,7 +143,7 @@ test "a rest that no tick reported takes effect before the shortcut does" {
   expect user.send(:shortcut("Ctrl+Q")) == :handled and user.sees() == "File > Quit"
 }
 
-test "one that chooses nothing ends a search" {
+test "a shortcut that chooses nothing ends a search" {
   var user = User.with_small_bar(bar_with_shortcuts())
   user.keys([:menu, :down])
   user.types("q")
@@ -165,7 +165,7 @@ test "the release of a drag chooses nothing once a shortcut has chosen" {
   expect user.releases(100, 36) == :handled and user.sees() == "_"
 }
 
-test "it doesn't choose a disabled item, or one inside a disabled submenu or title" {
+test "a shortcut doesn't choose a disabled item, or one inside a disabled submenu or title" {
   id = each("a", "Recent", "File")
   var user = User.with_small_bar(bar_with_shortcuts())
   user.menus.set_enabled(id, false)
@@ -176,14 +176,14 @@ test "it doesn't choose a disabled item, or one inside a disabled submenu or tit
   expect user.send(:shortcut("Ctrl+1")) == :chosen("a")
 }
 
-test "nor does it change the mark of one" {
+test "a shortcut doesn't change the mark of an item inside a disabled submenu" {
   var user = User.with_small_bar(bar_with_shortcuts())
   user.menus.set_enabled("View", false)
   expect user.send(:shortcut(each("Ctrl+R", "F2"))) == :ignored
   expect user.menus.is_checked("One") and not user.menus.is_checked("Ruler")
 }
 
-test "it follows the item that has it through new lists and labels" {
+test "a shortcut follows the item that has it through new lists and labels" {
   var user = User.with_small_bar(bar_with_shortcuts())
   user.replace_items("Recent", [command("a", "Ctrl+2"), command("b", "Ctrl+1")] + commands("c"))
   expect user.send(:shortcut("Ctrl+1")) == :chosen("b")
@@ -196,7 +196,7 @@ test "it follows the item that has it through new lists and labels" {
   expect user.send(:shortcut("Ctrl+1")) == :chosen("Zoom")
 }
 
-test "a new bar may move one to a title, and an item into a disabled submenu" {
+test "a new bar may move a shortcut to a title, and an item into a disabled submenu" {
   var user = User.with_small_bar(bar_with_shortcuts())
   old_menu = submenu("Old", [command("New", "Ctrl+N")]).disabled()
   user.replace_bar([old_menu, command("Help", "F1")])

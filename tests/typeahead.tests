@@ -53,7 +53,7 @@ test "a letter that's repeated in the middle of a search goes on to cycle" {
   }
 }
 
-test "case, accents and indentation don't count" {
+test "a search ignores case, accents and indentation" {
   expect found_by_typing(["Top", "Édition"], "ed") == "Édition"
   expect found_by_typing(["Top", "Exit", "Edit"], "e\u{301}D") == "Edit"
   expect found_by_typing(["Top", "Ébène", "Exit"], "Eé") == "Exit"
