@@ -10,6 +10,7 @@ part proofs/drag
 part proofs/journey
 part proofs/nudge
 part proofs/resting
+part proofs/steps
 
 // A panic would take its host down in the middle of a gesture.
 must not panic
@@ -191,7 +192,7 @@ pub fn Menus.panels(self) -> List<Panel> {
 pub fn Menus.set_layout(edit self, panel: PanelId, bounds: Rect, take rows: List<Rect>)
     fails WrongRowCount {
   // Drawing opens, closes and highlights nothing.
-  claim pointer.has_same_highlights(old @chain, @chain)
+  claim chain.has_same_highlights(old @chain, @chain)
 
   // An open panel takes any layout with a rectangle for each row, and the others keep theirs.
   claim fails == any depth, level in (old @chain).levels {
@@ -357,7 +358,7 @@ pub fn Menus.handle(edit self, event: Event, now: Duration) -> Outcome {
   claim if event is :move(to) and not (old self).is_due(now) {
     every depth: Int {
       if (old @pointer).is_advancing(old @chain, to, depth) {
-        pointer.has_same_panels(old @chain, @chain)
+        chain.has_same_panels(old @chain, @chain)
       }
     }
   }
@@ -368,10 +369,10 @@ pub fn Menus.handle(edit self, event: Event, now: Duration) -> Outcome {
       if (old @chain).levels[depth].layout is some(layout)
           and (old @pointer).gains_ground(to, layout.bounds)
           and not (old self).has_rested_short_of(depth, now) {
-        pointer.keeps_open(old @chain, @chain, depth)
+        chain.keeps_open(old @chain, @chain, depth)
           and @pointer.is_at_nearest(layout.bounds)
           and if @deadline() is some(due) {
-            due == now + @options.rest_delay or pointer.has_arrived(@chain, to, depth)
+            due == now + @options.rest_delay or chain.has_arrived(@chain, to, depth)
           }
       }
     }
@@ -380,7 +381,7 @@ pub fn Menus.handle(edit self, event: Event, now: Duration) -> Outcome {
   // An enabled row that the pointer has come to rest on takes over.
   claim if event is :tick and (old self).is_due(now) and old @pointer.position is some(at) {
     every spot: Spot {
-      if pointer.is_over_enabled(old @chain, at, spot) { pointer.has_taken_over(@chain, spot) }
+      if chain.is_over_enabled(old @chain, at, spot) { chain.has_taken_over(@chain, spot) }
     }
   }
 
@@ -409,10 +410,10 @@ pub fn Menus.handle(edit self, event: Event, now: Duration) -> Outcome {
       and not (old @pointer).is_nudge(old @chain, to, @options)
       and not (old self).is_due(now) {
     every spot: Spot {
-      if pointer.is_over_enabled(old @chain, to, spot) and @deadline() is none {
+      if chain.is_over_enabled(old @chain, to, spot) and @deadline() is none {
         @chain.levels[spot.depth].highlight == spot.row
           and if (old @pointer).is_coming_to(old @chain, spot) {
-            pointer.has_taken_over(@chain, spot)
+            chain.has_taken_over(@chain, spot)
           }
       }
     }
@@ -421,7 +422,7 @@ pub fn Menus.handle(edit self, event: Event, now: Duration) -> Outcome {
   // A row that has to wait is still under the pointer.
   claim if event is :move(to) and not (old self).is_due(now) and @deadline() is not none {
     every spot: Spot {
-      if pointer.is_over_enabled(old @chain, to, spot) { pointer.is_over_enabled(@chain, to, spot) }
+      if chain.is_over_enabled(old @chain, to, spot) { chain.is_over_enabled(@chain, to, spot) }
     }
   }
 
@@ -429,7 +430,7 @@ pub fn Menus.handle(edit self, event: Event, now: Duration) -> Outcome {
   // highlight if further panels have closed.
   claim if event is :move(at) | :press(at) and not (old self).is_due(now) {
     if (old @chain).hit(at) is :row(spot) and (old @chain).is_open(spot) {
-      pointer.keeps_open(old @chain, @chain, spot.depth + 1)
+      chain.keeps_open(old @chain, @chain, spot.depth + 1)
         and if @chain.levels.size < (old @chain).levels.size {
           @chain.deepest() == spot.depth + 1 and @chain.levels[spot.depth + 1].highlight is none
         }
@@ -444,7 +445,7 @@ pub fn Menus.handle(edit self, event: Event, now: Duration) -> Outcome {
   // An event that does nothing else leaves that deadline as it was.
   claim if not (old self).is_due(now)
       and result is not :chosen(_)
-      and pointer.has_same_highlights(old @chain, @chain)
+      and chain.has_same_highlights(old @chain, @chain)
       and (event is :key(_) | :shortcut(_) | :tick
         or (event is :move(to) and old @pointer.position == to)) {
     @deadline() == (old self).deadline()
@@ -463,8 +464,8 @@ pub fn Menus.handle(edit self, event: Event, now: Duration) -> Outcome {
   // The enabled row under a press takes over. So does one under a release, or the deadline stays.
   claim if event is :press(at) | :release(at) and not (old self).is_due(now) {
     every spot: Spot {
-      if pointer.is_over_enabled(old @chain, at, spot) and @is_active() {
-        pointer.has_taken_over(@chain, spot)
+      if chain.is_over_enabled(old @chain, at, spot) and @is_active() {
+        chain.has_taken_over(@chain, spot)
           or (event is :release(_) and @deadline() == (old self).deadline())
       }
     }
@@ -544,7 +545,22 @@ spec fn Menus.is_due(self, now: Duration) -> Bool { @deadline() is some(due) and
 
 // Whether the pointer has come to rest by now, without having reached the panel at this depth.
 spec fn Menus.has_rested_short_of(self, depth: Int, now: Duration) -> Bool {
-  @is_due(now) and not (@pointer.position is some(at) and pointer.has_arrived(@chain, at, depth))
+  @is_due(now) and not (@pointer.position is some(at) and chain.has_arrived(@chain, at, depth))
+}
+
+// Whether an event leaves the button down, and the pointer within the wobble of where it was
+// pressed.
+spec fn keeps_clicking(event: Event, at: Point, options: Options) -> Bool {
+  match event {
+    :key(_) | :shortcut(_) | :tick => true
+    :move(to) => to.distance(at) <= options.wobble
+    :press(_) | :release(_) => false
+  }
+}
+
+// Whether an event leaves the button down, and the pointer at this point.
+spec fn keeps_still(event: Event, at: Point) -> Bool {
+  event is :key(_) | :shortcut(_) | :tick or event == :move(at)
 }
 
 // Every command fires here.
@@ -660,7 +676,7 @@ fn Menus.replace_items(edit self, panel: PanelId, take items: List<Item>) fails 
   @pointer.note_panels(@chain)
   @keyboard.follow_change(focused, @chain)
 
-  proof focus_follows(old @chain, @chain)
+  proof keyboard.focus_follows(old @chain, @chain)
   prove watches_pointer(old self, self)
   prove change.keeps_panel_ids(old @chain.tree, @chain.tree)
   prove keeps_marks(old self, self)
@@ -705,16 +721,9 @@ spec fn keeps_marks(before: Menus, after: Menus) -> Bool {
 spec fn keeps_searching(before: Menus, after: Menus) -> Bool {
   every now: Duration {
     after.keyboard.is_searching(after.chain, now, after.options)
-      == (keeps_focus(before.chain, after.chain)
+      == (keyboard.keeps_focus(before.chain, after.chain)
         and before.keyboard.is_searching(before.chain, now, before.options))
   }
-}
-
-// Whether the panel that keys acted on is still open, and hasn't lost its highlight.
-spec fn keeps_focus(before: Chain, after: Chain) -> Bool {
-  depth = keyboard.focus(before)
-  after.levels.get(depth) is some(level)
-    and (level.highlight is none) == (before.levels[depth].highlight is none)
 }
 
 // Every panel keeps its layout, so draw them again if the new label needs more room.

@@ -2,55 +2,6 @@
 // to be proved.
 part of menus
 
-// Something that the program does between two events. It may be refused.
-type Edit =
-  | items(Text, List<Item>)
-  | bar(List<Item>)
-  | label(Text, Text)
-  | enabled(Text, Bool)
-  | layout(PanelId, Rect, List<Rect>)
-
-fn perform(edit menus: Menus, take action: Edit) {
-  claim highlighted_item(menus) is none or highlighted_item(menus) == highlighted_item(old menus)
-  claim if has_keys_in_deepest(old menus) { has_keys_in_deepest(menus) }
-
-  match take action {
-    :items(id, list) => menus.set_items(id, list) catch _ {}
-    :bar(list) => menus.set_bar(list) catch _ {}
-    :label(id, label) => menus.set_label(id, label) catch _ {}
-    :enabled(id, is_enabled) => menus.set_enabled(id, is_enabled) catch _ {}
-    :layout(panel, bounds, rows) => menus.set_layout(panel, bounds, rows) catch _ {}
-  }
-}
-
-type Step = event(Timed) | action(Edit)
-
-fn take_step(edit menus: Menus, step: Step) {
-  match step {
-    :event(timed) => _ = menus.handle(timed.event, timed.at)
-    :action(action) => perform(edit menus, action)
-  }
-}
-
-// A change leaves the keys with the same panel, unless it takes that panel's highlight away.
-proof fn focus_follows(before: Chain, after: Chain) {
-  require chain.has_followed(before, after)
-
-  spec was = keyboard.focused_row(before)
-  spec now = keyboard.focused_row(after)
-
-  claim keeps_focus(before, after) == (now.0 == was.0 and (now.1 is none) == (was.1 is none))
-
-  chain.panels_differ(before)
-  prove if keeps_focus(before, after) { keyboard.focus(after) == keyboard.focus(before) }
-}
-
-// The id and kind of the item that's highlighted in the deepest panel.
-spec fn highlighted_item(menus: Menus) -> (Text, Kind)? {
-  entry = try menus.chain.highlighted(menus.chain.deepest())
-  (entry.id, entry.kind)
-}
-
 // Makes some changes, and returns what comes of Enter.
 fn enter_after(edit menus: Menus, actions: [Edit], now: Duration) -> Outcome {
   // It chooses the item that was highlighted before them, or nothing.
@@ -68,10 +19,6 @@ fn enter_after(edit menus: Menus, actions: [Edit], now: Duration) -> Outcome {
   }
 
   menus.handle(:key(:enter), now)
-}
-
-spec fn has_keys_in_deepest(menus: Menus) -> Bool {
-  keyboard.focus(menus.chain) == menus.chain.deepest()
 }
 
 // Makes some changes, and presses a key. Returns how deep the changes left the chain.

@@ -1,16 +1,6 @@
 // A law about a click. Nothing calls its function, which is only here to be proved.
 part of menus
 
-// Whether an event leaves the button down, and the pointer within the wobble of where it was
-// pressed.
-spec fn keeps_clicking(event: Event, at: Point, options: Options) -> Bool {
-  match event {
-    :key(_) | :shortcut(_) | :tick => true
-    :move(to) => to.distance(at) <= options.wobble
-    :press(_) | :release(_) => false
-  }
-}
-
 // Presses at `at`, sends some other events and makes some changes, and returns what comes of a
 // release at `end`.
 fn click(

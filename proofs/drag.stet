@@ -1,11 +1,6 @@
 // A law about the end of a drag. Nothing calls its function, which is only here to be proved.
 part of menus
 
-// Whether an event leaves the button down, and the pointer at this point.
-spec fn keeps_still(event: Event, at: Point) -> Bool {
-  event is :key(_) | :shortcut(_) | :tick or event == :move(at)
-}
-
 // Drags to `at`, where the pointer may be already, and stays there through some other events,
 // changes and redraws. Returns what comes of letting go.
 fn hold_still(

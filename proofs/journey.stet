@@ -33,18 +33,18 @@ fn travel(edit menus: Menus, moves: [Move], depth: Size, target: Rect) {
 
   // The submenu is still open, however long the journey took and whatever rows it crossed. The
   // first part of a journey is a journey too, so it was open all the way.
-  claim if is_bound_for_it { pointer.keeps_open(old menus.chain, menus.chain, depth) }
+  claim if is_bound_for_it { chain.keeps_open(old menus.chain, menus.chain, depth) }
 
   for index, move in moves {
     invariant if index == 0 { identical(menus, old menus) }
     invariant if is_bound_for_it and index > 0 {
       last = moves[index - 1]
-      pointer.keeps_open(old menus.chain, menus.chain, depth)
+      chain.keeps_open(old menus.chain, menus.chain, depth)
         and menus.pointer.position == last.to
         and menus.pointer.is_at_nearest(target)
         and if menus.deadline() is some(due) {
           due == last.at + menus.options.rest_delay
-            or pointer.has_arrived(menus.chain, last.to, depth)
+            or chain.has_arrived(menus.chain, last.to, depth)
         }
     }
 

@@ -75,6 +75,41 @@ pub spec fn Chain.is_shut_in(self, id: Str) -> Bool {
   }
 }
 
+pub spec fn has_same_panels(before: Chain, after: Chain) -> Bool {
+  after.levels.size == before.levels.size
+    and every depth, level in before.levels { after.levels[depth].panel == level.panel }
+}
+
+pub spec fn has_same_highlights(before: Chain, after: Chain) -> Bool {
+  has_same_panels(before, after)
+    and every depth, level in before.levels { after.levels[depth].highlight == level.highlight }
+}
+
+// Whether the panels as far as this depth are still open, and still where they were drawn.
+pub spec fn keeps_open(before: Chain, after: Chain, depth: Int) -> Bool {
+  0 <= depth < min(before.levels.size, after.levels.size) and every shallower in 0..=depth {
+    after.levels[shallower].panel == before.levels[shallower].panel
+      and after.levels[shallower].layout == before.levels[shallower].layout
+  }
+}
+
+// Whether the point is in the panel at this depth, or in one beyond it.
+pub spec fn has_arrived(chain: Chain, at: Point, depth: Int) -> Bool {
+  any deeper in depth..chain.levels.size { chain.covers(deeper, at) }
+}
+
+// Whether the pointer is over this row, and the row could take the highlight.
+pub spec fn is_over_enabled(chain: Chain, at: Point, spot: Spot) -> Bool {
+  chain.is_active()
+    and chain.hit(at) == :row(spot)
+    and chain.is_enabled(chain.entries(spot.depth)[spot.row])
+}
+
+// Whether the row has the highlight, and no panel is open beyond its own submenu.
+pub spec fn has_taken_over(chain: Chain, spot: Spot) -> Bool {
+  chain.levels.get(spot.depth)?.highlight == spot.row and chain.levels.size <= spot.depth + 2
+}
+
 pub proof fn offers_nothing_shut_in(chain: Chain) {
   claim every id: Text {
     if chain.offers(id) { not chain.is_shut_in(id) }

@@ -234,6 +234,26 @@ pub fn focus(chain: Chain) -> Size {
   }
 }
 
+// Whether the panel that keys acted on is still open, and hasn't lost its highlight.
+pub spec fn keeps_focus(before: Chain, after: Chain) -> Bool {
+  depth = focus(before)
+  after.levels.get(depth) is some(level)
+    and (level.highlight is none) == (before.levels[depth].highlight is none)
+}
+
+// A change leaves the keys with the same panel, unless it takes that panel's highlight away.
+pub proof fn focus_follows(before: Chain, after: Chain) {
+  require chain.has_followed(before, after)
+
+  spec was = focused_row(before)
+  spec now = focused_row(after)
+
+  claim keeps_focus(before, after) == (now.0 == was.0 and (now.1 is none) == (was.1 is none))
+
+  chain.panels_differ(before)
+  prove if keeps_focus(before, after) { focus(after) == focus(before) }
+}
+
 fn is_on_submenu(chain: Chain, depth: Size) -> Bool {
   require depth < chain.levels.size
 

@@ -1,6 +1,8 @@
 // What the pointer does to the chain.
 import ./aim { Trip }
-import ./chain { Chain, Hit, RowId, Spot }
+import ./chain {
+  Chain, Hit, RowId, Spot, has_arrived, has_same_panels, is_over_enabled, keeps_open,
+}
 import ./geometry { Point, Rect }
 import ./heading { heads_for }
 import ./options { Options }
@@ -83,24 +85,6 @@ pub spec fn Pointer.is_advancing(self, chain: Chain, to: Point, depth: Int) -> B
     and if chain.hit(to) is :row(spot) { spot.depth < depth }
 }
 
-pub spec fn has_same_panels(before: Chain, after: Chain) -> Bool {
-  after.levels.size == before.levels.size
-    and every depth, level in before.levels { after.levels[depth].panel == level.panel }
-}
-
-pub spec fn has_same_highlights(before: Chain, after: Chain) -> Bool {
-  has_same_panels(before, after)
-    and every depth, level in before.levels { after.levels[depth].highlight == level.highlight }
-}
-
-// Whether the panels as far as this depth are still open, and still where they were drawn.
-pub spec fn keeps_open(before: Chain, after: Chain, depth: Int) -> Bool {
-  0 <= depth < min(before.levels.size, after.levels.size) and every shallower in 0..=depth {
-    after.levels[shallower].panel == before.levels[shallower].panel
-      and after.levels[shallower].layout == before.levels[shallower].layout
-  }
-}
-
 // Whether the pointer is as near to the target as it has been since it set out.
 pub spec fn Pointer.is_at_nearest(self, target: Rect) -> Bool {
   @position is some(at) and aim.has_kept_back(@trip, target, target.distance(at))
@@ -108,23 +92,6 @@ pub spec fn Pointer.is_at_nearest(self, target: Rect) -> Bool {
 
 pub spec fn Pointer.gains_ground(self, to: Point, target: Rect) -> Bool {
   @position is some(from) and aim.gains_ground(@trip, from, to, target)
-}
-
-// Whether the point is in the panel at this depth, or in one beyond it.
-pub spec fn has_arrived(chain: Chain, at: Point, depth: Int) -> Bool {
-  any deeper in depth..chain.levels.size { chain.covers(deeper, at) }
-}
-
-// Whether the pointer is over this row, and the row could take the highlight.
-pub spec fn is_over_enabled(chain: Chain, at: Point, spot: Spot) -> Bool {
-  chain.is_active()
-    and chain.hit(at) == :row(spot)
-    and chain.is_enabled(chain.entries(spot.depth)[spot.row])
-}
-
-// Whether the row has the highlight, and no panel is open beyond its own submenu.
-pub spec fn has_taken_over(chain: Chain, spot: Spot) -> Bool {
-  chain.levels.get(spot.depth)?.highlight == spot.row and chain.levels.size <= spot.depth + 2
 }
 
 // Whether a move to this row comes from somewhere else, or during a wait.
