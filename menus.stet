@@ -388,7 +388,7 @@ pub fn Menus.handle(edit self, event: Event, now: Duration) -> Outcome {
   // A nudge changes no panel or highlight, starts no wait and ends no search.
   claim if event is :move(to) and (old @pointer).is_nudge(old @chain, to, @options) {
     identical(@chain, old @chain)
-      and @pointer.keyed_at == old @pointer.keyed_at
+      and @pointer.nudge_origin == old @pointer.nudge_origin
       and @deadline() is none
       and if (old @keyboard).is_searching(old @chain, now, @options) { @keyboard == old @keyboard }
   }
@@ -397,10 +397,11 @@ pub fn Menus.handle(edit self, event: Event, now: Duration) -> Outcome {
   claim if event is :key(_) | :shortcut(_) {
     if result is :chosen(_) or not (old self).is_due(now) {
       has_effect = result is :chosen(_) or @chain.tip() != (old @chain).tip()
-      @pointer.keyed_at == if has_effect { @pointer.position } else { old @pointer.keyed_at }
+      @pointer.nudge_origin
+        == if has_effect { @pointer.position } else { old @pointer.nudge_origin }
     }
   } else {
-    @pointer.keyed_at is none or @pointer.keyed_at == old @pointer.keyed_at
+    @pointer.nudge_origin is none or @pointer.nudge_origin == old @pointer.nudge_origin
   }
 
   // Any other move on an enabled row leaves a deadline, or else highlights it at once. If the
@@ -506,9 +507,7 @@ pub fn Menus.handle(edit self, event: Event, now: Duration) -> Outcome {
   // A key with no effect has to leave the deadline, or the row under the pointer would never take
   // over.
   if event is :key(_) and @chain.tip() != tip { @pointer.yield_to_key() }
-  if event is :key(_) and @chain.deepest() > deepest {
-    @pointer.note_opened_by_key(@chain.deepest())
-  }
+  if event is :key(_) and @chain.deepest() > deepest { @pointer.shield(@chain.deepest()) }
 
   prove identical(@chain.tree, old @chain.tree) and identical(@chain.disabled, old @chain.disabled)
   prove if request is :choose | :choose_and_stay and @chain.tip().1 is not none {

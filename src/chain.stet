@@ -10,7 +10,7 @@ pub data Level {
   highlight: Size? = none,
   layout: Layout? = none,
   // Whether keys act on it even with no highlight, since a key entered it or the program took that.
-  keeps_keys: Bool = false,
+  is_focus_pinned: Bool = false,
 }
 
 // Where a panel was drawn. It's forgotten when the panel closes, since it may open somewhere else.
@@ -290,18 +290,19 @@ pub fn Chain.open_submenu(edit self) {
   if @highlighted(@deepest())?.kind is some(:submenu(panel)) { @levels.push(Level { panel }) }
 }
 
-pub fn Chain.keep_keys_in_deepest(edit self) { @levels[@deepest()].keeps_keys = true }
+// Gives the deepest panel the keys, whether or not it has a highlight.
+pub fn Chain.pin_focus(edit self) { @levels[@deepest()].is_focus_pinned = true }
 
 // Leaves it to the highlights alone to say which panel has the keys.
-pub fn Chain.free_keys(edit self) {
+pub fn Chain.unpin_focus(edit self) {
   claim @levels.size == (old @levels).size
   claim every depth, level in @levels {
-    identical(level, Level { ..(old @levels)[depth], keeps_keys: false })
+    identical(level, Level { ..(old @levels)[depth], is_focus_pinned: false })
   }
 
   claim every point: Point { @hit(point) == (old self).hit(point) }
 
-  for edit level in @levels { level.keeps_keys = false }
+  for edit level in @levels { level.is_focus_pinned = false }
 }
 
 // A row that's disabled loses its highlight, and its submenu closes.
@@ -314,7 +315,7 @@ pub fn Chain.set_enabled(edit self, id: Str, is_enabled: Bool) {
   for depth in 0..@levels.size {
     if @highlighted(depth) is some(entry) and entry.id == id {
       @clear(depth)
-      @keep_keys_in_deepest()
+      @pin_focus()
       break
     }
   }
@@ -369,8 +370,8 @@ pub spec fn is_carried_over(
     and after.panels.get(was.panel) is some(sheet)
     and level.layout
       == if is_same_list(old_sheet.entries, sheet.entries) { was.layout } else { none }
-    and level.keeps_keys
-      == (was.keeps_keys or (was.highlight is not none and level.highlight is none))
+    and level.is_focus_pinned
+      == (was.is_focus_pinned or (was.highlight is not none and level.highlight is none))
     and if was.highlight is some(row) {
       old_sheet.entries.get(row) is some(entry)
         and level.highlight == row_of(entry, was.panel, after, disabled)
@@ -488,7 +489,7 @@ fn follow(edit levels: List<Level>, tree: Tree, branch: Tree, disabled: Set<Text
       level.highlight = place.row
     } else {
       level.highlight = none
-      level.keeps_keys = true
+      level.is_focus_pinned = true
       levels.truncate(depth + 1)
       return
     }

@@ -218,8 +218,10 @@ fn activate(edit chain: Chain, depth: Size) -> Request {
   :handle
 }
 
-// The depth of the panel that keys act on. A nested submenu that has opened under the pointer
-// doesn't take the keys from its parent until it has been entered, but a drop-down does.
+// The depth of the panel that keys act on. That's the deepest, except that a nested submenu with no
+// highlight leaves them with its parent, as when it has only opened under the pointer. It does have
+// them if its focus is pinned, because a key entered it, or because it lost its highlight to a new
+// list or to `set_enabled`.
 pub fn focus(chain: Chain) -> Size {
   claim result < chain.levels.size
   claim result == chain.deepest()
@@ -227,7 +229,7 @@ pub fn focus(chain: Chain) -> Size {
 
   deepest = chain.deepest()
   level = chain.levels[deepest]
-  if deepest >= 2 and level.highlight is none and not level.keeps_keys {
+  if deepest >= 2 and level.highlight is none and not level.is_focus_pinned {
     deepest - 1
   } else {
     deepest
@@ -283,7 +285,7 @@ fn go_along_bar(edit chain: Chain, direction: Direction) {
 
 fn enter_submenu(edit chain: Chain, depth: Size, direction: Direction) {
   if depth == chain.deepest() { chain.open_submenu() }
-  chain.keep_keys_in_deepest()
+  chain.pin_focus()
   go_to_end(edit chain, chain.deepest(), direction)
 }
 

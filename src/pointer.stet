@@ -31,12 +31,13 @@ pub type Pointer {
   pub readonly position: Point? = none,
   held: Press? = none,
   trip: Trip? = none,
-  // The least depth at which a key has opened a panel since the pointer came onto its row.
-  keyed_depth: Size? = none,
+  // The least depth at which a key has opened a panel since the pointer came onto its row. While a
+  // panel is open there, moving within that row closes none.
+  shield_depth: Size? = none,
   // Where the pointer was at the last key that had an effect, if it has only been nudged since.
-  pub readonly keyed_at: Point? = none,
+  pub readonly nudge_origin: Point? = none,
 }
-  claim @keyed_at is none or @trip is none
+  claim @nudge_origin is none or @trip is none
 
 pub fn Pointer.new() -> Pointer { Pointer {} }
 
@@ -101,7 +102,7 @@ pub spec fn Pointer.is_coming_to(self, chain: Chain, spot: Spot) -> Bool {
 
 // Whether a move stays on its row, and within the wobble of where a key left the pointer.
 pub spec fn Pointer.is_nudge(self, chain: Chain, to: Point, options: Options) -> Bool {
-  @keyed_at is some(at)
+  @nudge_origin is some(at)
     and to.distance(at) <= options.wobble
     and @position is some(from)
     and chain.hit(from) == chain.hit(to)
@@ -138,12 +139,15 @@ pub fn Pointer.move(
     }
   }
 
-  previous = @go_to(chain, to, options)
+  previous = @position
+  is_nudge = @is_nudged_to(chain, to, options)
+  if not is_nudge { @nudge_origin = none }
+  @go_to(chain, to, options)
   if not chain.is_active() { return :ignore }
 
   // A nudge mustn't undo what a key did, and nor must the move that some systems report after each
   // redraw.
-  if @keyed_at is not none or previous == to { return :handle }
+  if is_nudge or previous == to { return :handle }
 
   trip = @trip.take()
   hit = chain.hit(to)
@@ -152,12 +156,12 @@ pub fn Pointer.move(
   }
 
   :row(spot) = hit else return :handle
-  chain.free_keys()
+  chain.unpin_focus()
 
   // A row of the chain only has something to take over from if further panels are open. If keys
   // opened them while the pointer was here, moving within the row mustn't undo that.
-  is_keyed = trip is none and @keyed_depth is some(depth) and depth <= chain.deepest()
-  if chain.is_open(spot) and (is_keyed or not chain.is_open_further(spot)) { return :handle }
+  is_shielded = trip is none and @shield_depth is some(depth) and depth <= chain.deepest()
+  if chain.is_open(spot) and (is_shielded or not chain.is_open_further(spot)) { return :handle }
 
   if previous is some(from) {
     @trip = aim.follow(trip, from, to, chain.bounds_beyond(spot.depth), now, options)
@@ -192,11 +196,11 @@ fn Pointer.end_trip(edit self) { @trip = none }
 // A key that has an effect says what the user wants, so there's no longer any need to guess.
 pub fn Pointer.yield_to_key(edit self) {
   @end_trip()
-  @keyed_at = @position
+  @nudge_origin = @position
 }
 
-pub fn Pointer.note_opened_by_key(edit self, depth: Size) {
-  @keyed_depth = min(depth, @keyed_depth else depth)
+pub fn Pointer.shield(edit self, depth: Size) {
+  @shield_depth = min(depth, @shield_depth else depth)
 }
 
 // Call this after anything that may open, close or move a panel.
@@ -260,8 +264,8 @@ pub fn Pointer.press(edit self, edit chain: Chain, at: Point) -> Request {
   claim if result is :handle { @click() == (at, (old chain).row_at(at)) }
 
   @position = at
-  @keyed_depth = none
-  @keyed_at = none
+  @shield_depth = none
+  @nudge_origin = none
   @cancel()
   hit = chain.hit(at)
   if is_away(hit) and not chain.is_active() { return :ignore }
@@ -270,7 +274,7 @@ pub fn Pointer.press(edit self, edit chain: Chain, at: Point) -> Request {
   row = chain.row_at(at)
   @held = Press { at, row, was_on_open_title, last_row: row }
   if hit is :row(spot) {
-    chain.free_keys()
+    chain.unpin_focus()
     point_at(edit chain, spot)
   } else if is_away(hit) {
     chain.clear(0)
@@ -296,7 +300,8 @@ pub fn Pointer.release(edit self, edit chain: Chain, at: Point, options: Options
       }
   }
 
-  _ = @go_to(chain, at, options)
+  if not @is_nudged_to(chain, at, options) { @nudge_origin = none }
+  @go_to(chain, at, options)
   press = @held.take() else return :ignore
 
   // A panel may have opened over the row that was clicked, and the click wasn't meant for it.
@@ -310,7 +315,7 @@ pub fn Pointer.release(edit self, edit chain: Chain, at: Point, options: Options
 
   // The releases above do nothing, so they leave the deadline of a row that is waiting.
   @end_trip()
-  @keyed_at = none
+  @nudge_origin = none
   hit = chain.hit(at)
   is_on_pressed_row = chain.row_at(at) == press.row
   if (press.was_on_open_title and (is_click or is_on_pressed_row))
@@ -327,8 +332,13 @@ pub fn Pointer.release(edit self, edit chain: Chain, at: Point, options: Options
   :handle
 }
 
-// Returns where the pointer was before.
-fn Pointer.go_to(edit self, chain: Chain, to: Point, options: Options) -> Point? {
+fn Pointer.is_nudged_to(self, chain: Chain, to: Point, options: Options) -> Bool {
+  @nudge_origin is some(origin)
+    and to.distance(origin) <= options.wobble
+    and stays_on_row(chain, @position, to)
+}
+
+fn Pointer.go_to(edit self, chain: Chain, to: Point, options: Options) {
   claim every at: Point, row: RowId? {
     if (old self).is_watching(at, row) and to.distance(at) <= options.wobble {
       @is_watching(at, row)
@@ -342,13 +352,8 @@ fn Pointer.go_to(edit self, chain: Chain, to: Point, options: Options) -> Point?
     if not (is_near and stays_on_row(chain, @position, to)) { press.last_row = chain.row_at(to) }
   }
 
-  if @keyed_depth is not none and not stays_on_row(chain, @position, to) { @keyed_depth = none }
-  if @keyed_at is some(at)
-      and (to.distance(at) > options.wobble or not stays_on_row(chain, @position, to)) {
-    @keyed_at = none
-  }
-
-  replace(edit @position, to)
+  if @shield_depth is not none and not stays_on_row(chain, @position, to) { @shield_depth = none }
+  @position = to
 }
 
 fn stays_on_row(chain: Chain, from: Point?, to: Point) -> Bool {
