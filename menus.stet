@@ -510,8 +510,8 @@ pub fn Menus.handle(edit self, event: Event, now: Duration) -> Outcome {
   if event is :key(_) and @chain.deepest() > deepest { @pointer.shield(@chain.deepest()) }
 
   prove identical(@chain.tree, old @chain.tree) and identical(@chain.disabled, old @chain.disabled)
-  prove if request is :choose | :choose_and_stay and @chain.tip().1 is not none {
-    (old @chain).levels.get(@chain.deepest())?.panel == @chain.tip().0
+  prove if request is :choose | :choose_and_stay and @chain.tip().highlight is not none {
+    (old @chain).levels.get(@chain.deepest())?.panel == @chain.tip().panel
   }
 
   prove if request is :choose | :choose_and_stay {
@@ -669,7 +669,7 @@ fn Menus.replace_items(edit self, panel: PanelId, take items: List<Item>) fails 
   if planned.is_idle(@chain.tree) { return }
 
   @pointer.note_change(@chain)
-  focused = keyboard.focused_row(@chain)
+  focused = keyboard.focused_cursor(@chain)
   planned.update_marks(edit @marks)
   @chain.apply(planned)
   @pointer.note_panels(@chain)

@@ -18,6 +18,9 @@ pub data Layout { bounds: Rect, rows: List<Rect> }
 
 pub data Spot { depth: Size, row: Size }
 
+// A panel, and the row that's highlighted in it.
+pub data Cursor { panel: PanelId, highlight: Size? }
+
 // A row of the tree. A Spot can't stand for one for long, since another panel may open at its
 // depth, and a panel's items may change places.
 pub data RowId { panel: PanelId, id: Text, kind: Kind }
@@ -156,12 +159,15 @@ pub fn Chain.is_active(self) -> Bool { @levels[0].highlight is not none }
 
 pub fn Chain.deepest(self) -> Size { @levels.size - 1 }
 
-// The deepest panel and its highlight. Only one chain leads there, so this changes whenever a panel
-// opens or closes, or any highlight moves.
-pub fn Chain.tip(self) -> (PanelId, Size?) {
-  level = @levels[@deepest()]
-  (level.panel, level.highlight)
+pub fn Chain.cursor(self, depth: Size) -> Cursor {
+  require depth < @levels.size
+
+  Cursor { panel: @levels[depth].panel, highlight: @levels[depth].highlight }
 }
+
+// The deepest panel's cursor. Only one chain leads there, so this changes whenever a panel opens or
+// closes, or any highlight moves.
+pub fn Chain.tip(self) -> Cursor { @cursor(@deepest()) }
 
 pub fn Chain.entries(self, depth: Size) -> [Entry] {
   require depth < @levels.size

@@ -1,10 +1,9 @@
 // What each key does to the chain.
-import ./chain { Chain }
+import ./chain { Chain, Cursor }
 import ./marks
 import ./options { Options }
 import ./request { Request }
 import ./ring
-import ./tree { PanelId }
 import ./typeahead { Search }
 
 // `menu` is the key that moves to the bar and back again, which is often F10 or Alt. The space bar
@@ -14,7 +13,7 @@ pub type Key = menu | up | down | left | right | home | end | enter | escape | c
 type Direction = forward | backward
 
 // A search, and when and where its last letter left the highlight.
-type Typing { search: Search, at: Duration, panel: PanelId, highlight: Size? }
+type Typing { search: Search, at: Duration, cursor: Cursor }
 
 pub type Keyboard { typing: Typing? = none }
 
@@ -162,29 +161,29 @@ pub fn Keyboard.forget_ended_search(edit self, chain: Chain, now: Duration, opti
   if @live_search(chain, now, options) is none { @typing = none }
 }
 
-// The panel that keys act on, and its highlight.
-pub fn focused_row(chain: Chain) -> (PanelId, Size?) {
-  level = chain.levels[focus(chain)]
-  (level.panel, level.highlight)
-}
+// The cursor of the panel that keys act on.
+pub fn focused_cursor(chain: Chain) -> Cursor { chain.cursor(focus(chain)) }
 
-// Lets a search follow its highlight through a change to the items. `before` is what `focused_row`
-// was. A search that had ended is forgotten, or a row that moved could bring it back to life.
-pub fn Keyboard.follow_change(edit self, before: (PanelId, Size?), chain: Chain) {
-  (panel, highlight) = focused_row(chain)
-  has_followed = panel == before.0 and (highlight is none) == (before.1 is none)
-  if has_followed and edit @typing is some(typing) and (typing.panel, typing.highlight) == before {
-    typing.highlight = highlight
+// Lets a search follow its highlight through a change to the items. `before` is what
+// `focused_cursor` was. A search that had ended is forgotten, or a row that moved could bring it
+// back to life.
+pub fn Keyboard.follow_change(edit self, before: Cursor, chain: Chain) {
+  after = focused_cursor(chain)
+  if has_followed(before, after) and edit @typing is some(typing) and typing.cursor == before {
+    typing.cursor = after
   } else {
     @typing = none
   }
 }
 
+fn has_followed(before: Cursor, after: Cursor) -> Bool {
+  after.panel == before.panel and (after.highlight is none) == (before.highlight is none)
+}
+
 // A search ends after a pause, or when something else has moved the highlight.
 fn Keyboard.live_search(self, chain: Chain, now: Duration, options: Options) -> Search? {
   typing = try @typing
-  level = chain.levels[focus(chain)]
-  is_in_place = typing.panel == level.panel and typing.highlight == level.highlight
+  is_in_place = typing.cursor == focused_cursor(chain)
   if is_in_place and now - typing.at < options.typing_pause { typing.search } else { none }
 }
 
@@ -199,8 +198,7 @@ fn type_letter(edit chain: Chain, search: Search?, letter: Str, now: Duration) -
     next = longer
   }
 
-  level = chain.levels[depth]
-  Typing { search: try next, at: now, panel: level.panel, highlight: level.highlight }
+  Typing { search: try next, at: now, cursor: chain.cursor(depth) }
 }
 
 fn search_keys(chain: Chain, depth: Size) -> List<Str?> {
@@ -247,10 +245,7 @@ pub spec fn keeps_focus(before: Chain, after: Chain) -> Bool {
 pub proof fn focus_follows(before: Chain, after: Chain) {
   require chain.has_followed(before, after)
 
-  spec was = focused_row(before)
-  spec now = focused_row(after)
-
-  claim keeps_focus(before, after) == (now.0 == was.0 and (now.1 is none) == (was.1 is none))
+  claim keeps_focus(before, after) == has_followed(focused_cursor(before), focused_cursor(after))
 
   chain.panels_differ(before)
   prove if keeps_focus(before, after) { focus(after) == focus(before) }

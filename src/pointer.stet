@@ -291,7 +291,7 @@ pub fn Pointer.release(edit self, edit chain: Chain, at: Point, options: Options
       and entry.id == row.id
       and entry.kind == row.kind
       and (old chain).covers(chain.deepest(), at)
-      and (old chain).levels[chain.deepest()].panel == chain.tip().0
+      and (old chain).levels[chain.deepest()].panel == chain.tip().panel
       and if (old self).click() is some((start, pressed)) and at.distance(start) <= options.wobble {
         pressed == row
       }
