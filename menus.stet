@@ -3,6 +3,16 @@
 
 pub module
 
+// The rules that the methods here claim.
+part rules/changes
+part rules/choices
+part rules/deadline
+part rules/keys
+part rules/moves
+part rules/releases
+part rules/shortcuts
+
+// Laws about several calls, which are proved from those rules.
 part proofs/changes
 part proofs/click
 part proofs/cycling
@@ -222,271 +232,54 @@ pub fn Menus.is_active(self) -> Bool { @chain.is_active() }
 // `now` is when the event happened, counted from any start that you like on a clock that never goes
 // back.
 pub fn Menus.handle(edit self, event: Event, now: Duration) -> Outcome {
-  // A disabled command never fires, and no event enables one.
-  claim if result is :chosen(id) { not (old @chain.disabled).has(id) }
-  claim identical(@chain.disabled, old @chain.disabled)
+  // Keys, in rules/keys.stet.
+  claim key_chooses_only_highlighted(old self, event, result)
+  claim enter_chooses_highlighted(old self, event, now, result)
+  claim search_never_chooses(old self, event, now, result, self)
+  claim space_types_or_chooses(old self, event, now, result, self)
 
-  // What's chosen isn't inside any disabled submenu. Unless a shortcut chose it, it's a row of a
-  // panel that was open.
-  claim if result is :chosen(id) and event is not :shortcut(_) { (old @chain).offers(id) }
-  claim if result is :chosen(id) { not (old @chain).is_shut_in(id) } by {
-    chain.offers_nothing_shut_in(old @chain)
-  }
+  // Shortcuts, in rules/shortcuts.stet.
+  claim shortcut_chooses_only_its_item(old self, event, result, self)
+  claim shortcut_chooses_if_it_can(old self, event, result)
+  claim idle_shortcut_only_ends_search(old self, event, now, result, self)
 
-  // A shortcut chooses only the item that has it now, and closes the menus. It always does, unless
-  // that item is disabled or inside a disabled submenu.
-  claim if event is :shortcut(shortcut) and result is :chosen(id) {
-    (old @chain).tree.has_shortcut(id, shortcut)
-      and @chain.tree.kind_of(id) is some(:command | :checkbox | :radio(_))
-      and not @is_active()
-      and @chain.levels.size == 1
-  }
+  // Moves, in rules/moves.stet.
+  claim knows_position(old self, event, self)
+  claim advance_switches_nothing(old self, event, now, self)
+  claim advance_puts_off_deadline(old self, event, now, self)
+  claim nudge_does_nothing(old self, event, now, self)
+  claim nudge_starts_at_key(old self, event, now, result, self)
+  claim move_highlights_or_waits(old self, event, now, self)
+  claim waiting_row_stays(old self, event, now, self)
+  claim open_row_keeps_submenu(old self, event, now, self)
 
-  claim if event is :shortcut(shortcut) {
-    every id: Text {
-      if (old @chain).tree.has_shortcut(id, shortcut)
-          and not (old @chain.disabled).has(id)
-          and not (old @chain).is_shut_in(id) {
-        result == :chosen(id)
-      }
-    }
-  }
+  // The deadline, in rules/deadline.stet.
+  claim deadline_is_kept_or_renewed(old self, now, self)
+  claim resting_row_takes_over(old self, event, now, self)
+  claim early_tick_does_nothing(old self, event, now, result, self)
+  claim idle_event_keeps_deadline(old self, event, now, result, self)
+  claim press_or_choice_ends_wait(event, result, self)
+  claim key_ends_wait(old self, event, self)
+  claim release_ends_wait(old self, event, now, result, self)
 
-  // One that chooses nothing ends a search and does no more. It's handled only in the menus.
-  claim if event is :shortcut(_) and result is not :chosen(_) {
-    @keyboard.is_idle()
-      and (result is :handled) == (old self).is_active()
-      and if not (old self).is_due(now) {
-        identical(@chain, old @chain) and identical(@pointer, old @pointer)
-      }
-  }
+  // Presses and releases, in rules/releases.stet.
+  claim press_is_held_until_release(old self, event, result, self)
+  claim release_follows_press(old self, event, result)
+  claim pressed_row_takes_over(old self, event, now, self)
+  claim release_chooses_only_under_it(old self, event, now, result)
+  claim press_begins_click(old self, event, now, result, self)
+  claim click_chooses_its_row(old self, event, result, self)
+  claim drag_comes_to_row(old self, event, now, self)
+  claim drag_chooses_its_row(old self, event, result, self)
+  claim change_guards_release(old self, event, now, result, self)
 
-  // However late a key comes, it chooses only the deepest row that was highlighted when it was
-  // sent.
-  claim if event is :key(_) and result is :chosen(id) {
-    (old @chain).highlighted((old @chain).deepest())?.id == id
-  }
-
-  // Enter always does if that isn't a submenu, unless a rest has come first.
-  claim if event == :key(:enter) and not (old self).is_due(now) {
-    entry = (old @chain).highlighted((old @chain).deepest())
-    result is :chosen(_) or entry is none or entry?.kind is some(:submenu(_))
-  }
-
-  // During a search, Space chooses nothing, however late it comes.
-  claim if event == :key(:char(' ')) and (old @keyboard).is_searching(old @chain, now, @options) {
-    result is not :chosen(_)
-  }
-
-  // If no label expects that Space, it ends the search and does no more. With no search, it chooses
-  // the deepest highlighted row, if that isn't a submenu.
-  claim if event == :key(:char(' ')) and (old self).is_active() and not (old self).is_due(now) {
-    if (old @keyboard).is_searching(old @chain, now, @options) {
-      result is :handled
-        and @keyboard.is_idle() != (old @keyboard).expects_space(old @chain)
-        and if @keyboard.is_idle() { identical(@chain, old @chain) }
-    } else {
-      entry = (old @chain).highlighted((old @chain).deepest())
-      result is :chosen(_) or entry is none or entry?.kind is some(:submenu(_))
-    }
-  }
-
-  // A release chooses only the row under it.
-  claim if event is :release(at) and result is :chosen(id) and not (old self).is_due(now) {
-    (old @chain).hit(at) is :row(spot) and (old @chain).entries(spot.depth)[spot.row].id == id
-  }
-
-  // A press begins a click, which lasts until the pointer is dragged and chooses only that row.
-  claim if event is :press(at) and result is :handled and not (old self).is_due(now) {
-    @pointer.click() == (at, (old @chain).row_at(at))
-  }
-
-  claim if (old @pointer).click() is some((at, row)) {
-    if keeps_clicking(event, at, @options) { @pointer.click() == (at, row) }
-      and if event is :release(end)
-          and end.distance(at) <= @options.wobble
-          and result is :chosen(id) {
-            row is some(pressed) and pressed.id == id and @chain.tree.kind_of(id) == pressed.kind
-          }
-  }
-
-  // After a change under the held pointer, a release within the wobble does nothing if another row
-  // is there. That lasts until the pointer has moved further.
-  claim every at: Point, row: RowId? {
-    if (old @pointer).is_watching(at, row) {
-      is_displaced = event is :release(end)
-        and end.distance(at) <= @options.wobble
-        and not (old self).is_due(now)
-        and (old @chain).row_at(at) != row
-
-      if keeps_clicking(event, at, @options) { @pointer.is_watching(at, row) }
-        and if is_displaced { result is :handled and identical(@chain, old @chain) }
-        and if event == :release(at) and result is :chosen(id) { row?.id == id }
-    }
-  }
-
-  // A drag is on the row that it moves to, and a release there can choose no other.
-  claim if event is :move(to)
-      and (old @pointer).is_held()
-      and (old @chain).is_drawn()
-      and (old @pointer.position == to or not (old self).is_due(now)) {
-    @pointer.is_held_on(to, (old @chain).row_at(to))
-  }
-
-  claim every at: Point, row: RowId? {
-    if (old @pointer).is_held_on(at, row) {
-      if keeps_still(event, at) { @pointer.is_held_on(at, row) }
-        and if event == :release(at) and result is :chosen(id) {
-          row is some(held) and held.id == id and @chain.tree.kind_of(id) == held.kind
-        }
-    }
-  }
-
-  // Moving the pointer or waiting never chooses anything, and only a choice changes a check mark.
-  claim if event is :move(_) | :press(_) | :tick { result is not :chosen(_) }
-  claim if result is not :chosen(_) { identical(@marks, old @marks) }
-
-  // A choice flips a checkbox or checks a radio item, and unchecks only the rest of that group.
-  claim if result is :chosen(id) {
-    @chain.tree.kind_of(id) is some(kind)
-      and @marks.has(id, kind)
-        == (kind is :radio(_) or (kind is :checkbox and not (old @marks).has(id, kind)))
-      and marks.others_follow(old @marks, @marks, id, kind)
-  }
-
-  // A pointer that's advancing toward an open submenu switches nothing, unless it had come to rest.
-  claim if event is :move(to) and not (old self).is_due(now) {
-    every depth: Int {
-      if (old @pointer).is_advancing(old @chain, to, depth) {
-        chain.has_same_panels(old @chain, @chain)
-      }
-    }
-  }
-
-  // An advance puts the deadline off, so the submenu stays open for the next one.
-  claim if event is :move(to) {
-    every depth in 1..(old @chain).levels.size {
-      if (old @chain).levels[depth].layout is some(layout)
-          and (old @pointer).gains_ground(to, layout.bounds)
-          and not (old self).has_rested_short_of(depth, now) {
-        chain.keeps_open(old @chain, @chain, depth)
-          and @pointer.is_at_nearest(layout.bounds)
-          and if @deadline() is some(due) {
-            due == now + @options.rest_delay or chain.has_arrived(@chain, to, depth)
-          }
-      }
-    }
-  }
-
-  // An enabled row that the pointer has come to rest on takes over.
-  claim if event is :tick and (old self).is_due(now) and old @pointer.position is some(at) {
-    every spot: Spot {
-      if chain.is_over_enabled(old @chain, at, spot) { chain.has_taken_over(@chain, spot) }
-    }
-  }
-
-  // A nudge changes no panel or highlight, starts no wait and ends no search.
-  claim if event is :move(to) and (old @pointer).is_nudge(old @chain, to, @options) {
-    identical(@chain, old @chain)
-      and @pointer.nudge_origin == old @pointer.nudge_origin
-      and @deadline() is none
-      and if (old @keyboard).is_searching(old @chain, now, @options) { @keyboard == old @keyboard }
-  }
-
-  // Nudges are measured from where the pointer was at a key with an effect, and from nowhere else.
-  claim if event is :key(_) | :shortcut(_) {
-    if result is :chosen(_) or not (old self).is_due(now) {
-      has_effect = result is :chosen(_) or @chain.tip() != (old @chain).tip()
-      @pointer.nudge_origin
-        == if has_effect { @pointer.position } else { old @pointer.nudge_origin }
-    }
-  } else {
-    @pointer.nudge_origin is none or @pointer.nudge_origin == old @pointer.nudge_origin
-  }
-
-  // Any other move on an enabled row leaves a deadline, or else highlights it at once. If the
-  // pointer is coming to that row, it takes over too.
-  claim if event is :move(to)
-      and old @pointer.position != to
-      and not (old @pointer).is_nudge(old @chain, to, @options)
-      and not (old self).is_due(now) {
-    every spot: Spot {
-      if chain.is_over_enabled(old @chain, to, spot) and @deadline() is none {
-        @chain.levels[spot.depth].highlight == spot.row
-          and if (old @pointer).is_coming_to(old @chain, spot) {
-            chain.has_taken_over(@chain, spot)
-          }
-      }
-    }
-  }
-
-  // A row that has to wait is still under the pointer.
-  claim if event is :move(to) and not (old self).is_due(now) and @deadline() is not none {
-    every spot: Spot {
-      if chain.is_over_enabled(old @chain, to, spot) { chain.is_over_enabled(@chain, to, spot) }
-    }
-  }
-
-  // A row that's moved over or pressed keeps its open submenu, where it was drawn. That has no
-  // highlight if further panels have closed.
-  claim if event is :move(at) | :press(at) and not (old self).is_due(now) {
-    if (old @chain).hit(at) is :row(spot) and (old @chain).is_open(spot) {
-      chain.keeps_open(old @chain, @chain, spot.depth + 1)
-        and if @chain.levels.size < (old @chain).levels.size {
-          @chain.deepest() == spot.depth + 1 and @chain.levels[spot.depth + 1].highlight is none
-        }
-    }
-  }
-
-  // A tick before the deadline does nothing, so it's safe to send one on every frame.
-  claim if event is :tick and not (old self).is_due(now) {
-    result is :ignored and identical(@chain, old @chain) and identical(@pointer, old @pointer)
-  }
-
-  // An event that does nothing else leaves that deadline as it was.
-  claim if not (old self).is_due(now)
-      and result is not :chosen(_)
-      and chain.has_same_highlights(old @chain, @chain)
-      and (event is :key(_) | :shortcut(_) | :tick
-        or (event is :move(to) and old @pointer.position == to)) {
-    @deadline() == (old self).deadline()
-  }
-
-  // A press, a choice, or a key that has an effect says what the user wants, and ends the wait.
-  claim if event is :press(_) or result is :chosen(_) { @deadline() is none }
-  claim if event is :key(_) and @chain.tip() != (old @chain).tip() { @deadline() is none }
-
-  // So does a release, unless it does nothing.
-  claim if event is :release(_) and not (old self).is_due(now) {
-    does_nothing = identical(@chain, old @chain) and @deadline() == (old self).deadline()
-    does_nothing or (result is not :ignored and @deadline() is none)
-  }
-
-  // The enabled row under a press takes over. So does one under a release, or the deadline stays.
-  claim if event is :press(at) | :release(at) and not (old self).is_due(now) {
-    every spot: Spot {
-      if chain.is_over_enabled(old @chain, at, spot) and @is_active() {
-        chain.has_taken_over(@chain, spot)
-          or (event is :release(_) and @deadline() == (old self).deadline())
-      }
-    }
-  }
-
-  // The pointer is wherever it was last reported.
-  claim @pointer.position
-    == if event is :move(at) | :press(at) | :release(at) { at } else { old @pointer.position }
-
-  // A release is ignored exactly when the menus didn't take its press.
-  claim if event is :release(_) { (result is :ignored) != (old @pointer).is_held() }
-  claim @pointer.is_held() == match event {
-    :press(_) => result is :handled
-    :release(_) => false
-    :key(_) | :shortcut(_) | :move(_) | :tick => (old @pointer).is_held()
-  }
-
-  claim if @deadline() is some(due) {
-    due == now + @options.rest_delay or due == (old self).deadline()
-  }
+  // Any choice, in rules/choices.stet.
+  claim never_fires_disabled(old self, result)
+  claim chooses_from_open_panel(old self, event, result)
+  claim only_some_events_choose(event, result)
+  claim only_choices_mark(old self, result, self)
+  claim choice_sets_mark(old self, result, self)
+  claim never_fires_shut_in(old self, result) by { chain.offers_nothing_shut_in(old @chain) }
 
   // Time passes first, so that a rest takes effect even if its tick is late or missing.
   shown_tip = @chain.tip()
@@ -539,28 +332,6 @@ pub fn Menus.handle(edit self, event: Event, now: Duration) -> Outcome {
 
 // When to send a `tick` if nothing else has happened by then. Ask again after each event.
 pub fn Menus.deadline(self) -> Duration? { @pointer.deadline() }
-
-spec fn Menus.is_due(self, now: Duration) -> Bool { @deadline() is some(due) and due <= now }
-
-// Whether the pointer has come to rest by now, without having reached the panel at this depth.
-spec fn Menus.has_rested_short_of(self, depth: Int, now: Duration) -> Bool {
-  @is_due(now) and not (@pointer.position is some(at) and chain.has_arrived(@chain, at, depth))
-}
-
-// Whether an event leaves the button down, and the pointer within the wobble of where it was
-// pressed.
-spec fn keeps_clicking(event: Event, at: Point, options: Options) -> Bool {
-  match event {
-    :key(_) | :shortcut(_) | :tick => true
-    :move(to) => to.distance(at) <= options.wobble
-    :press(_) | :release(_) => false
-  }
-}
-
-// Whether an event leaves the button down, and the pointer at this point.
-spec fn keeps_still(event: Event, at: Point) -> Bool {
-  event is :key(_) | :shortcut(_) | :tick or event == :move(at)
-}
 
 // Every command fires here.
 fn Menus.choose(edit self, request: Request) -> Text? {
@@ -680,49 +451,6 @@ fn Menus.replace_items(edit self, panel: PanelId, take items: List<Item>) fails 
   prove change.keeps_panel_ids(old @chain.tree, @chain.tree)
   prove keeps_marks(old self, self)
   prove keeps_searching(old self, self)
-}
-
-// What a new list has to leave of the menus as they were.
-spec fn carries_over(before: Menus, after: Menus) -> Bool {
-  chain.has_followed(before.chain, after.chain)
-    and chain.keeps_enabled(before.chain, after.chain)
-    and change.keeps_panel_ids(before.chain.tree, after.chain.tree)
-    and keeps_marks(before, after)
-    and keeps_searching(before, after)
-    and watches_pointer(before, after)
-    and after.pointer.is_held_as(before.pointer)
-}
-
-// A change that does anything records the row that was drawn under a held pointer.
-spec fn watches_pointer(before: Menus, after: Menus) -> Bool {
-  identical(before, after)
-    or if before.pointer.is_held()
-        and before.chain.is_drawn()
-        and before.pointer.position is some(at) {
-          after.pointer.is_watching(at, before.chain.row_at(at))
-        }
-}
-
-// A kept item keeps its mark, unless a new radio item takes it. Any other loses it.
-spec fn keeps_marks(before: Menus, after: Menus) -> Bool {
-  every id: Text, kind: Kind {
-    if before.chain.tree.kind_of(id) == kind {
-      is_kept = after.chain.tree.kind_of(id) == kind
-      is_taken =
-        after.marks.checked_radio(kind) is some(other) and before.chain.tree.kind_of(other) != kind
-      after.marks.has(id, kind) == (is_kept and before.marks.has(id, kind))
-        or (is_taken and not after.marks.has(id, kind))
-    }
-  }
-}
-
-// A search goes on exactly if it keeps its place, and is never started or put off.
-spec fn keeps_searching(before: Menus, after: Menus) -> Bool {
-  every now: Duration {
-    after.keyboard.is_searching(after.chain, now, after.options)
-      == (keyboard.keeps_focus(before.chain, after.chain)
-        and before.keyboard.is_searching(before.chain, now, before.options))
-  }
 }
 
 // Every panel keeps its layout, so draw them again if the new label needs more room.
