@@ -33,6 +33,7 @@ import ./src/keyboard { Keyboard }
 import ./src/marks { Marks }
 import ./src/options as settings
 import ./src/pointer { Pointer }
+import ./src/press { Seen }
 import ./src/request { Request }
 import ./src/tree
 
@@ -100,7 +101,7 @@ pub type Menus {
   options: Options,
 }
   // These hold for any method that's added later too.
-  claim @pointer.has_seen(@chain)
+  claim @pointer.is_up_to_date(@chain)
   claim every pub method { @options == old @options }
   claim every pub method except [set_label, set_items, set_bar] {
     identical(@chain.tree, old @chain.tree)
@@ -115,14 +116,10 @@ pub type Menus {
     identical(@chain.levels, old @chain.levels)
   }
   claim every pub method except [handle, close, set_label, set_items, set_bar] {
-    if (old @pointer).has_seen(@chain) { identical(@pointer, old @pointer) }
+    if (old @pointer).is_up_to_date(@chain) { identical(@pointer, old @pointer) }
   }
-  claim every pub method except [handle, close] { @pointer.is_held_as(old @pointer) }
-  claim every pub method except [handle, close] {
-    @deadline() == (old self).deadline()
-      and @pointer.is_held() == (old @pointer).is_held()
-      and @pointer.click() == (old @pointer).click()
-  }
+  claim every pub method except [handle, close] { pointer.keeps_press(old @pointer, @pointer) }
+  claim every pub method except [handle, close] { @deadline() == (old self).deadline() }
   claim every pub method except [handle] { @pointer.position == old @pointer.position }
 
 // `bar` has the titles, which are usually submenus.

@@ -73,7 +73,7 @@ fn release_after(
   perform(edit menus, action)
   for other in others {
     invariant if is_steady and not identical(menus.chain.tree, (old menus).chain.tree) {
-      menus.pointer.is_watching(at, (old menus).chain.row_at(at))
+      menus.pointer.remembers(at, :before_change((old menus).chain.row_at(at)))
     }
 
     take_step(edit menus, other)

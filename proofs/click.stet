@@ -27,7 +27,7 @@ fn click(
   _ = menus.handle(:press(at), now)
   for other in others {
     invariant if is_click and menus.pointer.is_held() {
-      menus.pointer.click() == (at, (old menus.chain).row_at(at))
+      menus.pointer.remembers(at, :pressed((old menus.chain).row_at(at)))
     }
 
     take_step(edit menus, other)

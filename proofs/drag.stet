@@ -26,7 +26,9 @@ fn hold_still(
 
   _ = menus.handle(:move(at), now)
   for other in others {
-    invariant if is_still { menus.pointer.is_held_on(at, (old menus).chain.row_at(at)) }
+    invariant if is_still {
+      menus.pointer.remembers(at, :latest((old menus).chain.row_at(at)))
+    }
 
     take_step(edit menus, other)
   }

@@ -9,7 +9,7 @@ spec fn carries_over(before: Menus, after: Menus) -> Bool {
     and keeps_marks(before, after)
     and keeps_searching(before, after)
     and watches_pointer(before, after)
-    and after.pointer.is_held_as(before.pointer)
+    and pointer.keeps_press(before.pointer, after.pointer)
 }
 
 // A change that does anything records the row that was drawn under a held pointer.
@@ -18,7 +18,7 @@ spec fn watches_pointer(before: Menus, after: Menus) -> Bool {
     or if before.pointer.is_held()
         and before.chain.is_drawn()
         and before.pointer.position is some(at) {
-          after.pointer.is_watching(at, before.chain.row_at(at))
+          after.pointer.remembers(at, :before_change(before.chain.row_at(at)))
         }
 }
 

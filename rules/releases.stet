@@ -53,21 +53,18 @@ spec fn press_begins_click(
   after: Menus,
 ) -> Bool {
   if event is :press(at) and outcome is :handled and not before.is_due(now) {
-    after.pointer.click() == (at, before.chain.row_at(at))
+    after.pointer.remembers(at, :pressed(before.chain.row_at(at)))
   }
 }
 
 // A click lasts until the pointer is dragged, and chooses only the row that was pressed.
 spec fn click_chooses_its_row(before: Menus, event: Event, outcome: Outcome, after: Menus) -> Bool {
-  if before.pointer.click() is some((at, row)) {
-    (not keeps_clicking(event, at, after.options) or after.pointer.click() == (at, row))
-      and if event is :release(end)
-          and end.distance(at) <= after.options.wobble
-          and outcome is :chosen(id) {
-            row is some(pressed)
-              and pressed.id == id
-              and after.chain.tree.kind_of(id) == pressed.kind
-          }
+  every at: Point, row: RowId? {
+    if before.pointer.remembers(at, :pressed(row)) {
+      ends_click = event is :release(end) and end.distance(at) <= after.options.wobble
+      if keeps_clicking(event, at, after.options) { after.pointer.remembers(at, :pressed(row)) }
+        and if ends_click { chooses_at_most(row, outcome, after) }
+    }
   }
 }
 
@@ -77,18 +74,16 @@ spec fn drag_comes_to_row(before: Menus, event: Event, now: Duration, after: Men
       and before.pointer.is_held()
       and before.chain.is_drawn()
       and (before.pointer.position == to or not before.is_due(now)) {
-    after.pointer.is_held_on(to, before.chain.row_at(to))
+    after.pointer.remembers(to, :latest(before.chain.row_at(to)))
   }
 }
 
-// A drag is on its row while it stays still, and a release there can choose no other.
+// A drag is on its row for as long as it stays still, and a release there can choose no other.
 spec fn drag_chooses_its_row(before: Menus, event: Event, outcome: Outcome, after: Menus) -> Bool {
   every at: Point, row: RowId? {
-    if before.pointer.is_held_on(at, row) {
-      if keeps_still(event, at) { after.pointer.is_held_on(at, row) }
-        and if event == :release(at) and outcome is :chosen(id) {
-          row is some(held) and held.id == id and after.chain.tree.kind_of(id) == held.kind
-        }
+    if before.pointer.remembers(at, :latest(row)) {
+      if keeps_still(event, at) { after.pointer.remembers(at, :latest(row)) }
+        and if event == :release(at) { chooses_at_most(row, outcome, after) }
     }
   }
 }
@@ -103,16 +98,25 @@ spec fn change_guards_release(
   after: Menus,
 ) -> Bool {
   every at: Point, row: RowId? {
-    if before.pointer.is_watching(at, row) {
+    if before.pointer.remembers(at, :before_change(row)) {
       is_displaced = event is :release(end)
         and end.distance(at) <= after.options.wobble
         and not before.is_due(now)
         and before.chain.row_at(at) != row
 
-      if keeps_clicking(event, at, after.options) { after.pointer.is_watching(at, row) }
+      if keeps_clicking(event, at, after.options) {
+        after.pointer.remembers(at, :before_change(row))
+      }
         and if is_displaced { outcome is :handled and identical(after.chain, before.chain) }
-        and if event == :release(at) and outcome is :chosen(id) { row?.id == id }
+        and if event == :release(at) { chooses_at_most(row, outcome, after) }
     }
+  }
+}
+
+// Whether that row was chosen, or nothing was.
+spec fn chooses_at_most(row: RowId?, outcome: Outcome, after: Menus) -> Bool {
+  if outcome is :chosen(id) {
+    row is some(meant) and meant.id == id and after.chain.tree.kind_of(id) == meant.kind
   }
 }
 

@@ -243,10 +243,27 @@ pub fn Chain.hit(self, point: Point) -> Hit {
   :outside
 }
 
-pub fn Chain.row_at(self, point: Point) -> RowId? {
-  :row(spot) = @hit(point) else return none
+pub fn Chain.row_id(self, spot: Spot) -> RowId {
+  require spot.depth < @levels.size and spot.row < @entries(spot.depth).size
+
   entry = @entries(spot.depth)[spot.row]
   RowId { panel: @levels[spot.depth].panel, id: entry.id, kind: entry.kind }
+}
+
+pub fn Chain.row_at(self, point: Point) -> RowId? {
+  if @hit(point) is :row(spot) { @row_id(spot) } else { none }
+}
+
+// This copies nothing, so a held press can ask it after every event.
+pub fn Chain.is_row_at(self, point: Point, row: RowId?) -> Bool {
+  claim result == (@row_at(point) == row)
+
+  :row(spot) = @hit(point) else return row is none
+  entry = @entries(spot.depth)[spot.row]
+  row is some(known)
+    and known.panel == @levels[spot.depth].panel
+    and known.id == entry.id
+    and known.kind == entry.kind
 }
 
 // Where the panels beyond a depth were drawn, deepest first.

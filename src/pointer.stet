@@ -6,26 +6,8 @@ import ./chain {
 import ./geometry { Point, Rect }
 import ./heading { heads_for }
 import ./options { Options }
+import ./press { Press, Seen }
 import ./request { Request }
-
-// A press that the menus took, and that hasn't been released yet.
-type Press {
-  at: Point,
-  row: RowId?,
-  was_on_open_title: Bool,
-  has_dragged: Bool = false,
-  // The row that the pointer was last seen on. A panel that's waiting to be drawn doesn't alter it.
-  last_row: RowId?,
-  // The points at which the items changed, or a panel changed the row under the pointer, until the
-  // pointer is beyond the wobble from them.
-  sightings: List<Sighting> = [],
-}
-
-// The row that was under the pointer when the items changed. What the change put there isn't known
-// until the panels are drawn again, so that's judged at the release, or at the next change.
-type Sighting { at: Point, row: RowId?, was_displaced: Bool = false }
-
-fn Sighting.is_displaced(self, chain: Chain) -> Bool { @was_displaced or chain.row_at(@at) != @row }
 
 pub type Pointer {
   pub readonly position: Point? = none,
@@ -38,42 +20,38 @@ pub type Pointer {
   pub readonly nudge_origin: Point? = none,
 }
   claim @nudge_origin is none or @trip is none
+  claim if @held is some(press) { @position == press.position() }
 
 pub fn Pointer.new() -> Pointer { Pointer {} }
 
 // Whether the menus took the last press, and are still waiting for its release.
 pub spec fn Pointer.is_held(self) -> Bool { @held is not none }
 
-// Where that press was and which row it was on, unless it has become a drag.
-pub spec fn Pointer.click(self) -> (Point, RowId?)? {
-  if @held is some(press) and not press.has_dragged { (press.at, press.row) } else { none }
-}
-
-// Whether a change came while the pointer was held at this point, so that a release near there may
-// only act if this row is still at it.
-pub spec fn Pointer.is_watching(self, at: Point, row: RowId?) -> Bool {
-  @held is some(press) and any sighting in press.sightings {
-    sighting.at == at and (sighting.was_displaced or sighting.row == row)
-  }
+// Whether that press has such a sighting.
+pub spec fn Pointer.remembers(self, at: Point, seen: Seen) -> Bool {
+  @held is some(press) and press.remembers(at, seen)
 }
 
 // Whether a held pointer was last seen on the row that's drawn under it.
-pub spec fn Pointer.has_seen(self, chain: Chain) -> Bool {
-  if @held is some(press) {
-    @position is some(at) and if chain.is_drawn() { press.last_row == chain.row_at(at) }
+pub spec fn Pointer.is_up_to_date(self, chain: Chain) -> Bool {
+  if @held is some(press) { press.is_up_to_date(chain) }
+}
+
+// Whether the same press is held, as a click or a drag as before, and has forgotten nothing. A
+// change may only dismiss the sighting of an earlier one that the pointer has left.
+pub spec fn keeps_press(before: Pointer, after: Pointer) -> Bool {
+  after.is_held() == before.is_held() and every at: Point, seen: Seen {
+    if seen is :pressed(_) {
+      after.remembers(at, seen) == before.remembers(at, seen)
+    } else if seen is not :before_change(_) or before.position == at {
+      if before.remembers(at, seen) { after.remembers(at, seen) }
+    }
   }
 }
 
-// Whether the pointer is held at this point, and a release there may choose no row but this one.
-pub spec fn Pointer.is_held_on(self, at: Point, row: RowId?) -> Bool {
-  @position == at and @held is some(press) and (press.last_row == row or @is_watching(at, row))
-}
-
-// Whether a release may still choose no row that it couldn't have before.
-pub spec fn Pointer.is_held_as(self, before: Pointer) -> Bool {
-  every at: Point, row: RowId? {
-    if before.is_held_on(at, row) { @is_held_on(at, row) }
-  }
+// Whether a sighting is still there after a move.
+spec fn outlasts(at: Point, seen: Seen, to: Point, options: Options) -> Bool {
+  if seen is :latest(_) { to == at } else { to.distance(at) <= options.wobble }
 }
 
 // Whether a move heads straight for the panel at this depth, and hasn't yet reached a row of that
@@ -137,6 +115,16 @@ pub fn Pointer.move(
     if is_over_enabled(old chain, to, spot) and @deadline() is not none {
       is_over_enabled(chain, to, spot)
     }
+  }
+
+  // A held pointer keeps its sightings as `go_to` leaves them.
+  claim @is_held() == (old self).is_held()
+  claim every at: Point, seen: Seen {
+    if (old self).remembers(at, seen) and outlasts(at, seen, to, options) { @remembers(at, seen) }
+  }
+
+  claim if @is_held() and (old chain).is_drawn() and (old self).is_up_to_date(old chain) {
+    @remembers(to, :latest((old chain).row_at(to)))
   }
 
   previous = @position
@@ -205,52 +193,27 @@ pub fn Pointer.shield(edit self, depth: Size) {
 
 // Call this after anything that may open, close or move a panel.
 pub fn Pointer.note_panels(edit self, chain: Chain) {
-  claim @is_held() == (old self).is_held() and @click() == (old self).click()
-  claim @has_seen(chain) or @position is none
-  claim if (old self).has_seen(chain) { identical(self, old self) }
-  claim @is_held_as(old self)
-  claim every at: Point, row: RowId? {
-    if (old self).is_watching(at, row) { @is_watching(at, row) }
+  claim @is_up_to_date(chain) and keeps_press(old self, self)
+  claim if (old self).is_up_to_date(chain) { identical(self, old self) }
+  claim every at: Point, seen: Seen {
+    if (old self).remembers(at, seen) { @remembers(at, seen) }
   }
 
-  edit press = @held else return
-  at = @position else return
-  if not chain.is_drawn() { return }
-
-  row = chain.row_at(at)
-  if row == press.last_row { return }
-  press.last_row = row
-  press.sightings.push_unique(Sighting { at, row: none, was_displaced: true })
+  if edit @held is some(press) { press.note_panels(chain) }
 }
 
 // Call this just before the items or a label change.
 pub fn Pointer.note_change(edit self, chain: Chain) {
   claim @position == old @position and @deadline() == (old self).deadline()
-  claim @is_held() == (old self).is_held() and @click() == (old self).click()
   claim if @is_held() and chain.is_drawn() and @position is some(at) {
-    @is_watching(at, chain.row_at(at))
+    @remembers(at, :before_change(chain.row_at(at)))
   }
 
-  claim if (old self).has_seen(chain) { @has_seen(chain) and @is_held_as(old self) }
+  claim keeps_press(old self, self)
+  claim if (old self).is_up_to_date(chain) { @is_up_to_date(chain) }
 
   if edit @trip is some(trip) { trip.note_change() }
-  edit press = @held else return
-  at = @position else return
-
-  // Judge the earlier changes now, since this one might put the same row back.
-  is_drawn = chain.is_drawn()
-  if is_drawn {
-    press.sightings.retain(sighting => sighting.is_displaced(chain))
-  }
-
-  for edit sighting in press.sightings {
-    is_removed = sighting.row is some(row) and chain.tree.kind_of(row.id) != row.kind
-    if is_drawn or is_removed { sighting.was_displaced = true }
-  }
-
-  if not press.sightings.any(sighting => sighting.at == at) {
-    press.sightings.push(Sighting { at, row: chain.row_at(at) })
-  }
+  if edit @held is some(press) { press.note_change(chain) }
 }
 
 // Forgets a press and a wait, but not where the pointer is.
@@ -261,18 +224,19 @@ pub fn Pointer.cancel(edit self) {
 
 pub fn Pointer.press(edit self, edit chain: Chain, at: Point) -> Request {
   claim result is :ignore | :handle
-  claim if result is :handle { @click() == (at, (old chain).row_at(at)) }
+  claim @is_held() == (result is :handle)
+  claim if result is :handle { @remembers(at, :pressed((old chain).row_at(at))) }
 
+  @cancel()
   @position = at
   @shield_depth = none
   @nudge_origin = none
-  @cancel()
   hit = chain.hit(at)
   if is_away(hit) and not chain.is_active() { return :ignore }
 
-  was_on_open_title = hit is :row(title) and title.depth == 0 and chain.is_open(title)
-  row = chain.row_at(at)
-  @held = Press { at, row, was_on_open_title, last_row: row }
+  is_on_open_title = hit is :row(title) and title.depth == 0 and chain.is_open(title)
+  row = if hit is :row(pressed) { some(chain.row_id(pressed)) } else { none }
+  @held = Press.new(at, row, is_on_open_title)
   if hit is :row(spot) {
     chain.unpin_focus()
     point_at(edit chain, spot)
@@ -285,6 +249,7 @@ pub fn Pointer.press(edit self, edit chain: Chain, at: Point) -> Request {
 
 // A release goes to whoever took its press, so the end of some other drag never chooses anything.
 pub fn Pointer.release(edit self, edit chain: Chain, at: Point, options: Options) -> Request {
+  claim not @is_held() and (result is :ignore) != (old self).is_held()
   claim if result is :choose {
     (old chain).row_at(at) is some(row)
       and chain.highlighted(chain.deepest()) is some(entry)
@@ -292,11 +257,12 @@ pub fn Pointer.release(edit self, edit chain: Chain, at: Point, options: Options
       and entry.kind == row.kind
       and (old chain).covers(chain.deepest(), at)
       and (old chain).levels[chain.deepest()].panel == chain.tip().panel
-      and if (old self).click() is some((start, pressed)) and at.distance(start) <= options.wobble {
-        pressed == row
-      }
-      and every meant: RowId? {
-        if (old self).is_held_on(at, meant) or (old self).is_watching(at, meant) { meant == row }
+      and every point: Point, meant: RowId? {
+        is_click =
+          (old self).remembers(point, :pressed(meant)) and at.distance(point) <= options.wobble
+        is_still = (old self).remembers(at, :latest(meant))
+          or (old self).remembers(at, :before_change(meant))
+        if is_click or is_still { meant == row }
       }
   }
 
@@ -304,28 +270,19 @@ pub fn Pointer.release(edit self, edit chain: Chain, at: Point, options: Options
   @go_to(chain, at, options)
   press = @held.take() else return :ignore
 
-  // A panel may have opened over the row that was clicked, and the click wasn't meant for it.
-  is_click = not press.has_dragged
-  is_covered = is_click and chain.row_at(press.at) != press.row
-  if is_covered or not chain.is_active() { return :handle }
+  // A release that does nothing leaves the deadline of a row that is waiting.
+  if not chain.is_active() or not press.is_as_meant(chain) { return :handle }
 
-  // Nor was any release meant for a row that has come under the pointer, whatever put it there.
-  if chain.row_at(at) != press.last_row { return :handle }
-  if press.sightings.any(sighting => sighting.is_displaced(chain)) { return :handle }
-
-  // The releases above do nothing, so they leave the deadline of a row that is waiting.
   @end_trip()
   @nudge_origin = none
   hit = chain.hit(at)
-  is_on_pressed_row = chain.row_at(at) == press.row
-  if (press.was_on_open_title and (is_click or is_on_pressed_row))
-      or (not is_click and is_away(hit)) {
+  if press.closes_title(chain, at) or (is_away(hit) and not press.is_click()) {
     chain.clear(0)
   } else if hit is :row(spot) {
-    point_at(edit chain, spot)
-
     // A click that has slipped over the edge of its row wasn't meant for the next one.
-    if is_click and not is_on_pressed_row { return :handle }
+    has_slipped = press.has_slipped(chain, at)
+    point_at(edit chain, spot)
+    if has_slipped { return :handle }
     if chain.levels[spot.depth].highlight == spot.row and not chain.is_open(spot) { return :choose }
   }
 
@@ -339,19 +296,15 @@ fn Pointer.is_nudged_to(self, chain: Chain, to: Point, options: Options) -> Bool
 }
 
 fn Pointer.go_to(edit self, chain: Chain, to: Point, options: Options) {
-  claim every at: Point, row: RowId? {
-    if (old self).is_watching(at, row) and to.distance(at) <= options.wobble {
-      @is_watching(at, row)
-    }
+  claim every at: Point, seen: Seen {
+    if (old self).remembers(at, seen) and outlasts(at, seen, to, options) { @remembers(at, seen) }
   }
 
-  if edit @held is some(press) {
-    if to.distance(press.at) > options.wobble { press.has_dragged = true }
-    press.sightings.retain(sighting => to.distance(sighting.at) <= options.wobble)
-    is_near = @position is some(from) and to.distance(from) <= options.wobble
-    if not (is_near and stays_on_row(chain, @position, to)) { press.last_row = chain.row_at(to) }
+  claim if @is_held() and chain.is_drawn() and (old self).is_up_to_date(chain) {
+    @remembers(to, :latest(chain.row_at(to)))
   }
 
+  if edit @held is some(press) { press.move(chain, to, options.wobble) }
   if @shield_depth is not none and not stays_on_row(chain, @position, to) { @shield_depth = none }
   @position = to
 }
