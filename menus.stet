@@ -219,8 +219,7 @@ pub fn Menus.set_layout(edit self, panel: PanelId, bounds: Rect, take rows: List
   depth = @chain.levels.find_where(level => level.panel == panel) else return
   expected = @chain.entries(depth).size
   if rows.size != expected { fail WrongRowCount { expected, given: rows.size } }
-  @chain.set_layout(depth, Layout { bounds, rows })
-  @pointer.note_panels(@chain)
+  @pointer.watch(edit @chain, :layout(depth, Layout { bounds, rows }))
 }
 
 // Whether the user is in the menus. If so, a title is highlighted, and the menus take all input.
@@ -320,8 +319,7 @@ pub fn Menus.handle(edit self, event: Event, now: Duration) -> Outcome {
 
       id = @choose(request) else return :handled
       if event is :key(_) | :shortcut(_) { @pointer.yield_to_key() }
-      if request is not :choose_and_stay { @chain.clear(0) }
-      @pointer.note_panels(@chain)
+      if request is not :choose_and_stay { @pointer.watch(edit @chain, :close) }
       :chosen(id)
     }
   }
@@ -388,8 +386,7 @@ pub fn Menus.set_enabled(edit self, id: Str, is_enabled: Bool) fails BadId {
   }
 
   _ = @kind_of(id)
-  @chain.set_enabled(id, is_enabled)
-  @pointer.note_panels(@chain)
+  @pointer.watch(edit @chain, :enabled(id, is_enabled))
 }
 
 pub fn Menus.is_checked(self, id: Str) -> Bool fails BadId {
@@ -436,11 +433,9 @@ fn Menus.replace_items(edit self, panel: PanelId, take items: List<Item>) fails 
   planned = Change.new(@chain.tree, panel, items)
   if planned.is_idle(@chain.tree) { return }
 
-  @pointer.note_change(@chain)
   focused = keyboard.focused_cursor(@chain)
   planned.update_marks(edit @marks)
-  @chain.apply(planned)
-  @pointer.note_panels(@chain)
+  @pointer.watch(edit @chain, :items(planned))
   @keyboard.follow_change(focused, @chain)
 
   proof keyboard.focus_follows(old @chain, @chain)
@@ -464,8 +459,7 @@ pub fn Menus.set_label(edit self, id: Str, label: Str) fails BadId {
   _ = @kind_of(id)
   if @chain.tree.entry(id).label == label { return }
 
-  @pointer.note_change(@chain)
-  @chain.set_label(id, label)
+  @pointer.watch(edit @chain, :label(id, label))
 }
 
 fn Menus.checkable_kind_of(self, id: Str) -> Kind fails BadId {

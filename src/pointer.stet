@@ -1,13 +1,22 @@
 // What the pointer does to the chain.
 import ./aim { Trip }
 import ./chain {
-  Chain, Hit, RowId, Spot, has_arrived, has_same_panels, is_over_enabled, keeps_open,
+  Chain, Hit, Layout, RowId, Spot, has_arrived, has_same_panels, is_over_enabled, keeps_open,
 }
+import ./change { Change }
 import ./geometry { Point, Rect }
 import ./heading { heads_for }
 import ./options { Options }
 import ./press { Press, Seen }
 import ./request { Request }
+
+// Something that's done to the chain, other than by a key or the pointer.
+pub type Update =
+  | layout(Size, Layout)
+  | enabled(Str, Bool)
+  | label(Str, Str)
+  | items(Change)
+  | close
 
 pub type Pointer {
   pub readonly position: Point? = none,
@@ -191,7 +200,28 @@ pub fn Pointer.shield(edit self, depth: Size) {
   @shield_depth = min(depth, @shield_depth else depth)
 }
 
-// Call this after anything that may open, close or move a panel.
+// Makes an update where the pointer can see it, since it may move the row under a held press or the
+// target of a trip.
+pub inline fn Pointer.watch(edit self, edit chain: Chain, take update: Update) {
+  match take update {
+    :layout(depth, layout) => chain.set_layout(depth, layout)
+    :enabled(id, is_enabled) => chain.set_enabled(id, is_enabled)
+    :close => chain.clear(0)
+    :items(change) => {
+      @note_change(chain)
+      chain.apply(change)
+    }
+    :label(id, label) => {
+      @note_change(chain)
+      chain.set_label(id, label)
+      return  // No row moves until the next layout.
+    }
+  }
+
+  @note_panels(chain)
+}
+
+// Lets a held press see what an event or an update has done to the panels.
 pub fn Pointer.note_panels(edit self, chain: Chain) {
   claim @is_up_to_date(chain) and keeps_press(old self, self)
   claim if (old self).is_up_to_date(chain) { identical(self, old self) }
@@ -202,8 +232,7 @@ pub fn Pointer.note_panels(edit self, chain: Chain) {
   if edit @held is some(press) { press.note_panels(chain) }
 }
 
-// Call this just before the items or a label change.
-pub fn Pointer.note_change(edit self, chain: Chain) {
+fn Pointer.note_change(edit self, chain: Chain) {
   claim @position == old @position and @deadline() == (old self).deadline()
   claim if @is_held() and chain.is_drawn() and @position is some(at) {
     @remembers(at, :before_change(chain.row_at(at)))
