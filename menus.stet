@@ -278,26 +278,23 @@ pub fn Menus.handle(edit self, event: Event, now: Duration) -> Outcome {
   claim never_fires_shut_in(old self, result) by { chain.offers_nothing_shut_in(old @chain) }
 
   // Time passes first, so that a rest takes effect even if its tick is late or missing.
-  shown_tip = @chain.tip()
-  has_settled = @pointer.settle(edit @chain, now)
+  shown = @chain.tip()
+  has_rested = @pointer.settle(edit @chain, now)
   @keyboard.forget_ended_search(@chain, now, @options)
 
   tip = @chain.tip()
   deepest = @chain.deepest()
   request: Request = match event {
-    :tick => if has_settled { :handle } else { :ignore }
-    :key(key) => @keyboard.press(edit @chain, key, now, @options)
+    :tick => if has_rested { :handle } else { :ignore }
+    :key(key) => @keyboard.press(edit @chain, key, shown, now, @options)
     :shortcut(shortcut) => @keyboard.press_shortcut(@chain, shortcut)
     :move(to) => @pointer.move(edit @chain, to, now, @options)
     :press(at) => @pointer.press(edit @chain, at)
     :release(at) => @pointer.release(edit @chain, at, @options)
   }
 
-  // A key with no effect has to leave the deadline, or the row under the pointer would never take
-  // over.
-  if event is :key(_) and @chain.tip() != tip { @pointer.yield_to_key() }
-  if event is :key(_) and @chain.deepest() > deepest { @pointer.shield(@chain.deepest()) }
-
+  // Whatever the event was, a row that's about to be chosen is one that the menus offered before
+  // it. Saying so here, where the cases meet, saves proving it again for each rule about choices.
   prove identical(@chain.tree, old @chain.tree) and identical(@chain.disabled, old @chain.disabled)
   prove if request is :choose | :choose_and_stay and @chain.tip().highlight is not none {
     (old @chain).levels.get(@chain.deepest())?.panel == @chain.tip().panel
@@ -310,35 +307,46 @@ pub fn Menus.handle(edit self, event: Event, now: Duration) -> Outcome {
   }
 
   @pointer.note_panels(@chain)
-  match request {
+  outcome: Outcome = match request {
     :ignore => :ignored
     :handle => :handled
-    :choose | :choose_and_stay | :choose_item(_) => {
-      // A key wasn't meant for a row that an overdue rest has only just highlighted.
-      if event is :key(_) and tip != shown_tip { return :handled }
-
-      id = @choose(request) else return :handled
-      if event is :key(_) | :shortcut(_) { @pointer.yield_to_key() }
-      if request is not :choose_and_stay { @pointer.watch(edit @chain, :close) }
-      :chosen(id)
-    }
+    :choose | :choose_and_stay | :choose_item(_) => @choose(request)
   }
+
+  // A key with no effect has to leave the deadline, or the row under the pointer would never take
+  // over.
+  if event is :key(_) | :shortcut(_) and (outcome is :chosen(_) or @chain.tip() != tip) {
+    @pointer.yield_to_key(@chain, deepest)
+  }
+
+  outcome
 }
 
-// When to send a `tick` if nothing else has happened by then. Ask again after each event.
-pub fn Menus.deadline(self) -> Duration? { @pointer.deadline() }
-
 // Every command fires here.
-fn Menus.choose(edit self, request: Request) -> Text? {
+fn Menus.choose(edit self, request: Request) -> Outcome {
   proved require if request is :choose_item(id) { @chain.tree.places.has(id) }
 
-  claim if result is some(id) and request is not :choose_item(_) {
-    @chain.highlighted(@chain.deepest()) is some(entry)
+  claim result is not :ignored
+  claim if result is not :chosen(_) { identical(self, old self) }
+  claim if request is :choose_item(id) {
+    result == if @chain.tree.kind_of(id) is some(:submenu(_)) { :handled } else { :chosen(id) }
+  }
+
+  claim if result is :chosen(_) and request is not :choose_and_stay {
+    not @chain.is_active() and @chain.levels.size == 1
+  }
+
+  claim every at: Point, seen: Seen {
+    if (old @pointer).remembers(at, seen) { @pointer.remembers(at, seen) }
+  }
+
+  claim if result is :chosen(id) and request is not :choose_item(_) {
+    (old @chain).highlighted((old @chain).deepest()) is some(entry)
       and entry.id == id
       and @chain.tree.kind_of(id) == entry.kind
   }
 
-  claim if result is some(id) {
+  claim if result is :chosen(id) {
     @chain.tree.kind_of(id) is some(kind)
       and @marks.has(id, kind)
         == (kind is :radio(_) or (kind is :checkbox and not (old @marks).has(id, kind)))
@@ -348,13 +356,18 @@ fn Menus.choose(edit self, request: Request) -> Text? {
   entry = if request is :choose_item(id) {
     @chain.tree.entry(id)
   } else {
-    try @chain.highlighted(@chain.deepest())
+    @chain.highlighted(@chain.deepest()) else return :handled
   }
 
-  if entry.kind is :submenu(_) { return none }
+  if entry.kind is :submenu(_) { return :handled }
   @marks.choose(entry.id, entry.kind)
-  entry.id
+  outcome = Outcome.chosen(entry.id)
+  if request is not :choose_and_stay { @pointer.watch(edit @chain, :close) }
+  outcome
 }
+
+// When to send a `tick` if nothing else has happened by then. Ask again after each event.
+pub fn Menus.deadline(self) -> Duration? { @pointer.deadline() }
 
 // Leaves the menus without choosing anything. Call it when your window loses the focus.
 pub fn Menus.close(edit self) {

@@ -63,10 +63,12 @@ pub spec fn has_cycled(before: Chain, after: Chain, letter: Str, row: Int) -> Bo
     and ring.place(found, from, size) <= ring.place(row, from, size)
 }
 
+// `shown` is the tip of the chain as the user saw it, which an overdue rest may since have moved.
 pub fn Keyboard.press(
   edit self,
   edit chain: Chain,
   key: Key,
+  shown: Cursor,
   now: Duration,
   options: Options,
 ) -> Request {
@@ -91,13 +93,16 @@ pub fn Keyboard.press(
 
   claim if (old chain).highlighted((old chain).deepest()) is some(entry)
       and entry.kind is not :submenu(_)
+      and (old chain).tip() == shown
       and (key is :enter
         or (key == :char(' ') and not (old self).is_searching(old chain, now, options))) {
     result is :choose | :choose_and_stay
   }
 
   claim result is not :choose_item(_)
-  claim if result is :choose | :choose_and_stay { identical(chain, old chain) }
+  claim if result is :choose | :choose_and_stay {
+    identical(chain, old chain) and chain.tip() == shown
+  }
 
   // A submenu that a key has entered has the keys, whatever it holds.
   claim if key is :right | :enter { focus(chain) == chain.deepest() }
@@ -124,7 +129,7 @@ pub fn Keyboard.press(
       go_along_bar(edit chain, :forward)
     }
     :escape => close_one(edit chain)
-    :enter => return activate(edit chain, depth)
+    :enter => return activate(edit chain, depth, shown, :choose)
     :char(' ') => if search is some(so_far) {
       // A space that continues no label only ends the search, so that typing can't fire a command.
       if typeahead.takes_space(so_far, search_keys(chain, depth)) {
@@ -132,7 +137,12 @@ pub fn Keyboard.press(
       }
     } else {
       is_on_checkable = chain.highlighted(depth) is some(entry) and marks.is_checkable(entry.kind)
-      return if is_on_checkable { :choose_and_stay } else { activate(edit chain, depth) }
+      return activate(
+        edit chain,
+        depth,
+        shown,
+        if is_on_checkable { :choose_and_stay } else { :choose },
+      )
     }
     :char(typed) => @typing = type_letter(edit chain, search, typeahead.letter_of(typed), now)
   }
@@ -208,12 +218,17 @@ fn search_keys(chain: Chain, depth: Size) -> List<Str?> {
     .map(entry => if chain.is_enabled(entry) { some(entry.search_key[..]) } else { none })
 }
 
-fn activate(edit chain: Chain, depth: Size) -> Request {
+// Enters the highlighted row's submenu, or else asks for that row to be chosen.
+fn activate(edit chain: Chain, depth: Size, shown: Cursor, take choice: Request) -> Request {
   require depth < chain.levels.size
 
-  if not is_on_submenu(chain, depth) { return :choose }
-  enter_submenu(edit chain, depth, :forward)
-  :handle
+  if is_on_submenu(chain, depth) {
+    enter_submenu(edit chain, depth, :forward)
+    return :handle
+  }
+
+  // The key wasn't meant for a row that an overdue rest has only just highlighted.
+  if chain.tip() == shown { choice } else { :handle }
 }
 
 // The depth of the panel that keys act on. That's the deepest, except that a nested submenu with no

@@ -191,13 +191,16 @@ pub fn Pointer.settle(edit self, edit chain: Chain, now: Duration) -> Bool {
 fn Pointer.end_trip(edit self) { @trip = none }
 
 // A key that has an effect says what the user wants, so there's no longer any need to guess.
-pub fn Pointer.yield_to_key(edit self) {
+// `deepest_before` is how deep the chain went before that key.
+pub fn Pointer.yield_to_key(edit self, chain: Chain, deepest_before: Size) {
+  claim identical(@held, old @held) and @position == old @position
+  claim @deadline() is none and @nudge_origin == @position
+
   @end_trip()
   @nudge_origin = @position
-}
 
-pub fn Pointer.shield(edit self, depth: Size) {
-  @shield_depth = min(depth, @shield_depth else depth)
+  deepest = chain.deepest()
+  if deepest > deepest_before { @shield_depth = min(deepest, @shield_depth else deepest) }
 }
 
 // Makes an update where the pointer can see it, since it may move the row under a held press or the
