@@ -275,7 +275,7 @@ pub fn Menus.handle(edit self, event: Event, now: Duration) -> Outcome {
   claim only_some_events_choose(event, result)
   claim only_choices_mark(old self, result, self)
   claim choice_sets_mark(old self, result, self)
-  claim never_fires_shut_in(old self, result) by { chain.offers_nothing_shut_in(old @chain) }
+  claim never_fires_shut_in(old self, result)
 
   // Time passes first, so that a rest takes effect even if its tick is late or missing.
   shown = @chain.tip()
@@ -302,8 +302,10 @@ pub fn Menus.handle(edit self, event: Event, now: Duration) -> Outcome {
 
   prove if request is :choose | :choose_and_stay {
     if @chain.highlighted(@chain.deepest()) is some(entry) and entry.kind is not :submenu(_) {
-      (old @chain).offers(entry.id)
+      (old @chain).offers(entry.id) and not (old @chain).is_shut_in(entry.id)
     }
+  } by {
+    chain.offers_nothing_shut_in(old @chain)
   }
 
   @pointer.note_panels(@chain)
@@ -326,7 +328,9 @@ pub fn Menus.handle(edit self, event: Event, now: Duration) -> Outcome {
 fn Menus.choose(edit self, request: Request) -> Outcome {
   proved require if request is :choose_item(id) { @chain.tree.places.has(id) }
 
-  claim result is not :ignored
+  claim identical(@chain.tree, old @chain.tree) and identical(@chain.disabled, old @chain.disabled)
+  claim @options == old @options and @pointer.position == old @pointer.position
+  claim result is not :ignored and @pointer.is_held() == (old @pointer).is_held()
   claim if result is not :chosen(_) { identical(self, old self) }
   claim if request is :choose_item(id) {
     result == if @chain.tree.kind_of(id) is some(:submenu(_)) { :handled } else { :chosen(id) }

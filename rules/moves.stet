@@ -100,17 +100,10 @@ spec fn waiting_row_stays(before: Menus, event: Event, now: Duration, after: Men
   }
 }
 
-// A row that's moved over or pressed keeps its open submenu, where it was drawn. That has no
-// highlight if further panels have closed.
+// A row that's moved over or pressed keeps its open submenu.
 spec fn open_row_keeps_submenu(before: Menus, event: Event, now: Duration, after: Menus) -> Bool {
   if event is :move(at) | :press(at) and not before.is_due(now) {
-    if before.chain.hit(at) is :row(spot) and before.chain.is_open(spot) {
-      chain.keeps_open(before.chain, after.chain, spot.depth + 1)
-        and if after.chain.levels.size < before.chain.levels.size {
-          after.chain.deepest() == spot.depth + 1
-            and after.chain.levels[spot.depth + 1].highlight is none
-        }
-    }
+    chain.keeps_submenu_at(before.chain, after.chain, at)
   }
 }
 

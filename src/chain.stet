@@ -113,6 +113,17 @@ pub spec fn has_taken_over(chain: Chain, spot: Spot) -> Bool {
   chain.levels.get(spot.depth)?.highlight == spot.row and chain.levels.size <= spot.depth + 2
 }
 
+// Whether a row at this point whose submenu was open still has it, where it was drawn, and with no
+// highlight if further panels have closed.
+pub spec fn keeps_submenu_at(before: Chain, after: Chain, at: Point) -> Bool {
+  if before.hit(at) is :row(spot) and before.is_open(spot) {
+    keeps_open(before, after, spot.depth + 1)
+      and if after.levels.size < before.levels.size {
+        after.deepest() == spot.depth + 1 and after.levels[spot.depth + 1].highlight is none
+      }
+  }
+}
+
 pub proof fn offers_nothing_shut_in(chain: Chain) {
   claim every id: Text {
     if chain.offers(id) { not chain.is_shut_in(id) }

@@ -2,6 +2,7 @@
 import ./aim { Trip }
 import ./chain {
   Chain, Hit, Layout, RowId, Spot, has_arrived, has_same_panels, is_over_enabled, keeps_open,
+  keeps_submenu_at,
 }
 import ./change { Change }
 import ./geometry { Point, Rect }
@@ -103,6 +104,7 @@ pub fn Pointer.move(
   options: Options,
 ) -> Request {
   claim result is :ignore | :handle
+  claim keeps_submenu_at(old chain, chain, to)
   claim every depth: Int {
     if (old self).is_advancing(old chain, to, depth) { has_same_panels(old chain, chain) }
   }
@@ -172,6 +174,10 @@ pub fn Pointer.deadline(self) -> Duration? { @trip?.deadline }
 
 // Lets the row under the pointer take over, if the pointer has come to rest there by now.
 pub fn Pointer.settle(edit self, edit chain: Chain, now: Duration) -> Bool {
+  claim result == ((old self).deadline() is some(due) and due <= now)
+  claim identical(self, Pointer { ..old self, trip: if result { none } else { old @trip } })
+  claim result or identical(chain, old chain)
+
   // A panel that it opens has no highlight and no layout, so the event that follows can't choose
   // there.
   claim every depth, level in chain.levels {
@@ -205,7 +211,15 @@ pub fn Pointer.yield_to_key(edit self, chain: Chain, deepest_before: Size) {
 
 // Makes an update where the pointer can see it, since it may move the row under a held press or the
 // target of a trip.
-pub inline fn Pointer.watch(edit self, edit chain: Chain, take update: Update) {
+pub fn Pointer.watch(edit self, edit chain: Chain, take update: Update) {
+  proved require match update {
+    :layout(depth, layout) =>
+      depth < chain.levels.size and layout.rows.size == chain.entries(depth).size
+    :label(id, _) => chain.tree.places.has(id)
+    :items(change) => change.fits(chain.tree)
+    :enabled(_, _) | :close => true
+  }
+
   match take update {
     :layout(depth, layout) => chain.set_layout(depth, layout)
     :enabled(id, is_enabled) => chain.set_enabled(id, is_enabled)
@@ -256,7 +270,8 @@ pub fn Pointer.cancel(edit self) {
 
 pub fn Pointer.press(edit self, edit chain: Chain, at: Point) -> Request {
   claim result is :ignore | :handle
-  claim @is_held() == (result is :handle)
+  claim keeps_submenu_at(old chain, chain, at)
+  claim @is_held() == (result is :handle) and @deadline() is none
   claim if result is :handle { @remembers(at, :pressed((old chain).row_at(at))) }
 
   @cancel()
@@ -281,7 +296,19 @@ pub fn Pointer.press(edit self, edit chain: Chain, at: Point) -> Request {
 
 // A release goes to whoever took its press, so the end of some other drag never chooses anything.
 pub fn Pointer.release(edit self, edit chain: Chain, at: Point, options: Options) -> Request {
-  claim not @is_held() and (result is :ignore) != (old self).is_held()
+  claim not @is_held()
+  claim (result is :ignore) != (old self).is_held()
+  claim result is :ignore | :handle | :choose
+
+  // It does nothing if a change has put another row where the pointer was.
+  claim every point: Point, row: RowId? {
+    if (old self).remembers(point, :before_change(row))
+        and at.distance(point) <= options.wobble
+        and (old chain).row_at(point) != row {
+      result is :handle and identical(chain, old chain)
+    }
+  }
+
   claim if result is :choose {
     (old chain).row_at(at) is some(row)
       and chain.highlighted(chain.deepest()) is some(entry)
