@@ -24,7 +24,8 @@ They hold whatever changes to the items come between my events.
     items or labels in between.
 
 ## Other rules
-These are the ones that neither SPEC.md nor README.md gives.
+These are the ones that neither SPEC.md nor README.md gives. A key *has an effect* if it chooses, moves a
+highlight, or opens or closes a panel.
 
 ### Pointing
 - Moving over the bar does nothing until the menus have been entered by a press or the menu key. A move
@@ -66,11 +67,10 @@ These are the ones that neither SPEC.md nor README.md gives.
   does a drag that ends there.
 - A release is `:ignored` exactly when the menus didn't take its press, or `close` has been called
   since. All that it does then is say where the pointer is, for a wait that's under way.
-- Any other release is handled and does nothing if the menus have closed, or if the row that I meant
-  has gone from its place. That row is the one under the pointer, the one that I pressed, or the one
-  that it was on at the last change to the items, and each counts until the pointer is more than the
-  `wobble` from that place. It makes no difference if no row has replaced it, or if a row that left the
-  pointer has come back after a redraw.
+- Any other release is handled. It does nothing if the menus have closed, or if the row that I meant
+  has gone. That covers the row under the pointer, the row that I pressed and the row that I was on at a
+  change to the items, each until the pointer is more than the `wobble` from where it was then. It makes
+  no difference if no row has taken its place, or if it left the pointer and came back after a redraw.
 - A click that slips onto the next row chooses nothing.
 
 ### Keys
@@ -91,6 +91,7 @@ These are the ones that neither SPEC.md nor README.md gives.
 - Giving a list again undoes a `set_label` that came after it, and a change to a submenu inside it.
 - A row that loses its highlight, through a list or by being disabled, closes its submenu. For a title,
   that closes the menus. An emptied submenu stays open.
+- A search goes on among the new labels, unless the change takes its highlight away.
 - A kept submenu's panel keeps its id. A new one doesn't get the id of one that was removed.
 - A panel keeps its layout exactly if its rows are still the same items in the same order, whatever
   their labels and shortcuts. One separator counts as the same item as another.
