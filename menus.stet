@@ -293,13 +293,8 @@ pub fn Menus.handle(edit self, event: Event, now: Duration) -> Outcome {
     :release(at) => @pointer.release(edit @chain, at, @options)
   }
 
-  // Whatever the event was, a row that's about to be chosen is one that the menus offered before
-  // it. Saying so here, where the cases meet, saves proving it again for each rule about choices.
-  prove identical(@chain.tree, old @chain.tree) and identical(@chain.disabled, old @chain.disabled)
-  prove if request is :choose | :choose_and_stay and @chain.tip().highlight is not none {
-    (old @chain).levels.get(@chain.deepest())?.panel == @chain.tip().panel
-  }
-
+  // Whatever the event was, a row that's about to be chosen was on offer before it. The rules about
+  // choices all need that, and it takes a lemma to show that no disabled submenu holds such a row.
   prove if request is :choose | :choose_and_stay {
     if @chain.highlighted(@chain.deepest()) is some(entry) and entry.kind is not :submenu(_) {
       (old @chain).offers(entry.id) and not (old @chain).is_shut_in(entry.id)
@@ -455,6 +450,7 @@ fn Menus.replace_items(edit self, panel: PanelId, take items: List<Item>) fails 
   @pointer.watch(edit @chain, :items(planned))
   @keyboard.follow_change(focused, @chain)
 
+  // Each part of `carries_over` is proved on its own, which keeps the searches short.
   proof keyboard.focus_follows(old @chain, @chain)
   prove watches_pointer(old self, self)
   prove change.keeps_panel_ids(old @chain.tree, @chain.tree)
