@@ -179,14 +179,15 @@ pub fn focused_cursor(chain: Chain) -> Cursor { chain.cursor(focus(chain)) }
 // back to life.
 pub fn Keyboard.follow_change(edit self, before: Cursor, chain: Chain) {
   after = focused_cursor(chain)
-  if has_followed(before, after) and edit @typing is some(typing) and typing.cursor == before {
+  if can_follow(before, after) and edit @typing is some(typing) and typing.cursor == before {
     typing.cursor = after
   } else {
     @typing = none
   }
 }
 
-fn has_followed(before: Cursor, after: Cursor) -> Bool {
+// Whether a change has left the keys with the same panel, and hasn't taken its highlight.
+fn can_follow(before: Cursor, after: Cursor) -> Bool {
   after.panel == before.panel and (after.highlight is none) == (before.highlight is none)
 }
 
@@ -260,7 +261,7 @@ pub spec fn keeps_focus(before: Chain, after: Chain) -> Bool {
 pub proof fn focus_follows(before: Chain, after: Chain) {
   require chain.has_followed(before, after)
 
-  claim keeps_focus(before, after) == has_followed(focused_cursor(before), focused_cursor(after))
+  claim keeps_focus(before, after) == can_follow(focused_cursor(before), focused_cursor(after))
 
   chain.panels_differ(before)
   prove if keeps_focus(before, after) { focus(after) == focus(before) }

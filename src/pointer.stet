@@ -348,6 +348,7 @@ pub fn Pointer.release(edit self, edit chain: Chain, at: Point, options: Options
   :handle
 }
 
+// The claims have their own `is_nudge`, so that a slip here doesn't change them too.
 fn Pointer.is_nudged_to(self, chain: Chain, to: Point, options: Options) -> Bool {
   @nudge_origin is some(origin)
     and to.distance(origin) <= options.wobble
